@@ -48,12 +48,23 @@ pub fn turns(bitting: [Depth], cylinder: [List<Depth>]) -> Bool {
 // turn accepts at least as much, so there's never a reason to pin a lock in another way.
 pub fn pin_for(bittings: [Bitting], positions: Size) -> Cylinder {
   require bittings.all(bitting => bitting.size == positions)
+  claim every bitting in bittings { turns(bitting, result) }
 
-  List.filled_by(positions, at => {
-    var accepted = List<Depth>()
-    for bitting in bittings { accepted.push_unique(bitting[at]) }
-    accepted.sorted()
-  })
+  List.filled_by(positions, at => depths_at(bittings, at))
+}
+
+fn depths_at(bittings: [Bitting], at: Size) -> List<Depth> {
+  require bittings.all(bitting => at < bitting.size)
+  claim every bitting in bittings { result.has(bitting[at]) }
+
+  var depths = List<Depth>()
+  for done, bitting in bittings {
+    invariant every earlier in bittings[..done] { depths.has(earlier[at]) }
+
+    depths.push_unique(bitting[at])
+  }
+
+  depths.sorted()
 }
 
 // Reads a digit for each cut, as in "3517", or numbers with dots between them, as in "3.10.1.7".

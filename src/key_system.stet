@@ -1,0 +1,137 @@
+// A building's keys and cylinders. An unsafe KeySystem can't be built, or read from a file.
+import ./keyway { Bitting, Cylinder, Keyway, pin_for, turns }
+import ./places { Name, Place, covers }
+
+pub data Key { opens: List<Place>, bitting: Bitting }
+
+// Several retired keys may have the same name, since a replacement takes over its key's name.
+pub data RetiredKey { name: Name, bitting: Bitting }
+
+pub type KeySystem {
+  pub readonly keyway: Keyway,
+  pub readonly keys: Map<Name, Key>,
+  pub readonly retired: List<RetiredKey>,
+  pub readonly doors: Map<Place, Cylinder>,
+}
+  // A key opens all the doors that it's meant for, and no others.
+  claim every door, cylinder in @doors {
+    every _, key in @keys {
+      turns(key.bitting, cylinder) == is_meant_for(key.opens, door)
+    }
+  }
+  // A retired key opens nothing.
+  claim every _, cylinder in @doors {
+    every key in @retired { not turns(key.bitting, cylinder) }
+  }
+  claim every _, key in @keys { @keyway.can_cut(key.bitting) }
+
+pub type KeyId = issued(Name) | retired(RetiredKey)
+
+// Why keys whose bittings are already settled can't be part of one system.
+pub type Conflict =
+  | cannot_be_cut(Name, Bitting)
+  | wrong_length(RetiredKey)
+  | same_bitting(Name, Name)
+  | mixture(intruder: KeyId, door: Place, of: List<Name>)
+
+// A door has at most one conflict in the list, however many keys would open it.
+pub data Unsafe { conflicts: List<Conflict> }
+
+pub fn is_meant_for(opens: [Place], door: Str) -> Bool { opens.any(place => covers(place, door)) }
+
+pub fn KeySystem.new(take keyway: Keyway) -> KeySystem {
+  KeySystem { keyway, keys: Map(), retired: [], doors: Map() }
+}
+
+// Pins each door's cylinder for the keys that are meant for it.
+pub fn KeySystem.pinned(
+  keyway: Keyway,
+  doors: [Place],
+  take keys: Map<Name, Key>,
+  take retired: List<RetiredKey>,
+) -> KeySystem {
+  claim if succeeds {
+    identical(result.keys, old keys) and result.retired == old retired
+  }
+
+  claim if succeeds {
+    result.keyway == keyway and every door in doors { result.doors.has(door) }
+  }
+
+  var conflicts = bad_bittings(keyway, keys, retired)
+  if not conflicts.is_empty() { fail Unsafe { conflicts } }
+
+  issued = keys.values()
+  var cylinders = Map<Place, Cylinder>()
+  for door in doors {
+    cylinder = cylinder_for(door, issued, keyway.positions())
+    if find_intruder(door, cylinder, keys, retired) is some(intruder) {
+      conflicts.push(:mixture(intruder, door, keys_for(door, keys)))
+    } else {
+      cylinders[door] = cylinder
+    }
+  }
+
+  if not conflicts.is_empty() { fail Unsafe { conflicts } }
+  KeySystem { keyway, keys, retired, doors: cylinders }
+}
+
+fn bad_bittings(keyway: Keyway, keys: Map<Name, Key>, retired: [RetiredKey]) -> List<Conflict> {
+  claim if result.is_empty() {
+    every _, key in keys { keyway.can_cut(key.bitting) }
+  }
+
+  var conflicts = List<Conflict>(), owners = Map<Bitting, Name>()
+  for name, key in keys {
+    if not keyway.can_cut(key.bitting) { conflicts.push(:cannot_be_cut(name, key.bitting)) }
+    if owners.get(key.bitting) is some(owner) { conflicts.push(:same_bitting(owner, name)) }
+    owners[key.bitting] = name
+  }
+
+  // A retired key that was mistyped would turn nothing, and so would seem to be locked out.
+  for key in retired {
+    if key.bitting.size != keyway.positions() { conflicts.push(:wrong_length(key)) }
+  }
+
+  conflicts
+}
+
+fn cylinder_for(door: Str, keys: [Key], positions: Size) -> Cylinder {
+  claim every key in keys {
+    if is_meant_for(key.opens, door) { turns(key.bitting, result) }
+  }
+
+  meant = keys.filter(key => is_meant_for(key.opens, door))
+  pin_for(meant.map(key => key.bitting), positions)
+}
+
+fn find_intruder(
+  door: Str,
+  cylinder: Cylinder,
+  keys: Map<Name, Key>,
+  retired: [RetiredKey],
+) -> KeyId? {
+  claim (result is none)
+    == ((every key in retired { not turns(key.bitting, cylinder) }) and every _, key in keys {
+      is_meant_for(key.opens, door) or not turns(key.bitting, cylinder)
+    })
+
+  for key in retired {
+    if turns(key.bitting, cylinder) { return :retired(key) }
+  }
+
+  for name, key in keys {
+    if turns(key.bitting, cylinder) and not is_meant_for(key.opens, door) { return :issued(name) }
+  }
+
+  none
+}
+
+pub fn keys_for(door: Str, keys: Map<Name, Key>) -> List<Name> {
+  keys.filter_map((name, key) => if is_meant_for(key.opens, door) { name } else { none })
+}
+
+// Returns the doors that a key opens, whoever cut it.
+pub fn KeySystem.doors_opened_by(self, bitting: Bitting) -> List<Place> {
+  @doors.filter_map((door, cylinder) => if turns(bitting, cylinder) { door } else { none })
+}

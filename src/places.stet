@@ -1,0 +1,34 @@
+// The hierarchy. A door's name is a path, such as east/2/201, and each start of that path, such as
+// east or east/2, is a group that holds the door. "*" is the whole building.
+
+// The name of a key.
+pub type Name = Text where is_word(it), "a name has to be one word"
+
+// A door, a group or the whole building.
+pub type Place = Text where is_place(it), "a place has to be *, or a path such as east/2/201"
+
+pub const everywhere = "*"
+
+fn is_word(text: Str) -> Bool {
+  not text.is_empty() and text.chars.all(c => not c.is_space() and not c.is_unsafe_to_print())
+}
+
+fn is_place(text: Str) -> Bool {
+  if text == everywhere { return true }
+  is_word(text) and not text.has('*') and text.split('/').all(part => not part.is_empty())
+}
+
+// Says whether a key for `place` is meant to open `door`.
+pub fn covers(place: Str, door: Str) -> Bool {
+  place == everywhere or place == door or is_inside(door, place)
+}
+
+pub fn is_inside(door: Str, group: Str) -> Bool {
+  door.size > group.size and door[group.size] == '/' and door.starts_with(group)
+}
+
+expect covers(each("*", "east", "east/2", "east/2/201"), "east/2/201")
+expect not covers(each("eas", "east/20", "east/2/20", "east/2/201/a", "2", "west"), "east/2/201")
+
+expect is_place(each("*", "a", "süd/1.OG/#3"))
+expect not is_place(each("", "/a", "a/", "a//b", "a/*", "a b", "a\u{1b}"))
