@@ -27,6 +27,13 @@ pub type KeySystem {
 
 pub type KeyId = issued(Name) | retired(RetiredKey)
 
+pub fn KeyId.name(self) -> Name {
+  match self {
+    :issued(name) => name
+    :retired(key) => key.name
+  }
+}
+
 // Why keys whose bittings are already settled can't be part of one system.
 pub type Conflict =
   | cannot_be_cut(Name, Bitting)

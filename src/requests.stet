@@ -1,0 +1,202 @@
+// The library's entry point: `apply` carries out a request on a key system, or refuses it whole.
+import ./allocator { Search, Stuck, Verdict, allocate }
+import ./chart { Chart, Obstacle, Slot }
+import ./key_system { Conflict, Key, KeyId, KeySystem, RetiredKey, is_meant_for }
+import ./keyway { Bitting }
+import ./places { Name, Place, covers, everywhere, is_inside }
+
+// All of a request's changes are made together, so their order doesn't matter.
+pub data Request {
+  doors: List<Place> = [],
+  keys: List<NewKey> = [],
+  past_keys: List<RetiredKey> = [],  // Keys from before this system, which have to open nothing.
+  grants: List<Grant> = [],
+  retire: List<Name> = [],
+  replace: List<Name> = [],  // Each is retired, and a new key takes its name and doors.
+}
+
+// A key that has been cut already comes with its bitting.
+pub data NewKey { name: Name, opens: List<Place>, bitting: Bitting? = none }
+
+// One more place for a key to open.
+pub data Grant { key: Name, place: Place }
+
+pub type Refusal =
+  | mistake(Mistake)
+  | conflicts(List<Conflict>)  // No choice of new bittings could help.
+  | no_bitting(key: Name, verdict: Verdict, blockers: List<Blocker>)
+
+pub type Mistake =
+  | door_exists(Place)
+  | door_is_group(Place)
+  | key_exists(Name)
+  | unknown_key(Name)
+  | withdrawn_twice(Name)
+  | unknown_place(key: Name, place: Place)
+  | opens_nothing(Name)
+
+// These are the chart's obstacles, by name.
+pub type Blocker = opens(door: Place) | admits(key: KeyId, door: Place) | duplicates(key: KeyId)
+
+pub fn Request.withdraws(self, name: Name) -> Bool { @retire.has(name) or @replace.has(name) }
+
+// Returns the places that a key is to open, if it opens `opens` without the request's grants.
+fn Request.with_grants(self, name: Name, opens: [Place]) -> List<Place> {
+  var all = copy opens
+  for grant in @grants {
+    if grant.key == name { all.push_unique(grant.place) }
+  }
+
+  all
+}
+
+// Returns the system after the request, or fails with a Refusal.
+pub fn apply(system: KeySystem, request: Request, search: Search) -> KeySystem {
+  doors = doors_after(system, request)
+  retired = retired_after(system, request)
+  kept = kept_keys(system, request)
+  var arrivals = arriving_keys(system, request)
+  check_places(doors, kept, arrivals, request.grants)
+
+  // New keys only make cylinders accept more, so they can't mend a conflict between the others.
+  settled = KeySystem.pinned(system.keyway, doors, with_arrivals(kept, arrivals), retired) catch e {
+    fail Refusal.conflicts(e.conflicts)
+  }
+
+  if arrivals.all(key => key.bitting is not none) { return settled }
+  choose_bittings(edit arrivals, settled, doors, search)
+  KeySystem.pinned(system.keyway, doors, with_arrivals(kept, arrivals), retired) catch _ {
+    panic("the search chose an unsafe bitting")
+  }
+}
+
+fn doors_after(system: KeySystem, request: Request) -> List<Place> {
+  doors = system.doors.keys() + request.doors
+  for index in system.doors.size..doors.size {
+    door = doors[index]
+
+    // A key for a door that's also a group would open the whole group.
+    if door == everywhere { fail Refusal.mistake(:door_is_group(door)) }
+    for other in doors[..index] {
+      if other == door { fail Refusal.mistake(:door_exists(door)) }
+      if is_inside(other, door) { fail Refusal.mistake(:door_is_group(door)) }
+      if is_inside(door, other) { fail Refusal.mistake(:door_is_group(other)) }
+    }
+  }
+
+  doors
+}
+
+fn retired_after(system: KeySystem, request: Request) -> List<RetiredKey> {
+  var retired = system.retired + request.past_keys, seen = Set<Name>()
+  for name in request.retire + request.replace {
+    key = system.keys.get(name) else fail Refusal.mistake(:unknown_key(name))
+    if seen.has(name) { fail Refusal.mistake(:withdrawn_twice(name)) }
+    seen.add(name)
+    retired.push(RetiredKey { name, bitting: key.bitting })
+  }
+
+  retired
+}
+
+fn kept_keys(system: KeySystem, request: Request) -> Map<Name, Key> {
+  var kept = Map<Name, Key>()
+  for name, key in system.keys {
+    if request.withdraws(name) { continue }
+    kept[name] = Key { opens: request.with_grants(name, key.opens), bitting: key.bitting }
+  }
+
+  kept
+}
+
+// Returns the replacements and the new keys.
+fn arriving_keys(system: KeySystem, request: Request) -> List<NewKey> {
+  replacements = request.replace.map(name => NewKey { name, opens: system.keys[name].opens })
+  (replacements + request.keys).map(key => NewKey {
+    ..key,
+    opens: request.with_grants(key.name, key.opens),
+  })
+}
+
+// A mistyped name would otherwise leave someone without a door, and nobody would be told.
+fn check_places(doors: [Place], kept: Map<Name, Key>, arrivals: [NewKey], grants: [Grant]) {
+  var names = Set.of(kept.keys())
+  for key in arrivals {
+    if names.has(key.name) { fail Refusal.mistake(:key_exists(key.name)) }
+    if key.opens.is_empty() { fail Refusal.mistake(:opens_nothing(key.name)) }
+    for place in key.opens { check_place(doors, key.name, place) }
+    names.add(key.name)
+  }
+
+  for grant in grants {
+    if not names.has(grant.key) { fail Refusal.mistake(:unknown_key(grant.key)) }
+    check_place(doors, grant.key, grant.place)
+  }
+}
+
+fn check_place(doors: [Place], key: Name, place: Place) {
+  if not doors.any(door => covers(place, door)) { fail Refusal.mistake(:unknown_place(key, place)) }
+}
+
+// Adds the arrivals that have bittings.
+fn with_arrivals(kept: Map<Name, Key>, arrivals: [NewKey]) -> Map<Name, Key> {
+  var keys = kept
+  for key in arrivals {
+    if key.bitting is some(bitting) { keys[key.name] = Key { opens: key.opens, bitting } }
+  }
+
+  keys
+}
+
+fn choose_bittings(
+  edit arrivals: List<NewKey>,
+  settled: KeySystem,
+  doors: [Place],
+  search: Search,
+) {
+  var slots = List<Slot>(), ids = List<KeyId>()
+  for key in settled.retired {
+    slots.push(Slot { doors: [], bitting: key.bitting })
+    ids.push(:retired(key))
+  }
+
+  for name, key in settled.keys {
+    slots.push(Slot { doors: doors_of(key.opens, doors), bitting: key.bitting })
+    ids.push(:issued(name))
+  }
+
+  var next = slots.size
+  for key in arrivals {
+    if key.bitting is not none { continue }
+    slots.push(Slot { doors: doors_of(key.opens, doors), bitting: none })
+    ids.push(:issued(key.name))
+  }
+
+  done = allocate(Chart(settled.keyway, doors.size, slots), search) catch stuck {
+    blockers = stuck.obstacles.map(obstacle => blocker(obstacle, ids, doors))
+    fail Refusal.no_bitting(ids[stuck.key].name(), stuck.verdict, blockers)
+  }
+
+  for edit key in arrivals {
+    if key.bitting is not none { continue }
+    key.bitting = done.slots[next].bitting else panic("the search left a key out")
+    next += 1
+  }
+}
+
+fn doors_of(opens: [Place], doors: [Place]) -> List<Size> {
+  var numbers = List<Size>()
+  for number, door in doors {
+    if is_meant_for(opens, door) { numbers.push(number) }
+  }
+
+  numbers
+}
+
+fn blocker(obstacle: Obstacle, ids: [KeyId], doors: [Place]) -> Blocker {
+  match obstacle {
+    :opens(door) => :opens(doors[door])
+    :admits(key, door) => :admits(ids[key], doors[door])
+    :duplicates(key) => :duplicates(ids[key])
+  }
+}
