@@ -3,8 +3,12 @@
 import ./keyway { Bitting, Keyway }
 import ./zones { DepthSet, Zones, any_depth, holds, only }
 
-// A key's doors are in rising order. A retired key has none.
-pub data Slot { doors: List<Size>, bitting: Bitting? }
+pub data Slot {
+  doors: List<Size>,  // In rising order. A retired key has none.
+  bitting: Bitting?,
+  groups: Size = 0,  // How many whole groups it opens. Their later doors will be its doors too.
+  former: Bitting? = none,  // The bitting of the key that it replaces.
+}
 
 pub type Chart {
   pub readonly keyway: Keyway,

@@ -27,6 +27,21 @@ pub fn is_inside(door: Str, group: Str) -> Bool {
   door.size > group.size and door[group.size] == '/' and door.starts_with(group)
 }
 
+// Returns every group that holds one of these doors.
+pub fn groups_of(doors: [Place]) -> List<Text> {
+  var groups = Set<Text>()
+  groups.add(everywhere)
+  for door in doors {
+    for at, byte in door.bytes {
+      if byte == '/' { groups.add(door[..at]) }
+    }
+  }
+
+  groups.keys()
+}
+
+expect groups_of(["a/1/x", "a/2", "b"]) == ["*", "a", "a/1"]
+
 expect covers(each("*", "east", "east/2", "east/2/201"), "east/2/201")
 expect not covers(each("eas", "east/20", "east/2/20", "east/2/201/a", "2", "west"), "east/2/201")
 

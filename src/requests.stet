@@ -3,7 +3,7 @@ import ./allocator { Search, Stuck, Verdict, allocate }
 import ./chart { Chart, Obstacle, Slot }
 import ./key_system { Conflict, Key, KeyId, KeySystem, RetiredKey, is_meant_for }
 import ./keyway { Bitting }
-import ./places { Name, Place, covers, everywhere, is_inside }
+import ./places { Name, Place, covers, everywhere, groups_of, is_inside }
 
 // All of a request's changes are made together, so their order doesn't matter.
 pub data Request {
@@ -154,6 +154,7 @@ fn choose_bittings(
   doors: [Place],
   search: Search,
 ) {
+  groups = groups_of(doors)
   var slots = List<Slot>(), ids = List<KeyId>()
   for key in settled.retired {
     slots.push(Slot { doors: [], bitting: key.bitting })
@@ -161,14 +162,15 @@ fn choose_bittings(
   }
 
   for name, key in settled.keys {
-    slots.push(Slot { doors: doors_of(key.opens, doors), bitting: key.bitting })
+    slots.push(Slot { ..slot_for(key.opens, doors, groups), bitting: key.bitting })
     ids.push(:issued(name))
   }
 
   var next = slots.size
   for key in arrivals {
     if key.bitting is not none { continue }
-    slots.push(Slot { doors: doors_of(key.opens, doors), bitting: none })
+    former = settled.retired.last_where(past => past.name == key.name)?.bitting
+    slots.push(Slot { ..slot_for(key.opens, doors, groups), former })
     ids.push(:issued(key.name))
   }
 
@@ -184,13 +186,13 @@ fn choose_bittings(
   }
 }
 
-fn doors_of(opens: [Place], doors: [Place]) -> List<Size> {
+fn slot_for(opens: [Place], doors: [Place], groups: [Text]) -> Slot {
   var numbers = List<Size>()
   for number, door in doors {
     if is_meant_for(opens, door) { numbers.push(number) }
   }
 
-  numbers
+  Slot { doors: numbers, bitting: none, groups: groups.count(group => is_meant_for(opens, group)) }
 }
 
 fn blocker(obstacle: Obstacle, ids: [KeyId], doors: [Place]) -> Blocker {
