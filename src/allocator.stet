@@ -1,7 +1,10 @@
-// Chooses bittings for the keys in a chart that have none.
+// Chooses bittings for the keys in a chart that have none. It follows each of a few layouts, which
+// is quick, and if none of them works out, it tries every combination.
 import random
-import ./chart { Chart, Obstacle }
+import ./chart { Chart, Forbidden, Obstacle }
+import ./family { Family }
 import ./keyway { Bitting }
+import ./layout { Advice, Layout, layouts }
 import ./zones { Pattern, only }
 
 pub const default_effort = 100
@@ -25,30 +28,28 @@ pub data Stuck { verdict: Verdict, key: Size, obstacles: List<Obstacle> }
 // Returns the chart with every bitting filled in, or fails with Stuck.
 pub fn allocate(take chart: Chart, search: Search) -> Chart {
   anything = shuffled_depths(chart, search.seed)
-  waiting = keys_without_bittings(chart)
+  family = Family(chart)
+  waiting = family.ranked.filter(key => chart.slots[key].bitting is none)
   for key in waiting {
     if next_choice(chart, key, anything, tried: []) is :blocked(obstacles) {
       fail Stuck { verdict: :none_for_key, key, obstacles }
     }
   }
 
-  try_every_combination(chart, waiting, anything, search.effort)
+  var furthest: DeadEnd? = none
+  for layout in layouts(chart.keyway, family) {
+    var attempt = chart
+    dead_end = follow(layout, edit attempt, family, waiting, anything) else return attempt
+    furthest = further(furthest, dead_end)
+  }
+
+  try_every_combination(chart, waiting, anything, search.effort, furthest)
 }
 
 fn shuffled_depths(chart: Chart, seed: Int) -> Pattern {
   var rng = random.new(seed), choices = chart.keyway.depths
   for edit depths in choices { rng.shuffle(edit depths) }
   Pattern { choices }
-}
-
-// Masters come first, since they're the hardest to fit in later.
-fn keys_without_bittings(chart: Chart) -> List<Size> {
-  var keys = List<Size>()
-  for key, slot in chart.slots {
-    if slot.bitting is none { keys.push(key) }
-  }
-
-  keys.sorted_by(key => -chart.slots[key].doors.size)
 }
 
 type Choice = safe(Bitting) | blocked(List<Obstacle>)
@@ -62,17 +63,60 @@ fn next_choice(chart: Chart, key: Size, anything: Pattern, tried: [Bitting]) -> 
   }
 }
 
+// For each pattern, it drops its wishes one at a time: first that every key can be retired alone,
+// and then that blocks are kept apart. It never drops what's forbidden.
+fn best_choice(chart: Chart, key: Size, advice: Advice) -> Choice {
+  Forbidden { zones, obstacles } = chart.forbidden_for(key)
+  var avoided = zones, blamed = List<Size>()
+  for zone in advice.reserved { avoided.add(zone) }
+  with_reserved = avoided.count()
+  chart.add_entangling(key, edit avoided)
+  for pattern in advice.patterns {
+    for count in [avoided.count(), with_reserved, obstacles.size] {
+      match avoided.search(chart.keyway, pattern, count) {
+        :found(bitting) => return :safe(bitting)
+        :covered(covering) => blamed = covering
+      }
+    }
+  }
+
+  :blocked(blamed.map(zone => obstacles[zone]))
+}
+
 // The point at which a search had given the most keys their bittings.
 data DeadEnd { placed: Size, obstacles: List<Obstacle> }
+
+fn further(earlier: DeadEnd?, later: DeadEnd) -> DeadEnd {
+  if earlier is some(dead_end) and dead_end.placed >= later.placed { dead_end } else { later }
+}
+
+// Gives each key in turn its best safe bitting, and never takes one back.
+fn follow(
+  layout: Layout,
+  edit chart: Chart,
+  family: Family,
+  waiting: [Size],
+  anything: Pattern,
+) -> DeadEnd? {
+  for placed, key in waiting {
+    match best_choice(chart, key, layout.advise(chart, family, key, anything)) {
+      :safe(bitting) => chart.set(key, bitting)
+      :blocked(obstacles) => return DeadEnd { placed, obstacles }
+    }
+  }
+
+  none
+}
 
 fn try_every_combination(
   take chart: Chart,
   waiting: [Size],
   anything: Pattern,
   effort: Size,
+  earlier: DeadEnd?,
 ) -> Chart {
   var tried = List.filled(waiting.size, List<Bitting>())
-  var placed = 0, comparisons = 0, furthest: DeadEnd? = none
+  var placed = 0, comparisons = 0, furthest = earlier
   while placed < waiting.size {
     key = waiting[placed]
     comparisons += chart.comparisons_for(key) + tried[placed].size
@@ -83,12 +127,7 @@ fn try_every_combination(
         placed += 1
       }
       :blocked(obstacles) => {
-        dead_end = if furthest is some(earlier) and earlier.placed >= placed {
-          earlier
-        } else {
-          DeadEnd { placed, obstacles }
-        }
-
+        dead_end = further(furthest, DeadEnd { placed, obstacles })
         if placed == 0 { fail dead_end.stuck(:none_for_request, waiting) }
         if comparisons / 1_000_000 >= effort { fail dead_end.stuck(:gave_up, waiting) }
         furthest = dead_end

@@ -99,6 +99,30 @@ pub fn Chart.forbidden_for(self, key: Size) -> Forbidden {
   forbidden
 }
 
+// Adds the bittings with which one of the keys to this key's doors would become a mixture of the
+// others. That's safe, but such a key could never be retired alone.
+pub fn Chart.add_entangling(self, key: Size, edit zones: Zones) {
+  for door in @slots[key].doors {
+    zones.add(@cylinder(door))
+    bittings = @keys_of_door[door].filter_map(other => @slots[other].bitting)
+    var seen = List.filled(@keyway.positions(), u64(0)), shared = copy seen
+    for bitting in bittings {
+      for at, cut in bitting {
+        shared[at] |= seen[at] & only(cut)
+        seen[at] |= only(cut)
+      }
+    }
+
+    for bitting in bittings {
+      own_cuts = List.filled_by(bitting.size, at => {
+        if holds(shared[at], bitting[at]) { any_depth } else { only(bitting[at]) }
+      })
+
+      if own_cuts.any(set => set != any_depth) { zones.add(own_cuts) }
+    }
+  }
+}
+
 // A rough measure of the work of choosing one bitting for a key.
 pub fn Chart.comparisons_for(self, key: Size) -> Int {
   (@keys_of_door.size + @slots.size * @slots[key].doors.size) * @keyway.positions()

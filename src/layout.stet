@@ -1,0 +1,199 @@
+// Says which bittings to try first for a key, so that a building has room for many keys. Nothing
+// here bears on safety, since every choice still has to be outside the chart's forbidden zones.
+//
+// It follows a locksmith's total position progression. A door's own key differs from the top master
+// at every position, so no two such keys can open each other's doors. Each master has a *block*:
+// some leading cuts that the keys below it share. After those, it has the top master's cuts.
+//
+//     top master      0 0 0 0 0 0
+//     floor master    1 1 9 0 0 0     Its block is 1 1, and its marker is 9.
+//     door keys       1 1 1 1 1 1
+//                     1 1 1 1 1 2
+//
+// A *marker* is a cut of the master's that the keys below it avoid. Without one, the master would
+// be a mixture of the top and a door's key, and losing it would mean replacing all the keys below
+// it.
+import ./chart { Chart }
+import ./family { Family, rank }
+import ./keyway { Bitting, Depth, Keyway }
+import ./zones { DepthSet, Pattern, Zones, any_depth, holds, only }
+
+const max_room = 1024.0
+
+pub data Layout {
+  has_markers: Bool,
+  free_positions: List<Size>,  // For each master, how many positions are left after its block.
+}
+
+// Returns the layouts to try, from the one that's kindest to later changes to the densest.
+pub fn layouts(keyway: Keyway, family: Family) -> List<Layout> {
+  var room = max_room
+  while room > 1.0 and not size_blocks(keyway, family, room, has_markers: true).fits { room /= 2.0 }
+
+  var all = List<Layout>()
+  all.push_unique(size_blocks(keyway, family, room, has_markers: true).layout)
+  all.push_unique(size_blocks(keyway, family, 1.0, has_markers: true).layout)
+  all.push_unique(size_blocks(keyway, family, 1.0, has_markers: false).layout)
+  all
+}
+
+data Sizing { layout: Layout, fits: Bool }
+
+// Gives each master the smallest block that holds `room` times what's below it.
+fn size_blocks(keyway: Keyway, family: Family, room: F64, has_markers: Bool) -> Sizing {
+  var free_positions = List.filled(family.members.size, Size(0))
+  var sizes = List.filled(family.members.size, 1.0), fits = true
+  for key in reverse family.ranked {
+    member = family.members[key]
+    if not member.is_master { continue }
+    need = room * max(member.children.sum(child => sizes[child]), 1.0)
+    var capacity = 0.0
+    for at in reverse 0..keyway.positions() {
+      sizes[key] *= breadth(keyway, at)
+      free_positions[key] += 1
+      others = F64(keyway.depths[at].size - 1)
+      is_marked = has_markers and member.parent is not none and others > 0.0
+      capacity = if is_marked { sizes[key] * (others - 1.0) / others } else { sizes[key] }
+      is_above_children = member.children.all(child => free_positions[child] < free_positions[key])
+      if capacity >= need and is_above_children { break }
+    }
+
+    if capacity < need { fits = false }
+  }
+
+  Sizing { layout: Layout { has_markers, free_positions }, fits }
+}
+
+// Estimates how many depths a door's key can choose from at one position.
+fn breadth(keyway: Keyway, at: Size) -> F64 {
+  depths = keyway.depths[at]
+  if at == 0 { return F64(depths.size - 1) }
+  before = keyway.depths[at - 1]
+  steps = before.sum(from => depths.count(to => keyway.allows_step(from, to)))
+  F64(depths.size - 1) * F64(steps) / F64(before.size * depths.size)
+}
+
+// The patterns to try in turn, and the zones that should be kept for other masters' keys.
+pub data Advice { patterns: List<Pattern>, reserved: List<List<DepthSet>> = [] }
+
+// The key's seniors have to have their bittings. The last pattern has all that `anything` does.
+pub fn Layout.advise(self, chart: Chart, family: Family, key: Size, anything: Pattern) -> Advice {
+  member = family.members[key]
+  parent = member.parent else return Advice { patterns: [among_existing(chart, key, anything)] }
+  if has_company(chart, key) {
+    return Advice { patterns: [among_existing(chart, key, anything)] }
+  }
+
+  top = bitting_of(chart, family.ranked[0])
+  inherited = @block_of(chart, family, parent)
+  var open = List<Size>()
+  for at, set in inherited {
+    if set == any_depth { open.push(at) }
+  }
+
+  // Without a marker, a master needs a position of its own to tell it from its parent.
+  most = if @has_markers or open.is_empty() { open.size } else { open.size - 1 }
+  free = open.last_items(min(@free_positions[key], most))
+  var strict = anything, loose = anything
+  for at in 0..top.size {
+    taken = member.seniors.map(senior => bitting_of(chart, senior)[at])
+    is_marker = @has_markers and free.first() == at
+    if inherited[at] != any_depth {
+      strict.choices[at].retain(depth => holds(inherited[at], depth))
+    } else if free.has(at) and not is_marker {
+      strict.choices[at] = [top[at]]
+    } else {
+      strict.choices[at].retain(depth => not taken.has(depth))
+    }
+
+    // Near misses of a full block would each spoil many bittings, so an overflow starts far away.
+    loose.choices[at].sort_by(depth => taken.has(depth))
+  }
+
+  Advice { patterns: [strict, loose], reserved: @reserved(chart, family, key, free) }
+}
+
+// Says whether a master has to fit in with keys that are already below it or beside it.
+fn has_company(chart: Chart, key: Size) -> Bool {
+  slot = chart.slots[key]
+  if slot.doors.size == 1 and slot.groups == 0 { return false }
+  slot.doors.any(door => chart.keys_of_door[door].any(other => {
+    theirs = chart.slots[other]
+    theirs.bitting is not none
+      and (rank(chart, other) < rank(chart, key)
+        or theirs.doors == slot.doors and theirs.groups == slot.groups)
+  }))
+}
+
+// Prefers cuts that bring the fewest new mixtures: those of the key that it stands in for, then
+// those that all its doors accept already, and then those that few keys have.
+fn among_existing(chart: Chart, key: Size, anything: Pattern) -> Pattern {
+  slot = chart.slots[key]
+  twin = chart.slots.first_where(other => other.bitting is not none and other.doors == slot.doors)
+  model = copy (slot.former else twin?.bitting)
+  var pattern = anything
+  for at, edit depths in pattern.choices {
+    depths.sort_by(
+      depth => (
+        not (model is some(cuts) and cuts[at] == depth),
+        not slot.doors.all(door => holds(chart.cylinder(door)[at], depth)),
+        chart.slots.count(other => other.bitting is some(cuts) and cuts[at] == depth),
+      )
+    )
+  }
+
+  pattern
+}
+
+// Works out a master's block from the bittings, so that it also suits keys that were cut elsewhere.
+fn Layout.block_of(self, chart: Chart, family: Family, master: Size) -> List<DepthSet> {
+  top = bitting_of(chart, family.ranked[0])
+  own = bitting_of(chart, master)
+  children = family.members[master].children
+  placed = children.count(child => chart.slots[child].bitting is not none)
+  var block = List.filled(own.size, any_depth)
+  for at, cut in own {
+    if cut == top[at] { continue }
+    sharing = children.count(child => chart.slots[child].bitting is some(cuts) and cuts[at] == cut)
+    if placed == 0 or sharing * 2 > placed { block[at] = only(cut) }
+  }
+
+  if placed == 0
+      and @has_markers
+      and block.find_last_where(set => set != any_depth) is some(marker) {
+    block[marker] = any_depth
+  }
+
+  block
+}
+
+// A key should stay out of other masters' blocks, and a master's own block should start empty.
+fn Layout.reserved(
+  self,
+  chart: Chart,
+  family: Family,
+  key: Size,
+  free: [Size],
+) -> List<List<DepthSet>> {
+  member = family.members[key]
+  var zones = List<List<DepthSet>>()
+  for other, slot in chart.slots {
+    bitting = slot.bitting else continue
+    if member.seniors.has(other) { continue }
+    if family.members[other].is_master { zones.push(@block_of(chart, family, other)) }
+    if member.is_master {
+      zones.push(List.filled_by(bitting.size, at => if free.has(at) {
+        any_depth
+      } else {
+        only(bitting[at])
+      }))
+    }
+  }
+
+  zones.retain(zone => zone.any(set => set != any_depth))
+  zones
+}
+
+fn bitting_of(chart: Chart, key: Size) -> read Bitting {
+  chart.slots[key].bitting else panic("masters get their bittings first")
+}

@@ -1,0 +1,83 @@
+// These plan whole buildings with no effort for backtracking, so the layouts alone have to succeed.
+import ./allocator { Search }
+import ./key_system { KeySystem }
+import ./places { Name, Place }
+import ./requests { NewKey, Request }
+
+fn empty(positions: Size, depths: Size, max_step: Size) -> KeySystem {
+  KeySystem(Keyway {
+    depths: List.filled(positions, List.filled_by(depths, at => Depth(at))),
+    max_step,
+  })
+}
+
+fn key_for(place: Place) -> NewKey { NewKey { name: place, opens: [place] } }
+
+// A key for every door and every group. [2, 5] is two groups of five doors.
+fn building(shape: [Size]) -> Request {
+  var level: List<Text> = [""], keys = [key_for("*")].map(key => key)
+  for count in shape {
+    level = level.flat_map(above => List.filled_by(count, n => "{above}/{n}".trim_prefix("/") + ""))
+    for place in level { keys.push(key_for(place)) }
+  }
+
+  Request { doors: level.map(door => Place(door)), keys }
+}
+
+fn plan(system: KeySystem, request: Request, seed: Int) -> KeySystem {
+  requests.apply(system, request, Search { seed, effort: 0 })
+}
+
+test "it holds as many keys as total position progression does" {
+  // With five depths, four are left for the doors' keys at each of the four positions.
+  shape: List<Size> = each([256], [4, 64], [16, 16], [4, 4, 16], [4, 4, 4, 4])
+  expect plan(empty(4, 5, 4), building(shape), seed: each(0..2)).doors.size == 256
+}
+
+test "it fills most of the space that a limit on steps leaves" {
+  expect plan(empty(4, 6, 3), building([8, 20]), seed: each(0..10)).doors.size == 160
+}
+
+test "with room to spare, any one key can be replaced, again and again" {
+  seed = each(0..5)
+  name: Name = each("*", "1", "1/2", "1/2/3")
+  var system = plan(empty(6, 10, 7), building([2, 3, 6]), seed)
+  for _ in 0..3 { system = plan(system, Request { replace: [name] }, seed) }
+  expect system.retired.size == 3
+}
+
+test "a building grows to many times its first size, a door at a time" {
+  seed = each(0..3)
+  var system = plan(empty(5, 6, 4), building([2, 2]), seed)
+  for floor in 0..6 {
+    for room in 0..20 {
+      door: Place = "{floor}/new{room}"
+      var keys: List<NewKey> = [key_for(door)]
+      if floor >= 2 and room == 0 { keys.push(key_for("{floor}")) }
+      system = plan(system, Request { doors: [door], keys }, seed + room)
+    }
+  }
+
+  expect system.doors.size == 124
+}
+
+test "keys may cross the hierarchy, share an entrance or have the same doors" {
+  var request = building([4, 12])
+  request.doors.push("entrance")
+  for edit key in request.keys[1..] { key.opens.push("entrance") }
+  request.keys.push(NewKey { name: "cleaner", opens: ["0/0", "1/0", "2/0", "3/0", "entrance"] })
+  request.keys.push(NewKey { name: "owner", opens: ["*"] })
+  request.keys.push(NewKey { name: "deputy", opens: ["2", "entrance"] })
+  request.keys.push(NewKey { name: "roommate", opens: ["3/3", "entrance"] })
+  expect plan(empty(6, 10, 7), request, seed: each(0..10)).keys.size == 57
+}
+
+test "floors of very different sizes share the space" {
+  var request = building([20, 3])
+  for room in 0..400 {
+    request.doors.push("0/big{room}")
+    request.keys.push(key_for("0/big{room}"))
+  }
+
+  expect plan(empty(6, 5, 4), request, seed: each(0..2)).doors.size == 460
+}
