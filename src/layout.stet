@@ -13,15 +13,19 @@
 // A *marker* is a cut of the master's that the keys below it avoid. Without one, the master would
 // be a mixture of the top and a door's key, and losing it would mean replacing all the keys below
 // it.
+//
+// When that can't hold enough keys, the rotating constant method may. There each door's key keeps
+// the same number of the top's cuts, its *constants*, at any positions.
 import ./chart { Chart }
 import ./family { Family, rank }
 import ./keyway { Bitting, Depth, Keyway }
-import ./zones { DepthSet, Pattern, Zones, any_depth, holds, only }
+import ./zones { DepthSet, Overlap, Pattern, any_depth, holds, only }
 
 const max_room = 1024.0
 
 pub data Layout {
   has_markers: Bool,
+  constants: Size,
   free_positions: List<Size>,  // For each master, how many positions are left after its block.
 }
 
@@ -34,26 +38,44 @@ pub fn layouts(keyway: Keyway, family: Family) -> List<Layout> {
   all.push_unique(size_blocks(keyway, family, room, has_markers: true).layout)
   all.push_unique(size_blocks(keyway, family, 1.0, has_markers: true).layout)
   all.push_unique(size_blocks(keyway, family, 1.0, has_markers: false).layout)
+  for constants in 1..=keyway.positions() / 2 {
+    rotating = size_blocks(keyway, family, 1.0, has_markers: false, constants)
+    if rotating.fits { all.push(rotating.layout) }
+  }
+
   all
 }
 
 data Sizing { layout: Layout, fits: Bool }
 
 // Gives each master the smallest block that holds `room` times what's below it.
-fn size_blocks(keyway: Keyway, family: Family, room: F64, has_markers: Bool) -> Sizing {
+fn size_blocks(
+  keyway: Keyway,
+  family: Family,
+  room: F64,
+  has_markers: Bool,
+  constants: Size = 0,
+) -> Sizing {
   var free_positions = List.filled(family.members.size, Size(0))
   var sizes = List.filled(family.members.size, 1.0), fits = true
   for key in reverse family.ranked {
     member = family.members[key]
     if not member.is_master { continue }
     need = room * max(member.children.sum(child => sizes[child]), 1.0)
+    is_lowest = member.children.all(child => not family.members[child].is_master)
     var capacity = 0.0
     for at in reverse 0..keyway.positions() {
       sizes[key] *= breadth(keyway, at)
       free_positions[key] += 1
+      capacity = sizes[key]
       others = F64(keyway.depths[at].size - 1)
-      is_marked = has_markers and member.parent is not none and others > 0.0
-      capacity = if is_marked { sizes[key] * (others - 1.0) / others } else { sizes[key] }
+      if others > 0.0 {
+        if has_markers and member.parent is not none { capacity *= (others - 1.0) / others }
+        if is_lowest {
+          capacity *= gain_from_rotating(constants, free_positions[key], others)
+        }
+      }
+
       is_above_children = member.children.all(child => free_positions[child] < free_positions[key])
       if capacity >= need and is_above_children { break }
     }
@@ -61,7 +83,15 @@ fn size_blocks(keyway: Keyway, family: Family, room: F64, has_markers: Bool) -> 
     if capacity < need { fits = false }
   }
 
-  Sizing { layout: Layout { has_markers, free_positions }, fits }
+  Sizing { layout: Layout { has_markers, constants, free_positions }, fits }
+}
+
+// There are several ways to place the constants, but each takes away a choice among `others`
+// depths.
+fn gain_from_rotating(constants: Size, positions: Size, others: F64) -> F64 {
+  var gain = 1.0
+  for n in 0..constants { gain *= F64(positions - n) / F64(n + 1) / others }
+  gain
 }
 
 // Estimates how many depths a door's key can choose from at one position.
@@ -95,6 +125,8 @@ pub fn Layout.advise(self, chart: Chart, family: Family, key: Size, anything: Pa
   most = if @has_markers or open.is_empty() { open.size } else { open.size - 1 }
   free = open.last_items(min(@free_positions[key], most))
   var strict = anything, loose = anything
+  is_rotating = @constants > 0 and not member.is_master
+  if is_rotating { strict.overlap = Overlap { other: top, count: @constants } }
   for at in 0..top.size {
     taken = member.seniors.map(senior => bitting_of(chart, senior)[at])
     is_marker = @has_markers and free.first() == at
@@ -103,7 +135,7 @@ pub fn Layout.advise(self, chart: Chart, family: Family, key: Size, anything: Pa
     } else if free.has(at) and not is_marker {
       strict.choices[at] = [top[at]]
     } else {
-      strict.choices[at].retain(depth => not taken.has(depth))
+      strict.choices[at].retain(depth => not taken.has(depth) or (is_rotating and depth == top[at]))
     }
 
     // Near misses of a full block would each spoil many bittings, so an overflow starts far away.

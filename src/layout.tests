@@ -34,6 +34,12 @@ test "it holds as many keys as total position progression does" {
   expect plan(empty(4, 5, 4), building(shape), seed: each(0..2)).doors.size == 256
 }
 
+test "it rotates constants when that holds more keys" {
+  expect plan(empty(5, 3, 2), building([80]), seed: 1).doors.size == 80  // 32 without them
+  expect plan(empty(8, 2, 1), building([70]), seed: 1).doors.size == 70  // 1 without them
+  expect plan(empty(5, 3, 2), building([2, 32]), seed: 1).doors.size == 64
+}
+
 test "it fills most of the space that a limit on steps leaves" {
   expect plan(empty(4, 6, 3), building([8, 20]), seed: each(0..10)).doors.size == 160
 }

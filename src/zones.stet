@@ -43,7 +43,10 @@ pub fn Zones.includes(self, zone: [DepthSet], first: Size) -> Bool {
 fn Zones.set(self, index: Size, at: Size) -> DepthSet { @sets[index * @positions + at] }
 
 // The depths that a search may use at each position, with the best first.
-pub data Pattern { choices: List<List<Depth>> }
+pub data Pattern { choices: List<List<Depth>>, overlap: Overlap? = none }
+
+// Asks for a bitting that has exactly `count` of another's cuts.
+pub data Overlap { other: Bitting, count: Size }
 
 // `covered` lists zones that between them hold every bitting that the search could have returned.
 pub type Outcome = found(Bitting) | covered(List<Size>)
@@ -74,7 +77,7 @@ type Walk {
 }
 
 // All that decides whether the cuts so far can be completed.
-type Situation { at: Size, previous: Depth?, matching: List<Size> }
+type Situation { at: Size, previous: Depth?, shared: Size, matching: List<Size> }
 
 // Adds the remaining cuts, or returns false. `matching` is the zones that match the cuts so far.
 fn Walk.complete(
@@ -90,8 +93,17 @@ fn Walk.complete(
     return false
   }
 
+  var shared = 0
+  if pattern.overlap is some(overlap) {
+    for position, cut in @cuts {
+      if cut == overlap.other[position] { shared += 1 }
+    }
+
+    if not (shared <= overlap.count <= shared + zones.positions - at) { return false }
+  }
+
   if at == zones.positions { return true }
-  situation = Situation { at, previous: @cuts.last(), matching }
+  situation = Situation { at, previous: @cuts.last(), shared, matching }
   if @dead_ends.has(situation) { return false }
 
   for depth in pattern.choices[at] {

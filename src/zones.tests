@@ -43,3 +43,12 @@ test "a zone is included only by one that's as wide everywhere" {
   expect zones.includes([only(1), only(63)], 0)
   expect not zones.includes([any_depth, only(63)], 0) and not zones.includes([only(1), only(2)], 1)
 }
+
+test "an overlap asks for exactly that many of another bitting's cuts" {
+  keyway = Keyway { depths: List.filled(3, [0, 1]), max_step: 1 }
+  pattern = Pattern { choices: keyway.depths, overlap: Overlap { other: [0, 0, 0], count: 1 } }
+  var zones = Zones(3)
+  zones.add([only(0), any_depth, any_depth])
+  expect zones.search(keyway, pattern, 0) == :found([0, 1, 1])
+  expect zones.search(keyway, pattern, 1) == :found([1, 0, 1])
+}
