@@ -9,8 +9,11 @@ pub type Place = Text where is_place(it), "a place has to be *, or a path such a
 
 pub const everywhere = "*"
 
+// In a request, a word that starts with # begins a comment.
 fn is_word(text: Str) -> Bool {
-  not text.is_empty() and text.chars.all(c => not c.is_space() and not c.is_unsafe_to_print())
+  not text.is_empty()
+    and not text.starts_with("#")
+    and text.chars.all(c => not c.is_space() and not c.is_unsafe_to_print())
 }
 
 fn is_place(text: Str) -> Bool {
@@ -46,4 +49,4 @@ expect covers(each("*", "east", "east/2", "east/2/201"), "east/2/201")
 expect not covers(each("eas", "east/20", "east/2/20", "east/2/201/a", "2", "west"), "east/2/201")
 
 expect is_place(each("*", "a", "süd/1.OG/#3"))
-expect not is_place(each("", "/a", "a/", "a//b", "a/*", "a b", "a\u{1b}"))
+expect not is_place(each("", "/a", "a/", "a//b", "a/*", "a b", "#3", "a\u{1b}"))
