@@ -1,0 +1,103 @@
+// Puts a refusal in a locksmith's words.
+import ./key_system { Conflict, KeyId }
+import ./keyway { bitting_text }
+import ./requests { Blocker, Mistake, Refusal }
+
+// A large building can have thousands of reasons. The Refusal itself has them all.
+const max_listed = 6
+
+pub fn explain(refusal: Refusal) -> Text {
+  match refusal {
+    :mistake(mistake) => mistake_text(mistake)
+    :conflicts(conflicts) => {
+      has_mixture = conflicts.any(conflict => conflict is :mixture(_, _, _))
+      advice = if has_mixture {
+        "\nReplace some of those doors' keys in the same request."
+      } else {
+        ""
+      }
+
+      "keys that are already cut are in the way:{conflicts_text(conflicts)}{advice}"
+    }
+    :no_bitting(key, _, []) => "no key can be cut with these depths and this limit, so {key} can't"
+    :no_bitting(key, :none_for_key, blockers) => {
+      "no safe bitting remains for {key}. With each one that can be cut:" + blockers_text(blockers)
+    }
+    :no_bitting(key, :none_for_request, blockers) => {
+      "no safe set of bittings remains for these keys together. " + furthest_text(key, blockers)
+    }
+    :no_bitting(key, :gave_up, blockers) => {
+      "the search gave up, though a safe set of bittings may exist. " + furthest_text(key, blockers)
+    }
+  }
+}
+
+fn mistake_text(mistake: Mistake) -> Text {
+  match mistake {
+    :door_exists(door) => "there's already a door named {door}"
+    :door_is_group(door) => "{door} can't be both a door and a group of doors"
+    :key_exists(key) => "there's already a key named {key}"
+    :unknown_key(key) => "no key in use is named {key}"
+    :withdrawn_twice(key) => "{key} is retired or replaced twice"
+    :unknown_place(key, place) => "{key} is to open {place}, but there's no door there"
+    :opens_nothing(key) => "{key} has to open at least one door"
+  }
+}
+
+fn conflict_text(conflict: Conflict) -> Text {
+  match conflict {
+    :cannot_be_cut(key, bitting) => {
+      "{key} ({bitting_text(bitting)}) doesn't fit the positions, the depths or the limit on steps"
+    }
+    :wrong_length(key) => "{key_text(:retired(key))} has the wrong number of cuts"
+    :same_bitting(first, second) => "{first} and {second} have the same bitting"
+    :mixture(intruder, door, keys) => {
+      "{key_text(intruder)} would open {door}, where each of its cuts matches {alternatives(keys)}"
+    }
+  }
+}
+
+fn key_text(key: KeyId) -> Text {
+  match key {
+    :issued(name) => name
+    :retired(past) => "retired {past.name} ({bitting_text(past.bitting)})"
+  }
+}
+
+fn furthest_text(key: Str, blockers: [Blocker]) -> Text {
+  "The best attempt stopped at {key}. With each bitting for it:" + blockers_text(blockers)
+}
+
+fn blockers_text(blockers: [Blocker]) -> Text {
+  var opened = List<Text>(), admitted = List<Text>(), duplicated = List<Text>()
+  for blocker in blockers {
+    match blocker {
+      :opens(door) => opened.push(door)
+      :admits(key, door) => admitted.push("{key_text(key)} into {door}")
+      :duplicates(key) => duplicated.push(key_text(key))
+    }
+  }
+
+  var lines = List<Text>()
+  if not opened.is_empty() { lines.push("it would open {alternatives(opened)}") }
+  if not admitted.is_empty() { lines.push("it would let {alternatives(admitted)}") }
+  if not duplicated.is_empty() {
+    lines.push("it would be a copy of {alternatives(duplicated)}")
+  }
+
+  "\n  " + lines.join(",\n  or ")
+}
+
+fn conflicts_text(conflicts: [Conflict]) -> Text {
+  var text = ""
+  for conflict in conflicts.first_items(max_listed) { text.add("\n  {conflict_text(conflict)}") }
+  if conflicts.size > max_listed { text.add("\n  and {conflicts.size - max_listed} more") }
+  text
+}
+
+fn alternatives(items: [Text]) -> Text {
+  if items.size <= 2 { return items.join(" or ") }
+  listed = min(items.size - 1, max_listed)
+  last = if listed == items.size - 1 { items[listed] } else { "{items.size - listed} more" }
+  "{items[..listed].join(", ")} or {last}"
+}
