@@ -1,5 +1,5 @@
 // A building's keys and cylinders. An unsafe KeySystem can't be built, or read from a file.
-import ./keyway { Bitting, Cylinder, Keyway, pin_for, turns }
+import ./keyway { Bitting, Cylinder, Depth, Keyway, pin_for, turns }
 import ./places { Name, Place, covers }
 
 pub data Key { opens: List<Place>, bitting: Bitting }
@@ -141,4 +141,23 @@ pub fn keys_for(door: Str, keys: Map<Name, Key>) -> List<Name> {
 // Returns the doors that a key opens, whoever cut it.
 pub fn KeySystem.doors_opened_by(self, bitting: Bitting) -> List<Place> {
   @doors.filter_map((door, cylinder) => if turns(bitting, cylinder) { door } else { none })
+}
+
+// Returns the keys that can't be retired alone, each with a door that would still accept it.
+pub fn KeySystem.entangled_keys(self) -> Map<Name, Place> {
+  var entangled = Map<Name, Place>()
+  for door, _ in @doors {
+    names = keys_for(door, @keys)
+    var keys_with_cut = Map<(Size, Depth), Int>()
+    for name in names {
+      for at, cut in @keys[name].bitting { keys_with_cut.increment((at, cut)) }
+    }
+
+    for name in names {
+      is_mixture = every at, cut in @keys[name].bitting { keys_with_cut[(at, cut)] > 1 }
+      if is_mixture and not entangled.has(name) { entangled[name] = door }
+    }
+  }
+
+  entangled
 }

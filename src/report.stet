@@ -1,0 +1,34 @@
+// Lists the keys to cut and the cylinders to pin.
+import ./key_system { KeySystem }
+import ./keyway { bitting_text, depths_text }
+
+pub fn whole(system: KeySystem) -> Text {
+  heading = "depths {depths_text(system.keyway.depths)}\nmax-step {system.keyway.max_step}\n"
+  heading + changes(KeySystem(system.keyway), system)
+}
+
+// `after` has to come from applying requests to `before`.
+pub fn changes(before: KeySystem, after: KeySystem) -> Text {
+  var text = ""
+  for key in after.retired[before.retired.size..] {
+    text.add("retired {key.name} {bitting_text(key.bitting)}\n")
+  }
+
+  for name, key in after.keys {
+    if before.keys.get(name) == key { continue }
+    text.add("key {name} cut {bitting_text(key.bitting)} opens {key.opens.join(" ")}\n")
+  }
+
+  for door, cylinder in after.doors {
+    if before.doors.get(door) == cylinder { continue }
+    text.add("door {door} accepts {depths_text(cylinder)}\n")
+  }
+
+  known = before.entangled_keys()
+  for name, door in after.entangled_keys() {
+    if known.has(name) { continue }
+    text.add("note: {name} can't be retired alone, since it's a mixture of other keys to {door}\n")
+  }
+
+  text
+}
