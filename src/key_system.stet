@@ -1,4 +1,5 @@
 // A building's keys and cylinders. An unsafe KeySystem can't be built, or read from a file.
+import json { Json }
 import ./keyway { Bitting, Cylinder, Depth, Keyway, pin_for, turns }
 import ./places { Name, Place, covers }
 
@@ -14,16 +15,20 @@ pub type KeySystem {
   pub readonly doors: Map<Place, Cylinder>,
 }
   // A key opens all the doors that it's meant for, and no others.
+  // allow(slow-guard): reading a file has to try each key in each door, and 5,000 of each is quick.
   claim every door, cylinder in @doors {
     every _, key in @keys {
       turns(key.bitting, cylinder) == is_meant_for(key.opens, door)
     }
   }
   // A retired key opens nothing.
+  // allow(slow-guard): as above.
   claim every _, cylinder in @doors {
     every key in @retired { not turns(key.bitting, cylinder) }
   }
   claim every _, key in @keys { @keyway.can_cut(key.bitting) }
+
+pub KeySystem is Json
 
 pub type KeyId = issued(Name) | retired(RetiredKey)
 

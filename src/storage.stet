@@ -1,0 +1,37 @@
+// Keeps a key system in a JSON file.
+import io
+import json { Json }
+import ./allocator { Search }
+import ./key_system { KeySystem }
+import ./requests { Request }
+
+// With the seed in the file, a request gives the same bittings in a dry run and in a real one.
+pub data Saved { seed: Int, system: KeySystem }
+
+pub Saved is Json { is_saved = true }
+
+// Fails if the file exists, since it would hold the only record of the retired keys.
+pub fn create(path: Path, saved: Saved) { io.save_new(path, json.encode(saved)) }
+
+pub fn load(path: Path) -> Saved { json.decode_saved<Saved>(io.read(path)) }
+
+pub data Change { before: KeySystem, after: KeySystem }
+
+pub fn Saved.preview(self, request: Request, effort: Size) -> Change {
+  after = requests.apply(@system, request, Search { seed: @seed, effort })
+  Change { before: @system, after }
+}
+
+// Other runs wait for their turn. If the request is refused, the file stays as it was.
+pub fn apply(path: Path, request: Request, effort: Size) -> Change {
+  var made: Change? = none
+  io.update(path, contents => {
+    saved = json.decode_saved<Saved>(contents else fail io.error(path, :missing))
+    change = saved.preview(request, effort)
+    encoded = json.encode(Saved { seed: saved.seed, system: change.after })
+    made = change
+    encoded.into_bytes()
+  })
+
+  made else panic("an update that succeeds has called its closure")
+}
