@@ -7,12 +7,15 @@ import ./keyway { Bitting }
 import ./layout { Advice, Layout, layouts }
 import ./zones { Pattern, only }
 
-pub const default_effort = 100
+pub const default_effort = 1000
+
+// How many more orders of the depths to try the layouts with, if the effort allows.
+const max_reshuffles = 20
 
 pub data Search {
   // The same seed gives the same bittings, so two real buildings mustn't share one.
   seed: Int,
-  // How long to keep taking choices back, in millions of comparisons.
+  // How long to search if the layouts fail at their first try, in millions of comparisons.
   effort: Size = default_effort,
 }
 
@@ -27,7 +30,8 @@ pub data Stuck { verdict: Verdict, key: Size, obstacles: List<Obstacle> }
 
 // Returns the chart with every bitting filled in, or fails with Stuck.
 pub fn allocate(take chart: Chart, search: Search) -> Chart {
-  anything = shuffled_depths(chart, search.seed)
+  var rng = random.new(search.seed)
+  var anything = shuffled_depths(chart, edit rng)
   family = Family(chart)
   waiting = family.ranked.filter(key => chart.slots[key].bitting is none)
   for key in waiting {
@@ -37,17 +41,25 @@ pub fn allocate(take chart: Chart, search: Search) -> Chart {
   }
 
   var furthest: DeadEnd? = none
-  for layout in layouts(chart.keyway, family) {
-    var attempt = chart
-    dead_end = follow(layout, edit attempt, family, waiting, anything) else return attempt
-    furthest = further(furthest, dead_end)
+  candidates = layouts(chart.keyway, family)
+  round_cost = candidates.size * waiting.sum(key => chart.comparisons_for(key))
+  for round in 1..=max_reshuffles + 1 {
+    for layout in candidates {
+      var attempt = chart
+      dead_end = follow(layout, edit attempt, family, waiting, anything) else return attempt
+      furthest = further(furthest, dead_end)
+    }
+
+    // Under a limit on steps, some top masters leave much more room than others.
+    if round * round_cost / 1_000_000 >= search.effort { break }
+    anything = shuffled_depths(chart, edit rng)
   }
 
   try_every_combination(chart, waiting, anything, search.effort, furthest)
 }
 
-fn shuffled_depths(chart: Chart, seed: Int) -> Pattern {
-  var rng = random.new(seed), choices = chart.keyway.depths
+fn shuffled_depths(chart: Chart, edit rng: random.Rng) -> Pattern {
+  var choices = chart.keyway.depths
   for edit depths in choices { rng.shuffle(edit depths) }
   Pattern { choices }
 }

@@ -125,5 +125,6 @@ pub fn Chart.add_entangling(self, key: Size, edit zones: Zones) {
 
 // A rough measure of the work of choosing one bitting for a key.
 pub fn Chart.comparisons_for(self, key: Size) -> Int {
-  (@keys_of_door.size + @slots.size * @slots[key].doors.size) * @keyway.positions()
+  overhead = 200
+  (overhead + @keys_of_door.size + @slots.size * @slots[key].doors.size) * @keyway.positions()
 }

@@ -1,4 +1,5 @@
-// These plan whole buildings with no effort for backtracking, so the layouts alone have to succeed.
+// These plan whole buildings. `plan` allows no extra effort, so a layout has to work at its first
+// try.
 import ./allocator { Search }
 import ./key_system { KeySystem }
 import ./places { Name, Place }
@@ -86,4 +87,10 @@ test "floors of very different sizes share the space" {
   }
 
   expect plan(empty(6, 5, 4), request, seed: each(0..2)).doors.size == 460
+}
+
+test "it tries other top masters when the first leaves too little room" {
+  system = KeySystem(Keyway { depths: List.filled(5, [0, 2, 4, 6, 8]), max_step: 4 })
+  expect plan(system, building([8, 20]), seed: 8) fails :no_bitting(_, :gave_up, _)
+  expect requests.apply(system, building([8, 20]), Search { seed: 8 }).doors.size == 160
 }
