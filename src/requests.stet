@@ -2,7 +2,7 @@
 import ./allocator { Search, Stuck, Verdict, allocate }
 import ./chart { Chart, Obstacle, Slot }
 import ./key_system { Conflict, Key, KeyId, KeySystem, RetiredKey, is_meant_for }
-import ./keyway { Bitting }
+import ./keyway { Bitting, turns }
 import ./places { Name, Place, covers, everywhere, groups_of, is_inside }
 
 // All of a request's changes are made together, so their order doesn't matter.
@@ -42,6 +42,9 @@ pub fn Request.withdraws(self, name: Name) -> Bool { @retire.has(name) or @repla
 
 // Returns the places that a key is to open, if it opens `opens` without the request's grants.
 fn Request.with_grants(self, name: Name, opens: [Place]) -> List<Place> {
+  claim every place in opens { result.has(place) }
+  claim every place in result { opens.has(place) or @grants.has(Grant { key: name, place }) }
+
   var all = copy opens
   for grant in @grants {
     if grant.key == name { all.push_unique(grant.place) }
@@ -50,8 +53,47 @@ fn Request.with_grants(self, name: Name, opens: [Place]) -> List<Place> {
   all
 }
 
+spec fn Request.keeps(self, name: Name, before: Key, after: Key) -> Bool {
+  after.bitting == before.bitting
+    and (every place in before.opens { after.opens.has(place) })
+    and every place in after.opens {
+      before.opens.has(place) or @grants.has(Grant { key: name, place })
+    }
+}
+
 // Returns the system after the request, or fails with a Refusal.
 pub fn apply(system: KeySystem, request: Request, search: Search) -> KeySystem {
+  // No retired key is forgotten.
+  claim if succeeds {
+    (every key in system.retired { result.retired.has(key) })
+      and every key in request.past_keys { result.retired.has(key) }
+  }
+
+  // A key that's retired or replaced opens no door afterward.
+  claim if succeeds {
+    every name, key in system.keys {
+      if request.withdraws(name) {
+        result.retired.has(RetiredKey { name, bitting: key.bitting })
+          and every _, cylinder in result.doors { not turns(key.bitting, cylinder) }
+      }
+    }
+  }
+
+  // Every other key keeps its bitting and its places, and gains only those that it's granted.
+  claim if succeeds {
+    every name, key in system.keys {
+      request.withdraws(name)
+        or (result.keys.get(name) is some(now) and request.keeps(name, key, now))
+    }
+  }
+
+  // No door is lost, and the keyway stays the same.
+  claim if succeeds {
+    (every door, _ in system.doors { result.doors.has(door) })
+      and (every door in request.doors { result.doors.has(door) })
+      and result.keyway == system.keyway
+  }
+
   doors = doors_after(system, request)
   retired = retired_after(system, request)
   kept = kept_keys(system, request)
@@ -71,6 +113,8 @@ pub fn apply(system: KeySystem, request: Request, search: Search) -> KeySystem {
 }
 
 fn doors_after(system: KeySystem, request: Request) -> List<Place> {
+  claim if succeeds { result == system.doors.keys() + request.doors }
+
   doors = system.doors.keys() + request.doors
   for index in system.doors.size..doors.size {
     door = doors[index]
@@ -88,6 +132,17 @@ fn doors_after(system: KeySystem, request: Request) -> List<Place> {
 }
 
 fn retired_after(system: KeySystem, request: Request) -> List<RetiredKey> {
+  claim if succeeds {
+    (every key in system.retired { result.has(key) })
+      and every key in request.past_keys { result.has(key) }
+  }
+
+  claim if succeeds {
+    every name, key in system.keys {
+      if request.withdraws(name) { result.has(RetiredKey { name, bitting: key.bitting }) }
+    }
+  }
+
   var retired = system.retired + request.past_keys, seen = Set<Name>()
   for name in request.retire + request.replace {
     key = system.keys.get(name) else fail Refusal.mistake(:unknown_key(name))
@@ -100,6 +155,10 @@ fn retired_after(system: KeySystem, request: Request) -> List<RetiredKey> {
 }
 
 fn kept_keys(system: KeySystem, request: Request) -> Map<Name, Key> {
+  claim every name, key in system.keys {
+    request.withdraws(name) or (result.get(name) is some(now) and request.keeps(name, key, now))
+  }
+
   var kept = Map<Name, Key>()
   for name, key in system.keys {
     if request.withdraws(name) { continue }
@@ -140,9 +199,13 @@ fn check_place(doors: [Place], key: Name, place: Place) {
 
 // Adds the arrivals that have bittings.
 fn with_arrivals(kept: Map<Name, Key>, arrivals: [NewKey]) -> Map<Name, Key> {
+  claim every name, key in kept { result.get(name) == key }
+
   var keys = kept
   for key in arrivals {
-    if key.bitting is some(bitting) { keys[key.name] = Key { opens: key.opens, bitting } }
+    bitting = key.bitting else continue
+    if keys.has(key.name) { panic("names were checked already") }
+    keys[key.name] = Key { opens: key.opens, bitting }
   }
 
   keys
