@@ -53,12 +53,13 @@ fn Request.with_grants(self, name: Name, opens: [Place]) -> List<Place> {
   all
 }
 
+spec fn Request.has_places(self, name: Name, before: [Place], after: [Place]) -> Bool {
+  (every place in before { after.has(place) })
+    and every place in after { before.has(place) or @grants.has(Grant { key: name, place }) }
+}
+
 spec fn Request.keeps(self, name: Name, before: Key, after: Key) -> Bool {
-  after.bitting == before.bitting
-    and (every place in before.opens { after.opens.has(place) })
-    and every place in after.opens {
-      before.opens.has(place) or @grants.has(Grant { key: name, place })
-    }
+  after.bitting == before.bitting and @has_places(name, before.opens, after.opens)
 }
 
 // Returns the system after the request, or fails with a Refusal.
@@ -84,6 +85,14 @@ pub fn apply(system: KeySystem, request: Request, search: Search) -> KeySystem {
     every name, key in system.keys {
       request.withdraws(name)
         or (result.keys.get(name) is some(now) and request.keeps(name, key, now))
+    }
+  }
+
+  // Each new key is issued, for the places that were asked for.
+  claim if succeeds {
+    every asked in request.keys {
+      result.keys.get(asked.name) is some(key)
+        and request.has_places(asked.name, asked.opens, key.opens)
     }
   }
 
@@ -170,6 +179,12 @@ fn kept_keys(system: KeySystem, request: Request) -> Map<Name, Key> {
 
 // Returns the replacements and the new keys.
 fn arriving_keys(system: KeySystem, request: Request) -> List<NewKey> {
+  claim result.size == request.replace.size + request.keys.size
+  claim every index, asked in request.keys {
+    result[request.replace.size + index].name == asked.name
+      and request.has_places(asked.name, asked.opens, result[request.replace.size + index].opens)
+  }
+
   replacements = request.replace.map(name => NewKey { name, opens: system.keys[name].opens })
   (replacements + request.keys).map(key => NewKey {
     ..key,
@@ -200,6 +215,9 @@ fn check_place(doors: [Place], key: Name, place: Place) {
 // Adds the arrivals that have bittings.
 fn with_arrivals(kept: Map<Name, Key>, arrivals: [NewKey]) -> Map<Name, Key> {
   claim every name, key in kept { result.get(name) == key }
+  claim every key in arrivals {
+    key.bitting is none or (result.get(key.name) is some(issued) and issued.opens == key.opens)
+  }
 
   var keys = kept
   for key in arrivals {
@@ -217,6 +235,15 @@ fn choose_bittings(
   doors: [Place],
   search: Search,
 ) {
+  claim arrivals.size == (old arrivals).size
+  claim if succeeds {
+    every index, key in arrivals {
+      key.bitting is not none
+        and key.name == (old arrivals)[index].name
+        and key.opens == (old arrivals)[index].opens
+    }
+  }
+
   groups = groups_of(doors)
   var slots = List<Slot>(), ids = List<KeyId>()
   for key in settled.retired {
