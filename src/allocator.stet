@@ -75,16 +75,20 @@ fn next_choice(chart: Chart, key: Size, anything: Pattern, tried: [Bitting]) -> 
   }
 }
 
-// For each pattern, it drops its wishes one at a time: first that every key can be retired alone,
-// and then that blocks are kept apart. It never drops what's forbidden.
+// For each pattern, it drops its wishes one at a time: that a new block is empty, that every key
+// can be retired alone, and that blocks are kept apart. It never drops what's forbidden.
 fn best_choice(chart: Chart, key: Size, advice: Advice) -> Choice {
   Forbidden { zones, obstacles } = chart.forbidden_for(key)
   var avoided = zones, blamed = List<Size>()
+  var counts: List<Size> = [avoided.count()]
   for zone in advice.reserved { avoided.add(zone) }
-  with_reserved = avoided.count()
+  counts.push_unique(avoided.count())
   chart.add_entangling(key, edit avoided)
+  counts.push_unique(avoided.count())
+  for zone in advice.occupied { avoided.add(zone) }
+  counts.push_unique(avoided.count())
   for pattern in advice.patterns {
-    for count in [avoided.count(), with_reserved, obstacles.size] {
+    for count in reverse counts {
       match avoided.search(chart.keyway, pattern, count) {
         :found(bitting) => return :safe(bitting)
         :covered(covering) => blamed = covering

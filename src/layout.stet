@@ -103,8 +103,12 @@ fn breadth(keyway: Keyway, at: Size) -> F64 {
   F64(depths.size - 1) * F64(steps) / F64(before.size * depths.size)
 }
 
-// The patterns to try in turn, and the zones that should be kept for other masters' keys.
-pub data Advice { patterns: List<Pattern>, reserved: List<List<DepthSet>> = [] }
+pub data Advice {
+  patterns: List<Pattern>,              // To be tried in turn.
+  reserved: List<List<DepthSet>> = [],  // Zones in which it would crowd another master.
+  // Zones in which its block would have other keys in it already.
+  occupied: List<List<DepthSet>> = [],
+}
 
 // The key's seniors have to have their bittings. The last pattern has all that `anything` does.
 pub fn Layout.advise(self, chart: Chart, family: Family, key: Size, anything: Pattern) -> Advice {
@@ -142,7 +146,9 @@ pub fn Layout.advise(self, chart: Chart, family: Family, key: Size, anything: Pa
     loose.choices[at].sort_by(depth => taken.has(depth))
   }
 
-  Advice { patterns: [strict, loose], reserved: @reserved(chart, family, key, free) }
+  var advice = Advice { patterns: [strict, loose] }
+  @add_neighbors(edit advice, chart, family, key, free)
+  advice
 }
 
 // Says whether a master has to fit in with keys that are already below it or beside it.
@@ -199,31 +205,29 @@ fn Layout.block_of(self, chart: Chart, family: Family, master: Size) -> List<Dep
   block
 }
 
-// A key should stay out of other masters' blocks, and a master's own block should start empty.
-fn Layout.reserved(
+// Masters' blocks shouldn't overlap. Other keys in a block matter less, since each takes only a few
+// of its bittings, and a handful of past keys can be in all of the largest blocks.
+fn Layout.add_neighbors(
   self,
+  edit advice: Advice,
   chart: Chart,
   family: Family,
   key: Size,
   free: [Size],
-) -> List<List<DepthSet>> {
+) {
   member = family.members[key]
-  var zones = List<List<DepthSet>>()
   for other, slot in chart.slots {
     bitting = slot.bitting else continue
     if member.seniors.has(other) { continue }
-    if family.members[other].is_master { zones.push(@block_of(chart, family, other)) }
-    if member.is_master {
-      zones.push(List.filled_by(bitting.size, at => if free.has(at) {
-        any_depth
-      } else {
-        only(bitting[at])
-      }))
-    }
+    is_master = family.members[other].is_master
+    if is_master { advice.reserved.push(@block_of(chart, family, other)) }
+    if not member.is_master { continue }
+    around =
+      List.filled_by(bitting.size, at => if free.has(at) { any_depth } else { only(bitting[at]) })
+    if is_master { advice.reserved.push(around) } else { advice.occupied.push(around) }
   }
 
-  zones.retain(zone => zone.any(set => set != any_depth))
-  zones
+  advice.reserved.retain(zone => zone.any(set => set != any_depth))
 }
 
 fn bitting_of(chart: Chart, key: Size) -> read Bitting {

@@ -1,7 +1,7 @@
 // These plan whole buildings. `plan` allows no extra effort, so a layout has to work at its first
 // try.
 import ./allocator { Search }
-import ./key_system { KeySystem }
+import ./key_system { KeySystem, RetiredKey }
 import ./places { Name, Place }
 import ./requests { NewKey, Request }
 
@@ -93,4 +93,15 @@ test "it tries other top masters when the first leaves too little room" {
   system = KeySystem(Keyway { depths: List.filled(5, [0, 2, 4, 6, 8]), max_step: 4 })
   expect plan(system, building([8, 20]), seed: 8) fails :no_bitting(_, :gave_up, _)
   expect requests.apply(system, building([8, 20]), Search { seed: 8 }).doors.size == 160
+}
+
+test "past keys in every block don't make the masters share one" {
+  var request = building([5, 100])
+  for n in 0..10 {
+    request.past_keys.push(RetiredKey { name: "past", bitting: List.filled(4, n) })
+  }
+
+  system = plan(empty(4, 10, 9), request, seed: each(0..3))
+  first_cuts = List.filled_by(5, n => system.keys["{n}"].bitting[0])
+  expect Set.of(first_cuts).size == 5
 }

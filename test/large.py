@@ -1,0 +1,59 @@
+#!/usr/bin/env python3
+# Plans and rekeys 5,000 doors with the built program, and checks what it prints against the spec.
+import itertools
+import os
+import subprocess
+
+
+def run(*arguments, request=""):
+    command = [os.environ["PROGRAM"], *arguments]
+    return subprocess.run(command, input=request, text=True, stdout=subprocess.PIPE, check=True).stdout
+
+
+def check(places, expected_doors):
+    """Tries every mixture that each cylinder accepts. Returns the bittings that are in use."""
+    keys, retired, doors = {}, [], {}
+    for words in map(str.split, run("show", "campus").splitlines()):
+        if words[0] == "key":
+            keys[words[1]] = words[3]
+        elif words[0] == "retired":
+            retired.append(words[2])
+        elif words[0] == "door":
+            doors[words[1]] = [depths.split(",") for depths in words[3:]]
+
+    assert keys.keys() == places.keys() and doors.keys() == set(expected_doors)
+    assert all(abs(int(a) - int(b)) <= 7 for cuts in keys.values() for a, b in zip(cuts, cuts[1:]))
+    owners = {cuts: places[name] for name, cuts in keys.items()} | dict.fromkeys(retired, "retired")
+    assert len(owners) == len(keys) + len(retired)
+    for door, cylinder in doors.items():
+        wing, floor, _ = door.split("/")
+        accepted = map("".join, itertools.product(*cylinder))
+        openers = [owners[cuts] for cuts in accepted if cuts in owners]
+        assert sorted(openers) == sorted(["*", wing, f"{wing}/{floor}", door]), (door, openers)
+    return keys
+
+
+def add(doors, groups, places):
+    places.update({place: place for place in groups + doors})
+    lines = [f"door {door}" for door in doors] + [f"key {p} opens {p}" for p in groups + doors]
+    run("apply", "campus", "-", request="\n".join(lines))
+
+
+run("new", "campus", "--positions", "6", "--depths", "0-9", "--max-step", "7", "--seed", "1")
+run("apply", "campus", "-", request="\n".join(f"past old {n * 4999:06}" for n in range(200)))
+
+wings = [f"w{n}" for n in range(5)]
+floors = [f"{wing}/{n}" for wing in wings for n in range(10)]
+doors = [f"{floor}/{n}" for floor in floors for n in range(100)]
+places = {}
+add(doors, ["*"] + wings + floors, places)
+before = check(places, doors)
+
+lost = ["*", "w1", "w2/3", "w4/9/99"]
+for name in lost:
+    run("apply", "campus", "-", request=f"replace {name}")
+
+later = [f"w0/10/{n}" for n in range(100)]
+add(later, ["w0/10"], places)
+after = check(places, doors + later)
+assert all((after[name] != cuts) == (name in lost) for name, cuts in before.items())
