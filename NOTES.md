@@ -19,3 +19,16 @@
 5. A key in someone's pocket keeps its bitting and its doors until I retire or replace it.
 6. A refusal changes nothing, and tells me what's in the way.
 7. I'm told that no safe bitting remains only when that's true.
+
+## Other rules that a user would notice
+- Depths are numbered from 0 to 63. The command allows up to 255 positions.
+- A name is one word that doesn't begin with `#`, and upper and lower case differ.
+- Nothing can be both a door and a group. A key's place has to hold at least one door.
+- `retire` and `replace` mean keys from before the request. A retired key's name can be used again.
+- Doors are never removed, and the depths and the limit are fixed when a system is created.
+- A cylinder accepts just the cuts of its own keys. A door with no keys accepts nothing, shown as `-`.
+- `new` never overwrites a file. It makes one that only its owner can read, with a random seed, so
+  that two buildings don't get the same keys. A dry run gives the same bittings as the real one.
+- Room for growth, and being able to replace any key alone, are given up before a request is refused.
+- A note names each key that can't be retired alone. That's usual at an entrance that many keys share.
+  A key with no note can be retired, but in a crowded system no replacement for it may be left.
