@@ -58,11 +58,7 @@ fn depths_at(bittings: [Bitting], at: Size) -> List<Depth> {
   claim every bitting in bittings { result.has(bitting[at]) }
 
   var depths = List<Depth>()
-  for done, bitting in bittings {
-    invariant every earlier in bittings[..done] { depths.has(earlier[at]) }
-
-    depths.push_unique(bitting[at])
-  }
+  for bitting in bittings { depths.push_unique(bitting[at]) }
 
   depths.sorted()
 }
