@@ -27,6 +27,17 @@ pub type KeySystem {
     every key in @retired { not turns(key.bitting, cylinder) }
   }
   claim every _, key in @keys { @keyway.can_cut(key.bitting) }
+  // A cylinder accepts just the cuts of its own keys.
+  // allow(slow-guard): as above.
+  claim every door, cylinder in @doors {
+    cylinder.size == @keyway.positions() and every at, depths in cylinder {
+      every depth in depths {
+        any _, key in @keys {
+          key.bitting.get(at) == depth and is_meant_for(key.opens, door)
+        }
+      }
+    }
+  }
 
 pub KeySystem is Json
 
@@ -111,6 +122,15 @@ fn bad_bittings(keyway: Keyway, keys: Map<Name, Key>, retired: [RetiredKey]) -> 
 fn cylinder_for(door: Str, keys: [Key], positions: Size) -> Cylinder {
   claim every key in keys {
     if is_meant_for(key.opens, door) { turns(key.bitting, result) }
+  }
+
+  claim result.size == positions
+  claim every at, depths in result {
+    every depth in depths {
+      any key in keys {
+        key.bitting.get(at) == depth and is_meant_for(key.opens, door)
+      }
+    }
   }
 
   meant = keys.filter(key => is_meant_for(key.opens, door))

@@ -49,6 +49,12 @@ pub fn turns(bitting: [Depth], cylinder: [List<Depth>]) -> Bool {
 pub fn pin_for(bittings: [Bitting], positions: Size) -> Cylinder {
   require bittings.all(bitting => bitting.size == positions)
   claim every bitting in bittings { turns(bitting, result) }
+  claim result.size == positions
+  claim every at, depths in result {
+    every depth in depths {
+      any bitting in bittings { bitting[at] == depth }
+    }
+  }
 
   List.filled_by(positions, at => depths_at(bittings, at))
 }
@@ -56,6 +62,9 @@ pub fn pin_for(bittings: [Bitting], positions: Size) -> Cylinder {
 fn depths_at(bittings: [Bitting], at: Size) -> List<Depth> {
   require bittings.all(bitting => at < bitting.size)
   claim every bitting in bittings { result.has(bitting[at]) }
+  claim every depth in result {
+    any bitting in bittings { bitting[at] == depth }
+  }
 
   var depths = List<Depth>()
   for bitting in bittings { depths.push_unique(bitting[at]) }

@@ -69,6 +69,33 @@ test "a file that was edited to be unsafe isn't used" with scenarios {
   })
 }
 
+// Edits the saved file, and expects every command to refuse it and to leave it alone.
+fn expect_rejected(original: Str, edited: Str) {
+  saved = read_file("s") else panic("it was just saved")
+  expect saved.count(original) == 1
+  damaged = saved.replace(original, edited)
+  write_file("s", damaged)
+  for command in ["show s", "opens s 000", "apply s add_c", "apply s add_c --dry-run"] {
+    result = run_command(command)
+    expect result.exit_code == 2 and result.stdout == ""
+    expect result.stderr.contains("damaged or unsafe: \"system\": breaks a rule")
+  }
+
+  expect read_file("s") == damaged
+}
+
+test "a cylinder with a depth that none of its keys has isn't used" with scenarios {
+  // No key has a 3, so each key still opens just its own doors.
+  with_tool(() => expect_rejected("[[0,1],[0,1],[0,1]]", "[[0,1],[0,1],[0,1,3]]"))
+}
+
+test "a door with no keys has to accept nothing, at each position" with scenarios {
+  with_tool(() => {
+    expect run_command("apply s -", input: "door g\nretire top").exit_code == 0
+    expect_rejected("[[],[],[]]", each("[[3],[3],[3]]", "[[],[]]"))
+  })
+}
+
 test "bad input exits with 2" with scenarios {
   with_tool(() => {
     hardware = "--positions 3 --max-step 3 --depths"
