@@ -1,7 +1,7 @@
 // A building's keys and cylinders. An unsafe KeySystem can't be built, or read from a file.
 import json { Json }
 import ./keyway { Bitting, Cylinder, Depth, Keyway, pin_for, turns }
-import ./places { Name, Place, covers }
+import ./places { Name, Place, covers, everywhere, is_inside }
 
 pub data Key { opens: List<Place>, bitting: Bitting }
 
@@ -38,6 +38,23 @@ pub type KeySystem {
       }
     }
   }
+  // A retired key with a cut missing would only seem to be locked out.
+  claim every key in @retired { key.bitting.size == @keyway.positions() }
+  // No two keys share a bitting.
+  // allow(slow-guard): as above.
+  claim are_all_different(@keys)
+  // No door is also a group.
+  // allow(slow-guard): as above.
+  claim every door, _ in @doors {
+    door != everywhere and every other, _ in @doors { not is_inside(other, door) }
+  }
+  // A key has a place, and each of its places holds a door.
+  // allow(slow-guard): as above.
+  claim every _, key in @keys {
+    not key.opens.is_empty() and every place in key.opens {
+      any door, _ in @doors { covers(place, door) }
+    }
+  }
 
 pub KeySystem is Json
 
@@ -62,6 +79,24 @@ pub data Unsafe { conflicts: List<Conflict> }
 
 pub fn is_meant_for(opens: [Place], door: Str) -> Bool { opens.any(place => covers(place, door)) }
 
+spec fn are_all_different(keys: Map<Name, Key>) -> Bool {
+  every name, key in keys {
+    every other_name, other in keys { key.bitting != other.bitting or name == other_name }
+  }
+}
+
+pub spec fn has_no_group(doors: [Place]) -> Bool {
+  every door in doors {
+    door != everywhere and every other in doors { not is_inside(other, door) }
+  }
+}
+
+pub spec fn are_known_places(opens: [Place], doors: [Place]) -> Bool {
+  not opens.is_empty() and every place in opens {
+    any door in doors { covers(place, door) }
+  }
+}
+
 pub fn KeySystem.new(take keyway: Keyway) -> KeySystem {
   KeySystem { keyway, keys: Map(), retired: [], doors: Map() }
 }
@@ -73,6 +108,8 @@ pub fn KeySystem.pinned(
   take keys: Map<Name, Key>,
   take retired: List<RetiredKey>,
 ) -> KeySystem {
+  proved require has_no_group(doors)
+  proved require every _, key in keys { are_known_places(key.opens, doors) }
   claim if succeeds {
     identical(result.keys, old keys) and result.retired == old retired
   }
@@ -87,6 +124,8 @@ pub fn KeySystem.pinned(
   issued = keys.values()
   var cylinders = Map<Place, Cylinder>()
   for door in doors {
+    invariant every pinned, _ in cylinders { doors.has(pinned) }
+
     cylinder = cylinder_for(door, issued, keyway.positions())
     if find_intruder(door, cylinder, keys, retired) is some(intruder) {
       conflicts.push(:mixture(intruder, door, keys_for(door, keys)))
@@ -101,11 +140,17 @@ pub fn KeySystem.pinned(
 
 fn bad_bittings(keyway: Keyway, keys: Map<Name, Key>, retired: [RetiredKey]) -> List<Conflict> {
   claim if result.is_empty() {
-    every _, key in keys { keyway.can_cut(key.bitting) }
+    (every _, key in keys { keyway.can_cut(key.bitting) })
+      and are_all_different(keys)
+      and every key in retired { key.bitting.size == keyway.positions() }
   }
 
   var conflicts = List<Conflict>(), owners = Map<Bitting, Name>()
   for name, key in keys {
+    invariant if conflicts.is_empty() {
+      every done, its in keys { _rest.has(done) or owners.get(its.bitting) == done }
+    }
+
     if not keyway.can_cut(key.bitting) { conflicts.push(:cannot_be_cut(name, key.bitting)) }
     if owners.get(key.bitting) is some(owner) { conflicts.push(:same_bitting(owner, name)) }
     owners[key.bitting] = name

@@ -96,6 +96,33 @@ test "a door with no keys has to accept nothing, at each position" with scenario
   })
 }
 
+test "a retired key with the wrong number of cuts isn't taken to be locked out" with scenarios {
+  with_tool(() => {
+    expect run_command("apply s -", input: "past old 333").exit_code == 0
+    expect_rejected("[3,3,3]", each("[]", "[1,1]", "[1,1,1,1]"))
+  })
+}
+
+test "a file in which two keys share a bitting isn't used" with scenarios {
+  twin = `"keys":{"twin":{"opens":["f/a"],"bitting":[1,1,1]},`
+  with_tool(() => expect_rejected(`"keys":{`, twin))
+}
+
+test "a file in which a door is also a group isn't used" with scenarios {
+  // Each is pinned for the keys whose places cover it, so no other rule is broken.
+  door = each(`"f":[[0],[0],[0]]`, `"*":[[0],[0],[0]]`, `"f/a/safe":[[0,1],[0,1],[0,1]]`)
+  with_tool(() => expect_rejected(`"doors":{`, `"doors":{` + door + ","))
+}
+
+test "a file that has lost a key's door isn't used" with scenarios {
+  // The lock would still be there, and nothing would keep later keys out of it.
+  with_tool(() => expect_rejected(`,"f/b":[[0,1],[0,1],[0,2]]`, ""))
+}
+
+test "a file with a key for no place isn't used" with scenarios {
+  with_tool(() => expect_rejected(`"keys":{`, `"keys":{"odd":{"opens":[],"bitting":[3,3,3]},`))
+}
+
 test "bad input exits with 2" with scenarios {
   with_tool(() => {
     hardware = "--positions 3 --max-step 3 --depths"

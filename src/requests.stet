@@ -1,7 +1,9 @@
 // The library's entry point: `apply` carries out a request on a key system, or refuses it whole.
 import ./allocator { Search, Stuck, Verdict, allocate }
 import ./chart { Chart, Obstacle, Slot }
-import ./key_system { Conflict, Key, KeyId, KeySystem, RetiredKey, is_meant_for }
+import ./key_system {
+  Conflict, Key, KeyId, KeySystem, RetiredKey, are_known_places, has_no_group, is_meant_for,
+}
 import ./keyway { Bitting, turns }
 import ./places { Name, Place, covers, everywhere, groups_of, is_inside }
 
@@ -123,9 +125,12 @@ pub fn apply(system: KeySystem, request: Request, search: Search) -> KeySystem {
 
 fn doors_after(system: KeySystem, request: Request) -> List<Place> {
   claim if succeeds { result == system.doors.keys() + request.doors }
+  claim if succeeds { has_no_group(result) }
 
   doors = system.doors.keys() + request.doors
   for index in system.doors.size..doors.size {
+    invariant has_no_group(doors[..index])
+
     door = doors[index]
 
     // A key for a door that's also a group would open the whole group.
@@ -168,6 +173,12 @@ fn kept_keys(system: KeySystem, request: Request) -> Map<Name, Key> {
     request.withdraws(name) or (result.get(name) is some(now) and request.keeps(name, key, now))
   }
 
+  claim every name, now in result {
+    not request.withdraws(name)
+      and system.keys.get(name) is some(key)
+      and request.keeps(name, key, now)
+  }
+
   var kept = Map<Name, Key>()
   for name, key in system.keys {
     if request.withdraws(name) { continue }
@@ -194,6 +205,12 @@ fn arriving_keys(system: KeySystem, request: Request) -> List<NewKey> {
 
 // A mistyped name would otherwise leave someone without a door, and nobody would be told.
 fn check_places(doors: [Place], kept: Map<Name, Key>, arrivals: [NewKey], grants: [Grant]) {
+  claim if succeeds {
+    (every key in arrivals { are_known_places(key.opens, doors) }) and every grant in grants {
+      any door in doors { covers(grant.place, door) }
+    }
+  }
+
   var names = Set.of(kept.keys())
   for key in arrivals {
     if names.has(key.name) { fail Refusal.mistake(:key_exists(key.name)) }
@@ -217,6 +234,11 @@ fn with_arrivals(kept: Map<Name, Key>, arrivals: [NewKey]) -> Map<Name, Key> {
   claim every name, key in kept { result.get(name) == key }
   claim every key in arrivals {
     key.bitting is none or (result.get(key.name) is some(issued) and issued.opens == key.opens)
+  }
+
+  claim every name, key in result {
+    kept.has(name)
+      or any arrival in arrivals { arrival.name == name and arrival.opens == key.opens }
   }
 
   var keys = kept
