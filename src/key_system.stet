@@ -115,7 +115,9 @@ pub fn KeySystem.pinned(
   }
 
   claim if succeeds {
-    result.keyway == keyway and every door in doors { result.doors.has(door) }
+    result.keyway == keyway
+      and (every door in doors { result.doors.has(door) })
+      and every door, _ in result.doors { doors.has(door) }
   }
 
   var conflicts = bad_bittings(keyway, keys, retired)

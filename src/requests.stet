@@ -1,4 +1,6 @@
 // The library's entry point: `apply` carries out a request on a key system, or refuses it whole.
+part outcome, proofs/carrying_out
+
 import ./allocator { Search, Stuck, Verdict, allocate }
 import ./chart { Chart, Obstacle, Slot }
 import ./key_system {
@@ -42,68 +44,22 @@ pub type Blocker = opens(door: Place) | admits(key: KeyId, door: Place) | duplic
 
 pub fn Request.withdraws(self, name: Name) -> Bool { @retire.has(name) or @replace.has(name) }
 
-// Returns the places that a key is to open, if it opens `opens` without the request's grants.
-fn Request.with_grants(self, name: Name, opens: [Place]) -> List<Place> {
-  claim every place in opens { result.has(place) }
-  claim every place in result { opens.has(place) or @grants.has(Grant { key: name, place }) }
-
-  var all = copy opens
-  for grant in @grants {
-    if grant.key == name { all.push_unique(grant.place) }
-  }
-
-  all
-}
-
-spec fn Request.has_places(self, name: Name, before: [Place], after: [Place]) -> Bool {
-  (every place in before { after.has(place) })
-    and every place in after { before.has(place) or @grants.has(Grant { key: name, place }) }
-}
-
-spec fn Request.keeps(self, name: Name, before: Key, after: Key) -> Bool {
-  after.bitting == before.bitting and @has_places(name, before.opens, after.opens)
-}
-
 // Returns the system after the request, or fails with a Refusal.
 pub fn apply(system: KeySystem, request: Request, search: Search) -> KeySystem {
-  // No retired key is forgotten.
-  claim if succeeds {
-    (every key in system.retired { result.retired.has(key) })
-      and every key in request.past_keys { result.retired.has(key) }
-  }
+  // The request is carried out in full, and nothing else changes.
+  claim if succeeds { request.is_carried_out(system, result) }
 
   // A key that's retired or replaced opens no door afterward.
   claim if succeeds {
     every name, key in system.keys {
       if request.withdraws(name) {
-        result.retired.has(RetiredKey { name, bitting: key.bitting })
-          and every _, cylinder in result.doors { not turns(key.bitting, cylinder) }
+        every _, cylinder in result.doors { not turns(key.bitting, cylinder) }
       }
     }
   }
 
-  // Every other key keeps its bitting and its places, and gains only those that it's granted.
-  claim if succeeds {
-    every name, key in system.keys {
-      request.withdraws(name)
-        or (result.keys.get(name) is some(now) and request.keeps(name, key, now))
-    }
-  }
-
-  // Each new key is issued, for the places that were asked for.
-  claim if succeeds {
-    every asked in request.keys {
-      result.keys.get(asked.name) is some(key)
-        and request.has_places(asked.name, asked.opens, key.opens)
-    }
-  }
-
-  // No door is lost, and the keyway stays the same.
-  claim if succeeds {
-    (every door, _ in system.doors { result.doors.has(door) })
-      and (every door in request.doors { result.doors.has(door) })
-      and result.keyway == system.keyway
-  }
+  // The keys that it retires go after the earlier ones, which is where a report looks for them.
+  claim if succeeds { system.retired.is_prefix_of(result.retired) }
 
   doors = doors_after(system, request)
   retired = retired_after(system, request)
@@ -111,14 +67,23 @@ pub fn apply(system: KeySystem, request: Request, search: Search) -> KeySystem {
   var arrivals = arriving_keys(system, request)
   check_places(doors, kept, arrivals, request.grants)
 
+  proof places_stay_known(system, request, doors, kept)
+
   // New keys only make cylinders accept more, so they can't mend a conflict between the others.
   settled = KeySystem.pinned(system.keyway, doors, with_arrivals(kept, arrivals), retired) catch e {
     fail Refusal.conflicts(e.conflicts)
   }
 
-  if arrivals.all(key => key.bitting is not none) { return settled }
+  if arrivals.all(key => key.bitting is not none) {
+    proof keys_are_as_asked(system, request, kept, arrivals, arrivals, settled.keys)
+    return settled
+  }
+
+  spec asked = arrivals
   choose_bittings(edit arrivals, settled, doors, search)
-  KeySystem.pinned(system.keyway, doors, with_arrivals(kept, arrivals), retired) catch _ {
+  keys = with_arrivals(kept, arrivals)
+  proof keys_are_as_asked(system, request, kept, asked, arrivals, keys)
+  KeySystem.pinned(system.keyway, doors, keys, retired) catch _ {
     panic("the search chose an unsafe bitting")
   }
 }
@@ -147,14 +112,11 @@ fn doors_after(system: KeySystem, request: Request) -> List<Place> {
 
 fn retired_after(system: KeySystem, request: Request) -> List<RetiredKey> {
   claim if succeeds {
-    (every key in system.retired { result.has(key) })
-      and every key in request.past_keys { result.has(key) }
+    request.has_retired(system, result) and system.retired.is_prefix_of(result)
   }
 
   claim if succeeds {
-    every name, key in system.keys {
-      if request.withdraws(name) { result.has(RetiredKey { name, bitting: key.bitting }) }
-    }
+    every name in request.replace { system.keys.has(name) }
   }
 
   var retired = system.retired + request.past_keys, seen = Set<Name>()
@@ -169,15 +131,7 @@ fn retired_after(system: KeySystem, request: Request) -> List<RetiredKey> {
 }
 
 fn kept_keys(system: KeySystem, request: Request) -> Map<Name, Key> {
-  claim every name, key in system.keys {
-    request.withdraws(name) or (result.get(name) is some(now) and request.keeps(name, key, now))
-  }
-
-  claim every name, now in result {
-    not request.withdraws(name)
-      and system.keys.get(name) is some(key)
-      and request.keeps(name, key, now)
-  }
+  claim request.are_kept(system, result)
 
   var kept = Map<Name, Key>()
   for name, key in system.keys {
@@ -190,11 +144,7 @@ fn kept_keys(system: KeySystem, request: Request) -> Map<Name, Key> {
 
 // Returns the replacements and the new keys.
 fn arriving_keys(system: KeySystem, request: Request) -> List<NewKey> {
-  claim result.size == request.replace.size + request.keys.size
-  claim every index, asked in request.keys {
-    result[request.replace.size + index].name == asked.name
-      and request.has_places(asked.name, asked.opens, result[request.replace.size + index].opens)
-  }
+  claim request.are_arrivals(system, result)
 
   replacements = request.replace.map(name => NewKey { name, opens: system.keys[name].opens })
   (replacements + request.keys).map(key => NewKey {
@@ -203,16 +153,38 @@ fn arriving_keys(system: KeySystem, request: Request) -> List<NewKey> {
   })
 }
 
+// Returns the places that a key is to open, if it opens `opens` without the request's grants.
+fn Request.with_grants(self, name: Name, opens: [Place]) -> List<Place> {
+  claim @has_places(name, opens, result)
+
+  var all = copy opens
+  for grant in @grants {
+    if grant.key == name { all.push_unique(grant.place) }
+  }
+
+  all
+}
+
 // A mistyped name would otherwise leave someone without a door, and nobody would be told.
 fn check_places(doors: [Place], kept: Map<Name, Key>, arrivals: [NewKey], grants: [Grant]) {
   claim if succeeds {
-    (every key in arrivals { are_known_places(key.opens, doors) }) and every grant in grants {
+    every key in arrivals { are_known_places(key.opens, doors) }
+  }
+
+  claim if succeeds {
+    every grant in grants { is_named(grant.key, kept, arrivals) }
+  }
+
+  claim if succeeds {
+    every grant in grants {
       any door in doors { covers(grant.place, door) }
     }
   }
 
   var names = Set.of(kept.keys())
-  for key in arrivals {
+  for index, key in arrivals {
+    invariant every name in names { is_named(name, kept, arrivals[..index]) }
+
     if names.has(key.name) { fail Refusal.mistake(:key_exists(key.name)) }
     if key.opens.is_empty() { fail Refusal.mistake(:opens_nothing(key.name)) }
     for place in key.opens { check_place(doors, key.name, place) }
@@ -231,15 +203,7 @@ fn check_place(doors: [Place], key: Name, place: Place) {
 
 // Adds the arrivals that have bittings.
 fn with_arrivals(kept: Map<Name, Key>, arrivals: [NewKey]) -> Map<Name, Key> {
-  claim every name, key in kept { result.get(name) == key }
-  claim every key in arrivals {
-    key.bitting is none or (result.get(key.name) is some(issued) and issued.opens == key.opens)
-  }
-
-  claim every name, key in result {
-    kept.has(name)
-      or any arrival in arrivals { arrival.name == name and arrival.opens == key.opens }
-  }
+  claim is_merged(kept, arrivals, result)
 
   var keys = kept
   for key in arrivals {
@@ -257,14 +221,7 @@ fn choose_bittings(
   doors: [Place],
   search: Search,
 ) {
-  claim arrivals.size == (old arrivals).size
-  claim if succeeds {
-    every index, key in arrivals {
-      key.bitting is not none
-        and key.name == (old arrivals)[index].name
-        and key.opens == (old arrivals)[index].opens
-    }
-  }
+  claim if succeeds { are_completed(old arrivals, arrivals) }
 
   groups = groups_of(doors)
   var slots = List<Slot>(), ids = List<KeyId>()

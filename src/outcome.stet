@@ -1,0 +1,91 @@
+// What a request has to lead to. The claims on `apply` are written in these terms.
+part of requests
+
+// This leaves only the new bittings and the order of the lists to be chosen.
+spec fn Request.is_carried_out(self, before: KeySystem, after: KeySystem) -> Bool {
+  after.keyway == before.keyway
+    and @has_doors(before, after)
+    and @has_retired(before, after.retired)
+    and @has_keys(before, after.keys)
+}
+
+// The doors are the old ones and the new ones.
+spec fn Request.has_doors(self, before: KeySystem, after: KeySystem) -> Bool {
+  (every door, _ in before.doors { after.doors.has(door) })
+    and (every door in @doors { after.doors.has(door) })
+    and every door, _ in after.doors { before.doors.has(door) or @doors.has(door) }
+}
+
+// The retired keys are the old ones, the past ones, and those that are retired or replaced now.
+spec fn Request.has_retired(self, before: KeySystem, retired: [RetiredKey]) -> Bool {
+  (every key in before.retired { retired.has(key) })
+    and (every key in @past_keys { retired.has(key) })
+    and (every name, key in before.keys {
+      if @withdraws(name) { retired.has(RetiredKey { name, bitting: key.bitting }) }
+    })
+    and every key in retired {
+      before.retired.has(key)
+        or @past_keys.has(key)
+        or (@withdraws(key.name)
+          and before.keys.get(key.name) is some(lost)
+          and lost.bitting == key.bitting)
+    }
+}
+
+spec fn Request.has_keys(self, before: KeySystem, keys: Map<Name, Key>) -> Bool {
+  @has_kept_keys(before, keys)
+    and @has_replacements(before, keys)
+    and @has_new_keys(keys)
+    and @has_grants(keys)
+    and @has_no_other_keys(before, keys)
+}
+
+// A key that stays in use keeps its bitting and its places.
+spec fn Request.has_kept_keys(self, before: KeySystem, keys: Map<Name, Key>) -> Bool {
+  every name, key in before.keys {
+    @withdraws(name) or (keys.get(name) is some(now) and @keeps(name, key, now))
+  }
+}
+
+// A replacement is issued for the places of the key that it replaces.
+spec fn Request.has_replacements(self, before: KeySystem, keys: Map<Name, Key>) -> Bool {
+  every name in @replace {
+    before.keys.get(name) is some(lost)
+      and keys.get(name) is some(key)
+      and @has_places(name, lost.opens, key.opens)
+  }
+}
+
+// A new key is issued for the places that were asked for, and with its bitting if it's already cut.
+spec fn Request.has_new_keys(self, keys: Map<Name, Key>) -> Bool {
+  every asked in @keys {
+    keys.get(asked.name) is some(key)
+      and @has_places(asked.name, asked.opens, key.opens)
+      and (asked.bitting is none or asked.bitting == key.bitting)
+  }
+}
+
+spec fn Request.has_grants(self, keys: Map<Name, Key>) -> Bool {
+  every grant in @grants {
+    keys.get(grant.key) is some(key) and key.opens.has(grant.place)
+  }
+}
+
+spec fn Request.has_no_other_keys(self, before: KeySystem, keys: Map<Name, Key>) -> Bool {
+  every name, _ in keys {
+    (before.keys.has(name) and not @withdraws(name))
+      or @replace.has(name)
+      or any asked in @keys { asked.name == name }
+  }
+}
+
+spec fn Request.keeps(self, name: Name, before: Key, after: Key) -> Bool {
+  after.bitting == before.bitting and @has_places(name, before.opens, after.opens)
+}
+
+// `after` has the places in `before`, those that are granted to the key, and no others.
+spec fn Request.has_places(self, name: Name, before: [Place], after: [Place]) -> Bool {
+  (every place in before { after.has(place) })
+    and (every grant in @grants { grant.key != name or after.has(grant.place) })
+    and every place in after { before.has(place) or @grants.has(Grant { key: name, place }) }
+}
