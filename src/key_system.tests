@@ -4,6 +4,8 @@ fn key(name: Name, place: Place, bitting: Bitting) -> (Name, Key) {
 
 // Two doors, with a top master and a key for the first of them.
 fn pinned_with(more: List<(Name, Key)>, retired: List<RetiredKey> = []) -> KeySystem {
+  proved require every entry in more { are_known_places(entry.1.opens, ["f/a", "f/b"]) }
+
   keyway = Keyway { depths: List.filled(2, [0, 1, 2, 3]), max_step: 2 }
   keys = Map.of_pairs([key("top", "*", [0, 0]), key("a", "f/a", [1, 1])] + more)
   KeySystem.pinned(keyway, ["f/a", "f/b"], keys, retired)

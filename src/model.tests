@@ -3,7 +3,7 @@ import ./allocator { Search }
 import ./key_system { KeySystem, RetiredKey }
 import ./keyway { Bitting, Keyway }
 import ./places { Name, Place }
-import ./requests { Grant, NewKey, Request }
+import ./requests { Blocker, Grant, NewKey, Refusal, Request }
 
 // The names look alike on purpose. `doors` says what each place means, without parsing a path.
 table Area | path: Place | doors: Str {
@@ -28,7 +28,8 @@ type Step =
   | retire(Holder)
   | replace(Holder)
 
-data Issued { areas: List<Area>, bitting: Bitting }
+// The bitting is empty until it's chosen.
+data Issued { areas: List<Area>, bitting: Bitting = [] }
 
 data Model { doors: List<Place> = [], keys: Map<Text, Issued> = Map(), retired: List<Bitting> = [] }
 
@@ -36,45 +37,60 @@ fn cuts_of(cuts: [Cut; 3]) -> Bitting { [cuts[0], cuts[1], cuts[2]] }
 
 fn Holder.key(self) -> Name { Name(@name) }
 
-fn request_for(step: Step) -> Request {
-  match step {
-    :door(area) => Request { doors: [area.path] }
-    :key(who, area) => Request { keys: [NewKey { name: who.key(), opens: [area.path] }] }
-    :cut_key(who, area, cuts) => Request {
-      keys: [NewKey { name: who.key(), opens: [area.path], bitting: cuts_of(cuts) }],
+fn request_for(steps: [Step]) -> Request {
+  var request = Request {}
+  for step in steps {
+    match step {
+      :door(area) => request.doors.push(area.path)
+      :key(who, area) => request.keys.push(NewKey { name: who.key(), opens: [area.path] })
+      :cut_key(who, area, cuts) => {
+        request.keys.push(NewKey { name: who.key(), opens: [area.path], bitting: cuts_of(cuts) })
+      }
+      :past(cuts) => request.past_keys.push(RetiredKey { name: "past", bitting: cuts_of(cuts) })
+      :grant(who, area) => request.grants.push(Grant { key: who.key(), place: area.path })
+      :retire(who) => request.retire.push(who.key())
+      :replace(who) => request.replace.push(who.key())
     }
-    :past(cuts) => Request { past_keys: [RetiredKey { name: "past", bitting: cuts_of(cuts) }] }
-    :grant(who, area) => Request { grants: [Grant { key: who.key(), place: area.path }] }
-    :retire(who) => Request { retire: [who.key()] }
-    :replace(who) => Request { replace: [who.key()] }
   }
+
+  request
+}
+
+// A request's changes are made together, which comes to the same as making them in this order.
+table Step.turn(self) -> Int {
+  :door(_) or :past(_)            => 0
+  :retire(_)                      => 1
+  :replace(_)                     => 2
+  :key(_, _) or :cut_key(_, _, _) => 3
+  :grant(_, _)                    => 4
 }
 
 fn Issued.is_for(self, door: Str) -> Bool { @areas.any(area => area.doors.words().has(door)) }
 
-// Returns none if the step makes no sense. `chosen` is the bitting for a new key, if there is one.
-fn Model.after(self, step: Step, chosen: Bitting) -> Model? {
+// Returns none if the request makes no sense.
+fn Model.after(self, steps: [Step]) -> Model? {
   var next = self
-  match step {
-    :door(area) => {
-      if @doors.has(area.path) { return none }
-      next.doors.push(area.path)
-    }
-    :key(who, area) | :cut_key(who, area, _) => {
-      if @keys.has(who.name) or not @has_door_in(area) { return none }
-      bitting = if step is :cut_key(_, _, cuts) { cuts_of(cuts) } else { chosen }
-      next.keys[who.name] = Issued { areas: [area], bitting }
-    }
-    :past(cuts) => next.retired.push(cuts_of(cuts))
-    :grant(who, area) => {
-      if not @keys.has(who.name) or not @has_door_in(area) { return none }
-      next.keys[who.name].areas.push(area)
-    }
-    :retire(who) | :replace(who) => {
-      lost = try next.keys.swap_remove(who.name)
-      next.retired.push(lost.bitting)
-      if step is :replace(_) {
-        next.keys[who.name] = Issued { areas: lost.areas, bitting: chosen }
+  for step in (copy steps).sorted_by(step => step.turn()) {
+    match step {
+      :door(area) => {
+        if next.doors.has(area.path) { return none }
+        next.doors.push(area.path)
+      }
+      :key(who, area) | :cut_key(who, area, _) => {
+        if next.keys.has(who.name) or not next.has_door_in(area) { return none }
+        next.keys[who.name] = Issued { areas: [area] }
+        if step is :cut_key(_, _, cuts) { next.keys[who.name].bitting = cuts_of(cuts) }
+      }
+      :past(cuts) => next.retired.push(cuts_of(cuts))
+      :grant(who, area) => {
+        if not next.keys.has(who.name) or not next.has_door_in(area) { return none }
+        next.keys[who.name].areas.push(area)
+      }
+      :retire(who) | :replace(who) => {
+        lost = try next.keys.swap_remove(who.name)
+        if lost.bitting.is_empty() { return none }  // It has just been replaced.
+        next.retired.push(lost.bitting)
+        if step is :replace(_) { next.keys[who.name] = Issued { areas: lost.areas } }
       }
     }
   }
@@ -86,17 +102,20 @@ fn Model.has_door_in(self, area: Area) -> Bool { @doors.any(door => area.doors.w
 
 fn Model.would_open(self, bitting: Bitting, door: Str) -> Bool {
   every at, cut in bitting {
-    @keys.any((_, key) => key.bitting[at] == cut and key.is_for(door))
+    @keys.any((_, key) => key.bitting.get(at) == cut and key.is_for(door))
   }
 }
 
+fn fits_keyway(cuts: Bitting) -> Bool {
+  (cuts[0] - cuts[1]).abs() <= 1 and (cuts[1] - cuts[2]).abs() <= 1 and not cuts.has(3)
+}
+
+// Keys whose bittings aren't chosen yet are left out.
 fn Model.is_safe(self) -> Bool {
   for _, key in @keys {
     cuts = key.bitting
-    if (cuts[0] - cuts[1]).abs() > 1 or (cuts[1] - cuts[2]).abs() > 1 or cuts.has(3) {
-      return false
-    }
-
+    if cuts.is_empty() { continue }
+    if not fits_keyway(cuts) { return false }
     if @keys.count((_, other) => other.bitting == cuts) > 1 { return false }
     if @doors.any(door => @would_open(cuts, door) != key.is_for(door)) { return false }
   }
@@ -108,36 +127,162 @@ fn every_bitting() -> List<Bitting> {
   List.filled_by(64, n => cuts_of([Cut(n / 16), Cut(n / 4 % 4), Cut(n % 4)]))
 }
 
+fn Model.waiting(self) -> List<Text> {
+  @keys.filter_map((name, key) => if key.bitting.is_empty() { name } else { none })
+}
+
+fn Model.with_bitting(self, name: Str, cuts: Bitting) -> Model {
+  var next = self
+  next.keys[name].bitting = cuts
+  next
+}
+
+// Tries every combination of bittings for the keys that have none.
+fn Model.can_be_completed(self) -> Bool {
+  if not @is_safe() { return false }
+  waiting = @waiting()
+  name = waiting.first() else return true
+  every_bitting().any(cuts => @with_bitting(name, cuts).can_be_completed())
+}
+
+fn Model.is_blocked_by(self, blocker: Blocker, name: Str, cuts: Bitting) -> Bool {
+  next = @with_bitting(name, cuts)
+  match blocker {
+    :opens(door) => next.would_open(cuts, door) and not @keys[name].is_for(door)
+    :admits(:issued(other), door) => {
+      next.would_open(@keys[other].bitting, door) and not @keys[other].is_for(door)
+    }
+    :admits(:retired(past), door) =>
+      @retired.has(past.bitting) and next.would_open(past.bitting, door)
+    :duplicates(other) => other is :issued(twin) and @keys[twin].bitting == cuts
+  }
+}
+
+// `asked` is the model after the request, with its new bittings still to be chosen.
+fn expect_true(refusal: Refusal, asked: Model?) {
+  expect (refusal is :mistake(_)) == (asked is none)
+  model = asked else return
+  expect not model.can_be_completed()
+  expect (refusal is :conflicts(_)) == not model.is_safe()
+  :no_bitting(key, verdict, blockers) = refusal else return
+
+  stuck = model.waiting().filter(name => {
+    not every_bitting().any(cuts => model.with_bitting(name, cuts).is_safe())
+  })
+
+  expect verdict == if stuck.is_empty() { :none_for_request } else { :none_for_key }
+  if stuck.is_empty() { return }
+  expect stuck.has(key)
+  usable = every_bitting().filter(fits_keyway)
+  expect usable.all(cuts => blockers.any(blocker => model.is_blocked_by(blocker, key, cuts)))
+  expect blockers.all(blocker => usable.any(cuts => model.is_blocked_by(blocker, key, cuts)))
+}
+
+fn expect_same(system: KeySystem, model: Model) {
+  expect model.is_safe()
+  expect system.retired.map(key => key.bitting) == model.retired
+  expect system.keys.size == model.keys.size
+  for name, key in system.keys {
+    expect key.bitting == model.keys[name].bitting
+    expect Set.of(key.opens) == Set.of(model.keys[name].areas.map(area => area.path))
+  }
+
+  for cuts in every_bitting() {
+    expect system.doors_opened_by(cuts) == model.doors.filter(door => model.would_open(cuts, door))
+  }
+}
+
+type Outcome = done | mistake | conflicts | none_for_key | none_for_request
+
+type Run { system: KeySystem, model: Model = Model {}, seed: Int }
+
+fn Run.new(seed: Int) -> Run {
+  var run = Run {
+    system: KeySystem(Keyway { depths: List.filled(3, [0, 1, 2]), max_step: 1 }),
+    seed,
+  }
+
+  opening: List<Step> = [:door(:first), :door(:annex), :key(:ann, :all), :key(:bob, :first)]
+  for step in opening { _ = run.apply([step]) }
+  run
+}
+
+// Makes one request of both the library and the model.
+fn Run.apply(edit self, drawn: [Step]) -> Outcome {
+  // Only doors are added, and not the groups above them. Other tests try that mistake.
+  steps = drawn.filter(step => step is not :door(:all | :wing | :corridor))
+  asked = @model.after(steps)
+  @system = requests.apply(@system, request_for(steps), Search { seed: @seed }) catch refusal {
+    expect_true(refusal, asked)
+    return match refusal {
+      :mistake(_) => :mistake
+      :conflicts(_) => :conflicts
+      :no_bitting(_, verdict, _) => if verdict is :none_for_key {
+        :none_for_key
+      } else {
+        :none_for_request
+      }
+    }
+  }
+
+  @model = asked else panic("a request that makes no sense was accepted")
+  for name in @model.waiting() { @model.keys[name].bitting = @system.keys[name].bitting }
+  expect_same(@system, @model)
+  :done
+}
+
 test "a step is refused just when no bitting is safe, and the cylinders match the model's" (
   steps: List<Step>,
   seed: Int,
 ) {
-  var system = KeySystem(Keyway { depths: List.filled(3, [0, 1, 2]), max_step: 1 })
-  var model = Model {}
-  opening: List<Step> = [:door(:first), :door(:annex), :key(:ann, :all), :key(:bob, :first)]
-  for step in opening + steps {
-    // Only doors are added, and not the groups above them. Other tests try that mistake.
-    if step is :door(:all | :wing | :corridor) { continue }
-    system = requests.apply(system, request_for(step), Search { seed }) catch _ {
-      expect not every_bitting()
-        .any(cuts => model.after(step, cuts) is some(next) and next.is_safe())
-      continue
+  var run = Run(seed)
+  for step in steps { _ = run.apply([step]) }
+}
+
+test "requests that mix changes agree with the model" (history: List<List<Step>>, seed: Int) {
+  var run = Run(seed)
+  for drawn in history {
+    if run.apply(drawn) is not :mistake { continue }
+
+    // Most long requests have a mistake, so it's made again with just the steps that make sense.
+    var steps = List<Step>()
+    for step in drawn {
+      if run.model.after(steps + [step]) is not none { steps.push(step) }
     }
 
-    chosen: Bitting = if step is :key(who, _) | :replace(who) {
-      system.keys[who.key()].bitting
-    } else {
-      []
-    }
-
-    model = model.after(step, chosen) else panic("a step that makes no sense was accepted")
-    expect model.is_safe()
-    expect system.retired.map(key => key.bitting) == model.retired
-    expect system.keys.size == model.keys.size
-    for name, key in system.keys { expect key.bitting == model.keys[name].bitting }
-    for cuts in every_bitting() {
-      expect system.doors_opened_by(cuts)
-        == model.doors.filter(door => model.would_open(cuts, door))
-    }
+    _ = run.apply(steps)
   }
+}
+
+test "every mixture of some changes that bear on each other agrees with the model" {
+  changes: List<Step> = [
+    :door(:inner),
+    :key(:cy, :corridor),
+    :key(:bob, :annex),
+    :cut_key(:di, :wing, [1, 1, 1]),
+    :past([1, 0, 1]),
+    :grant(:bob, :inner),
+    :grant(:cy, :annex),
+    :retire(:bob),
+    :replace(:bob),
+    :replace(:ann),
+  ]
+
+  var outcomes = Set<Outcome>()
+  var start = Run(seed: 1)
+  loop {
+    for chosen in 0..1 << changes.size {
+      var steps = List<Step>(), run = copy start
+      for index, change in changes {
+        if (chosen >> index) % 2 == 1 { steps.push(change) }
+      }
+
+      outcomes.add(run.apply(steps))
+    }
+
+    // Each replacement uses up bittings, so the next round is more crowded.
+    if start.apply([:replace(:bob)]) is not :done { break }
+  }
+
+  expect outcomes == Set.of(Outcome.all)
 }
