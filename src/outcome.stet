@@ -72,11 +72,14 @@ spec fn Request.has_grants(self, keys: Map<Name, Key>) -> Bool {
 }
 
 spec fn Request.has_no_other_keys(self, before: KeySystem, keys: Map<Name, Key>) -> Bool {
-  every name, _ in keys {
-    (before.keys.has(name) and not @withdraws(name))
-      or @replace.has(name)
-      or any asked in @keys { asked.name == name }
-  }
+  every name, _ in keys { @issues(before, name) }
+}
+
+// Says whether a key of this name is to be in use after the request.
+spec fn Request.issues(self, before: KeySystem, name: Name) -> Bool {
+  (before.keys.has(name) and not @withdraws(name))
+    or @replace.has(name)
+    or any asked in @keys { asked.name == name }
 }
 
 spec fn Request.keeps(self, name: Name, before: Key, after: Key) -> Bool {
@@ -88,4 +91,34 @@ spec fn Request.has_places(self, name: Name, before: [Place], after: [Place]) ->
   (every place in before { after.has(place) })
     and (every grant in @grants { grant.key != name or after.has(grant.place) })
     and every place in after { before.has(place) or @grants.has(Grant { key: name, place }) }
+}
+
+// What each mistake means.
+spec fn Request.has_mistake(self, system: KeySystem, mistake: Mistake) -> Bool {
+  doors = system.doors.entry_list().map(entry => entry.key) + @doors
+  withdrawn = @retire + @replace
+  match mistake {
+    :door_exists(door) => any index, each in doors { each == door and doors[..index].has(door) }
+    :door_is_group(door) => {
+      doors.has(door) and (door == "*" or any other in doors { is_inside(other, door) })
+    }
+    :key_exists(name) => any index, key in @keys {
+      key.name == name
+        and ((system.keys.has(name) and not @retire.has(name))
+          or any earlier in @keys[..index] { earlier.name == name })
+    }
+    :unknown_key(name) => (withdrawn.has(name) and not system.keys.has(name))
+      or ((any grant in @grants { grant.key == name }) and not @issues(system, name))
+    :withdrawn_twice(name) => any index, each in withdrawn {
+      each == name and withdrawn[..index].has(name)
+    }
+    :unknown_place(name, place) => @asks_for(name, place)
+      and every door in doors { not covers(place, door) }
+    :opens_nothing(name) => any key in @keys { key.name == name and key.opens.is_empty() }
+  }
+}
+
+spec fn Request.asks_for(self, name: Name, place: Place) -> Bool {
+  @grants.has(Grant { key: name, place })
+    or any key in @keys { key.name == name and key.opens.has(place) }
 }

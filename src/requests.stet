@@ -61,10 +61,14 @@ pub fn apply(system: KeySystem, request: Request, search: Search) -> KeySystem {
   // The keys that it retires go after the earlier ones, which is where a report looks for them.
   claim if succeeds { system.retired.is_prefix_of(result.retired) }
 
+  // A request is only blamed for a mistake that it has.
+  claim if fails Refusal.mistake(mistake) { request.has_mistake(system, mistake) }
+
   doors = doors_after(system, request)
   retired = retired_after(system, request)
   kept = kept_keys(system, request)
   var arrivals = arriving_keys(system, request)
+  proof misplaced_is_a_mistake(system, request, doors, kept, arrivals)
   check_places(doors, kept, arrivals, request.grants)
 
   proof places_stay_known(system, request, doors, kept)
@@ -91,6 +95,9 @@ pub fn apply(system: KeySystem, request: Request, search: Search) -> KeySystem {
 fn doors_after(system: KeySystem, request: Request) -> List<Place> {
   claim if succeeds { result == system.doors.keys() + request.doors }
   claim if succeeds { has_no_group(result) }
+  claim if fails refusal {
+    refusal is :mistake(mistake) and request.has_mistake(system, mistake)
+  }
 
   doors = system.doors.keys() + request.doors
   for index in system.doors.size..doors.size {
@@ -119,8 +126,24 @@ fn retired_after(system: KeySystem, request: Request) -> List<RetiredKey> {
     every name in request.replace { system.keys.has(name) }
   }
 
+  claim if succeeds {
+    (request.retire + request.replace).all_distinct(name => name)
+  }
+
+  claim if fails refusal {
+    refusal is :mistake(mistake) and request.has_mistake(system, mistake)
+  }
+
   var retired = system.retired + request.past_keys, seen = Set<Name>()
-  for name in request.retire + request.replace {
+  withdrawn = request.retire + request.replace
+  for index, name in withdrawn {
+    invariant every each in seen { withdrawn[..index].has(each) }
+    invariant every each in withdrawn[..index] {
+      seen.has(each)
+        and system.keys.get(each) is some(lost)
+        and retired.has(RetiredKey { name: each, bitting: lost.bitting })
+    }
+
     key = system.keys.get(name) else fail Refusal.mistake(:unknown_key(name))
     if seen.has(name) { fail Refusal.mistake(:withdrawn_twice(name)) }
     seen.add(name)
@@ -181,9 +204,15 @@ fn check_places(doors: [Place], kept: Map<Name, Key>, arrivals: [NewKey], grants
     }
   }
 
+  claim if fails refusal {
+    refusal is :mistake(mistake) and is_misplaced(mistake, doors, kept, arrivals, grants)
+  }
+
   var names = Set.of(kept.keys())
   for index, key in arrivals {
     invariant every name in names { is_named(name, kept, arrivals[..index]) }
+    invariant every name, _ in kept { names.has(name) }
+    invariant every earlier in arrivals[..index] { names.has(earlier.name) }
 
     if names.has(key.name) { fail Refusal.mistake(:key_exists(key.name)) }
     if key.opens.is_empty() { fail Refusal.mistake(:opens_nothing(key.name)) }
@@ -222,6 +251,7 @@ fn choose_bittings(
   search: Search,
 ) {
   claim if succeeds { are_completed(old arrivals, arrivals) }
+  claim if fails refusal { refusal is :no_bitting(_, _, _) }
 
   groups = groups_of(doors)
   var slots = List<Slot>(), ids = List<KeyId>()

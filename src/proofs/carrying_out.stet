@@ -95,3 +95,73 @@ proof fn keys_are_as_asked(
   prove request.has_grants(keys)
   prove request.has_no_other_keys(system, keys)
 }
+
+// The mistakes that `check_places` finds, in terms of its own arguments.
+spec fn is_misplaced(
+  mistake: Mistake,
+  doors: [Place],
+  kept: Map<Name, Key>,
+  arrivals: [NewKey],
+  grants: [Grant],
+) -> Bool {
+  match mistake {
+    :key_exists(name) => any index, key in arrivals {
+      key.name == name and is_named(name, kept, arrivals[..index])
+    }
+    :unknown_key(name) =>
+      (any grant in grants { grant.key == name }) and not is_named(name, kept, arrivals)
+    :unknown_place(name, place) => (every door in doors { not covers(place, door) })
+      and (grants.has(Grant { key: name, place })
+        or any key in arrivals { key.name == name and key.opens.has(place) })
+    :opens_nothing(name) => any key in arrivals { key.name == name and key.opens.is_empty() }
+    :door_exists(_) | :door_is_group(_) | :withdrawn_twice(_) => false
+  }
+}
+
+proof fn misplaced_is_a_mistake(
+  system: KeySystem,
+  request: Request,
+  doors: [Place],
+  kept: Map<Name, Key>,
+  arrivals: [NewKey],
+) {
+  require doors == system.doors.entry_list().map(entry => entry.key) + request.doors
+  require (request.retire + request.replace).all_distinct(name => name)
+  require request.are_kept(system, kept), request.are_arrivals(system, arrivals)
+  claim every mistake: Mistake {
+    if is_misplaced(mistake, doors, kept, arrivals, request.grants) {
+      request.has_mistake(system, mistake)
+    }
+  }
+
+  prove every index, name in request.replace { arrivals[index].name == name }
+  prove every index, key in request.keys { arrivals[request.replace.size + index].name == key.name }
+  prove every door, _ in system.doors { doors.has(door) }
+  prove every index, key in arrivals {
+    if is_named(key.name, kept, arrivals[..index]) {
+      request.has_mistake(system, :key_exists(key.name))
+    }
+  } by {
+    prove every at, name in request.replace {
+      (request.retire + request.replace)[request.retire.size + at] == name
+    }
+
+    prove every name in request.replace { not request.retire.has(name) }
+    prove index >= request.replace.size
+    prove request.keys[index - request.replace.size].name == key.name
+  }
+
+  prove every grant in request.grants {
+    if request.issues(system, grant.key) { is_named(grant.key, kept, arrivals) }
+  }
+
+  prove every key in arrivals {
+    if key.opens.is_empty() { request.has_mistake(system, :opens_nothing(key.name)) }
+  }
+
+  prove every key in arrivals {
+    every place in key.opens {
+      request.asks_for(key.name, place) or any door in doors { covers(place, door) }
+    }
+  }
+}
