@@ -2,6 +2,8 @@
 //
 // A zone is a set of depths for each position, and holds the bittings that match it everywhere,
 // just as a cylinder does. Every reason not to use a bitting can be put in this form.
+part proofs/dead_ends
+
 import ./keyway { Bitting, Depth, Keyway }
 
 // Bit n stands for depth n.
@@ -13,12 +15,25 @@ pub fn only(depth: Depth) -> DepthSet { u64(1) << depth }
 
 pub fn holds(set: DepthSet, depth: Depth) -> Bool { (set & only(depth)) != 0 }
 
+pub spec fn is_within(bitting: [Depth], zone: [DepthSet]) -> Bool { matches_from(0, bitting, zone) }
+
+spec fn matches_from(start: Int, bitting: [Depth], zone: [DepthSet]) -> Bool {
+  bitting.size == zone.size and every at, cut in bitting { at < start or holds(zone[at], cut) }
+}
+
 // Zones are numbered from 0, in the order in which they were added.
 pub type Zones {
-  positions: Size,
+  pub readonly positions: Size,
   sets: List<DepthSet> = [],  // A row for each zone.
   lengths: List<Size> = [],   // After this many positions, the zone holds any depth.
+  pub readonly rows: ProofOnly<List<List<DepthSet>>> = proof_only([]),
 }
+  claim @rows.size == @lengths.size and @sets.size == @rows.size * @positions
+  claim every index, row in @rows {
+    row.size == @positions and every at, set in row {
+      @sets.get(index * @positions + at) == set and (at < @lengths[index] or set == any_depth)
+    }
+  }
 
 pub fn Zones.new(positions: Size) -> Zones { Zones { positions } }
 
@@ -26,7 +41,9 @@ pub fn Zones.count(self) -> Size { @lengths.size }
 
 pub fn Zones.add(edit self, zone: [DepthSet]) {
   require zone.size == @positions
+  claim @rows == old @rows + [zone] and @positions == old @positions
 
+  @rows = proof_only(@rows + [zone])
   @sets.extend(zone)
   @lengths.push(if zone.find_last_where(set => set != any_depth) is some(at) { at + 1 } else { 0 })
 }
@@ -40,10 +57,21 @@ pub fn Zones.includes(self, zone: [DepthSet], first: Size) -> Bool {
   false
 }
 
-fn Zones.set(self, index: Size, at: Size) -> DepthSet { @sets[index * @positions + at] }
+fn Zones.set(self, index: Size, at: Size) -> DepthSet {
+  claim if index < @rows.size and at < @positions { result == @rows[index][at] }
+
+  @sets[index * @positions + at]
+}
 
 // The depths that a search may use at each position, with the best first.
 pub data Pattern { choices: List<List<Depth>>, overlap: Overlap? = none }
+
+// Says whether the bitting has only the pattern's depths, and keeps to the limit on steps.
+pub spec fn Pattern.allows(self, keyway: Keyway, bitting: [Depth]) -> Bool {
+  bitting.size == @choices.size and every at, cut in bitting {
+    @choices[at].has(cut) and (at == 0 or keyway.allows_step(bitting[at - 1], cut))
+  }
+}
 
 // Asks for a bitting that has exactly `count` of another's cuts.
 pub data Overlap { other: Bitting, count: Size }
@@ -55,6 +83,18 @@ pub type Outcome = found(Bitting) | covered(List<Size>)
 // first `count` zones. It always finds one if there is one.
 pub fn Zones.search(self, keyway: Keyway, pattern: Pattern, count: Size) -> Outcome {
   require count <= @count(), pattern.choices.size == @positions
+  claim if result is :found(bitting) { bitting.size == @positions }
+  claim if result is :covered(blamed) {
+    every index in blamed { index < count }
+  }
+
+  claim if result is :covered(blamed) and pattern.overlap is none {
+    every bitting: Bitting {
+      if pattern.allows(keyway, bitting) {
+        any index in blamed { index < count and is_within(bitting, @rows[index]) }
+      }
+    }
+  }
 
   var walk = Walk { is_blamed: List.filled(count, false) }
   if walk.complete(self, keyway, pattern, List.filled_by(count, index => index)) {
@@ -63,6 +103,10 @@ pub fn Zones.search(self, keyway: Keyway, pattern: Pattern, count: Size) -> Outc
 
   var blamed = List<Size>()
   for index, is_blamed in walk.is_blamed {
+    invariant every earlier in 0..index {
+      if walk.is_blamed[earlier] { blamed.has(earlier) }
+    }
+
     if is_blamed { blamed.push(index) }
   }
 
@@ -87,9 +131,22 @@ fn Walk.complete(
   pattern: Pattern,
   take matching: List<Size>,
 ) -> Bool {
+  proved require pattern.choices.size == zones.positions, @cuts.size <= zones.positions
+  proved require every index in matching { index < zones.rows.size }
+  claim if result { @cuts.size == zones.positions } else { @cuts == old @cuts }
+  claim blames_all(@is_blamed, old @is_blamed)
+  claim if not result
+      and pattern.overlap is none
+      and (old self).knows_dead_ends(zones, keyway, pattern) {
+    @knows_dead_ends(zones, keyway, pattern)
+      and is_dead_end(zones, keyway, pattern, @is_blamed, @cuts.size, @cuts.last(), old matching)
+  }
+
   at = @cuts.size
   if matching.first_where(index => zones.lengths[index] <= at) is some(index) {
     @is_blamed[index] = true
+    proof blaming_more(zones, keyway, pattern, old @is_blamed, @is_blamed, @dead_ends)
+    proof ends_in_zone(zones, keyway, pattern, @is_blamed, at, @cuts.last(), matching, index)
     return false
   }
 
@@ -106,14 +163,35 @@ fn Walk.complete(
   situation = Situation { at, previous: @cuts.last(), shared, matching }
   if @dead_ends.has(situation) { return false }
 
-  for depth in pattern.choices[at] {
-    if situation.previous is some(cut) and not keyway.allows_step(cut, depth) { continue }
+  spec is_sound = pattern.overlap is none and @knows_dead_ends(zones, keyway, pattern)
+  for tried, depth in pattern.choices[at] {
+    invariant @cuts == old @cuts and blames_all(@is_blamed, old @is_blamed)
+    invariant if is_sound { @knows_dead_ends(zones, keyway, pattern) }
+    invariant if is_sound {
+      has_tried(zones, keyway, pattern, @is_blamed, situation, tried)
+    }
+
+    spec before = @is_blamed
+    if situation.previous is some(cut) and not keyway.allows_step(cut, depth) {
+      proof if is_sound {
+        one_more_tried(zones, keyway, pattern, before, before, situation, tried, [])
+      }
+
+      continue
+    }
+
     still_matching = situation.matching.filter(index => holds(zones.set(index, at), depth))
+    spec narrowed = still_matching
     @cuts.push(depth)
     if @complete(zones, keyway, pattern, still_matching) { return true }
+    proof if is_sound {
+      one_more_tried(zones, keyway, pattern, before, @is_blamed, situation, tried, narrowed)
+    }
+
     _ = @cuts.pop()
   }
 
+  proof if is_sound { all_tried(zones, keyway, pattern, @is_blamed, situation) }
   @dead_ends.add(situation)
   false
 }
