@@ -1,7 +1,9 @@
 // The search's view of a building: which key is meant for which door, by number, and the bittings
 // that have been chosen so far.
-import ./keyway { Bitting, Keyway }
-import ./zones { DepthSet, Zones, any_depth, holds, only }
+part proofs/obstacles
+
+import ./keyway { Bitting, Depth, Keyway }
+import ./zones { DepthSet, Zones, any_depth, holds, is_within, only }
 
 pub data Slot {
   doors: List<Size>,  // In rising order. A retired key has none.
@@ -16,6 +18,32 @@ pub type Chart {
   pub readonly keys_of_door: List<List<Size>>,
   accepted: List<DepthSet>,  // A row for each door, with its cylinder so far.
 }
+  claim every slot in @slots { slot.fits(@keyway, @keys_of_door.size) }
+  claim are_keys_of_doors(@keys_of_door, @slots)
+  claim @accepted.size == @keys_of_door.size * @keyway.positions()
+  // A cylinder keeps no cut of a bitting that has been taken back.
+  claim every door in 0..@keys_of_door.size {
+    is_pinned_for(@accepted, @keyway.positions(), door, @slots)
+  }
+
+pub spec fn Slot.fits(self, keyway: Keyway, door_count: Int) -> Bool {
+  is_rising(@doors)
+    and (every door in @doors { door < door_count })
+    and if @bitting is some(cuts) { cuts.size == keyway.positions() }
+}
+
+pub spec fn is_rising(doors: [Size]) -> Bool {
+  every index, door in doors {
+    every earlier in 0..index { doors[earlier] < door }
+  }
+}
+
+// One of the door's keys has this cut.
+pub spec fn accepts(slots: [Slot], door: Size, at: Int, depth: Depth) -> Bool {
+  any slot in slots {
+    slot.doors.has(door) and slot.bitting is some(cuts) and cuts.get(at) == depth
+  }
+}
 
 // Why a key can't have some bitting.
 pub type Obstacle =
@@ -23,8 +51,39 @@ pub type Obstacle =
   | admits(key: Size, door: Size)  // With it, its own door would accept this other key.
   | duplicates(key: Size)
 
+// Says whether this is what would go wrong if `key` had these cuts.
+pub spec fn Obstacle.applies(self, chart: Chart, key: Size, cuts: [Depth]) -> Bool {
+  slots = chart.slots
+  key < slots.size and match self {
+    :opens(door) => door < chart.keys_of_door.size
+      and not slots[key].doors.has(door)
+      and every at, cut in cuts { accepts(slots, door, at, cut) }
+    :admits(other, door) => other < slots.size
+      and slots[key].doors.has(door)
+      and not slots[other].doors.has(door)
+      and slots[other].bitting is some(theirs)
+      and every at, cut in theirs { cuts.get(at) == cut or accepts(slots, door, at, cut) }
+    :duplicates(other) =>
+      other < slots.size and slots[other].bitting is some(theirs) and theirs == cuts
+  }
+}
+
 // The bittings that a key mustn't have, with an obstacle for each zone.
 pub data Forbidden { zones: Zones, obstacles: List<Obstacle> = [] }
+
+// Each zone's obstacle applies to every bitting in it.
+pub spec fn Forbidden.is_true(self, chart: Chart, key: Size) -> Bool {
+  @zones.positions == chart.keyway.positions()
+    and @zones.rows.size == @obstacles.size
+    and every index, obstacle in @obstacles { obstacle.rules_out(chart, key, @zones.rows[index]) }
+}
+
+pub spec fn Obstacle.rules_out(self, chart: Chart, key: Size, zone: [DepthSet]) -> Bool {
+  opaque
+  every cuts: Bitting {
+    if is_within(cuts, zone) { @applies(chart, key, cuts) }
+  }
+}
 
 fn Forbidden.add(edit self, zone: [DepthSet], obstacle: Obstacle) {
   @zones.add(zone)
@@ -32,65 +91,150 @@ fn Forbidden.add(edit self, zone: [DepthSet], obstacle: Obstacle) {
 }
 
 pub fn Slot.opens(self, door: Size) -> Bool {
+  claim if is_rising(@doors) { result == @doors.has(door) }
+
   @doors.get(@doors.partition_point(each => each < door)) == door
 }
 
 pub fn Chart.new(keyway: Keyway, door_count: Size, take slots: List<Slot>) -> Chart {
+  proved require every slot in slots { slot.fits(keyway, door_count) }
+  claim result.keyway == keyway and result.slots == old slots
+  claim result.keys_of_door.size == door_count
+
   var keys_of_door = List.filled(door_count, List<Size>())
   for key, slot in slots {
-    for door in slot.doors { keys_of_door[door].push(key) }
+    invariant keys_of_door.size == door_count and are_keys_of_doors(keys_of_door, slots)
+
+    for door in slot.doors {
+      invariant keys_of_door.size == door_count and are_keys_of_doors(keys_of_door, slots)
+
+      keys_of_door[door].push(key)
+    }
   }
 
-  accepted = List.filled(door_count * keyway.positions(), u64(0))
-  var chart = Chart { keyway, slots, keys_of_door, accepted }
-  for door in 0..door_count { chart.pin(door) }
-  chart
+  positions = keyway.positions()
+  var accepted = List.filled(door_count * positions, u64(0))
+  for door in 0..door_count {
+    invariant accepted.size == door_count * positions
+    invariant every done in 0..door { is_pinned_for(accepted, positions, done, slots) }
+
+    pin(edit accepted, positions, door, keys_of_door[door], slots)
+  }
+
+  Chart { keyway, slots, keys_of_door, accepted }
 }
 
 // Gives a key its bitting, or takes it back.
 pub fn Chart.set(edit self, key: Size, take bitting: Bitting?) {
+  require key < @slots.size, if bitting is some(cuts) { cuts.size == @keyway.positions() }
+  claim @slots == (old @slots).with_item_at(key, Slot { ..(old @slots)[key], bitting: old bitting })
+  claim @keyway == old @keyway and @keys_of_door == old @keys_of_door
+
+  positions = @keyway.positions()
   @slots[key].bitting = bitting
-  for door in copy @slots[key].doors { @pin(door) }
+  proof other_doors_stay_pinned(@accepted, positions, @keys_of_door.size, old @slots, @slots, key)
+  for index, door in @slots[key].doors {
+    invariant @accepted.size == (old @accepted).size
+    invariant every each in 0..@keys_of_door.size {
+      is_pinned_for(@accepted, positions, each, @slots) or @slots[key].doors[index..].has(each)
+    }
+
+    pin(edit @accepted, positions, door, @keys_of_door[door], @slots)
+  }
 }
 
-fn Chart.pin(edit self, door: Size) {
-  start = door * @keyway.positions()
-  for at in 0..@keyway.positions() { @accepted[start + at] = 0 }
-  for key in @keys_of_door[door] {
-    bitting = @slots[key].bitting else continue
-    for at, cut in bitting { @accepted[start + at] |= only(cut) }
+// Fills in the door's row of `accepted`, from the bittings that its keys have now.
+fn pin(edit accepted: [DepthSet], positions: Size, door: Size, keys: [Size], slots: [Slot]) {
+  proved require (door + 1) * positions <= accepted.size
+  proved require every key in keys { key < slots.size and slots[key].doors.has(door) }
+  proved require every slot in slots {
+    if slot.bitting is some(cuts) { cuts.size == positions }
+  }
+
+  claim is_pinned_for(accepted, positions, door, slots)
+  claim every other: Size {
+    if is_pinned_for(old accepted, positions, other, slots) {
+      is_pinned_for(accepted, positions, other, slots)
+    }
+  }
+
+  pin_row(edit accepted[door * positions..(door + 1) * positions], proof_only(door), keys, slots)
+}
+
+fn pin_row(edit row: [DepthSet], door: ProofOnly<Size>, keys: [Size], slots: [Slot]) {
+  proved require every key in keys { key < slots.size and slots[key].doors.has(door) }
+  proved require every slot in slots {
+    if slot.bitting is some(cuts) { cuts.size == row.size }
+  }
+
+  claim every at, set in row { has_only_cuts_of(set, slots, door, at) }
+
+  row.fill(0)
+  for key in keys {
+    invariant every at, set in row { has_only_cuts_of(set, slots, door, at) }
+
+    bitting = slots[key].bitting else continue
+    for at, cut in bitting {
+      invariant every each, set in row { has_only_cuts_of(set, slots, door, each) }
+
+      proof one_more_cut(row[at], slots, door, at, cut)
+      row[at] |= only(cut)
+    }
   }
 }
 
 pub fn Chart.cylinder(self, door: Size) -> [DepthSet] {
+  require door < @keys_of_door.size
+  claim result.size == @keyway.positions()
+  claim every at, set in result { has_only_cuts_of(set, @slots, door, at) }
+
   @accepted[door * @keyway.positions()..(door + 1) * @keyway.positions()]
 }
 
 // Returns exactly the bittings that would be unsafe for a key that has none yet. Cylinders only
 // accept more as keys are added, so no later choice can make one of them safe.
 pub fn Chart.forbidden_for(self, key: Size) -> Forbidden {
+  claim result.is_true(self, key)
+
   slot = @slots[key]
   var forbidden = Forbidden { zones: Zones(@keyway.positions()) }
   for door in 0..@keys_of_door.size {
+    invariant forbidden.is_true(self, key)
+
     is_pinned = @cylinder(door)[0] != 0
-    if is_pinned and not slot.opens(door) { forbidden.add(@cylinder(door), :opens(door)) }
+    if is_pinned and not slot.opens(door) {
+      prove Obstacle.opens(door).rules_out(self, key, @cylinder(door))
+      forbidden.add(@cylinder(door), :opens(door))
+    }
   }
 
   var zone = List.filled(@keyway.positions(), any_depth)
   for other, other_slot in @slots {
+    invariant forbidden.is_true(self, key) and zone.size == @keyway.positions()
+
     bitting = other_slot.bitting else continue
     first = forbidden.zones.count()
     for door in slot.doors {
+      invariant forbidden.is_true(self, key) and zone.size == @keyway.positions()
+
       if other_slot.opens(door) { continue }
 
       // The other key gets in if this one brings all of its cuts that the cylinder still lacks.
       for at, accepted in @cylinder(door) {
+        invariant zone.size == @keyway.positions() and every done in 0..at {
+          zone[done] == only(bitting[done]) or accepts(@slots, door, done, bitting[done])
+        }
+
         zone[at] = if holds(accepted, bitting[at]) { any_depth } else { only(bitting[at]) }
       }
+
+      proof zone_admits(self, key, other, door, zone)
 
       // Most of a master's doors give the same few zones.
       if not forbidden.zones.includes(zone, first) { forbidden.add(zone, :admits(other, door)) }
     }
+
+    proof zone_duplicates(self, key, other, bitting)
 
     // Any zone above holds the other key's own bitting already.
     if forbidden.zones.count() == first { forbidden.add(bitting.map(only), :duplicates(other)) }

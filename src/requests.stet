@@ -2,7 +2,7 @@
 part outcome, proofs/carrying_out
 
 import ./allocator { Search, Stuck, Verdict, allocate }
-import ./chart { Chart, Obstacle, Slot }
+import ./chart { Chart, Obstacle, Slot, is_rising }
 import ./key_system {
   Conflict, Key, KeyId, KeySystem, RetiredKey, are_known_places, has_no_group, is_meant_for,
 }
@@ -256,17 +256,23 @@ fn choose_bittings(
   groups = groups_of(doors)
   var slots = List<Slot>(), ids = List<KeyId>()
   for key in settled.retired {
+    invariant every slot in slots { slot.fits(settled.keyway, doors.size) }
+
     slots.push(Slot { doors: [], bitting: key.bitting })
     ids.push(:retired(key))
   }
 
   for name, key in settled.keys {
+    invariant every slot in slots { slot.fits(settled.keyway, doors.size) }
+
     slots.push(Slot { ..slot_for(key.opens, doors, groups), bitting: key.bitting })
     ids.push(:issued(name))
   }
 
   var next = slots.size
   for key in arrivals {
+    invariant every slot in slots { slot.fits(settled.keyway, doors.size) }
+
     if key.bitting is not none { continue }
     former = settled.retired.last_where(past => past.name == key.name)?.bitting
     slots.push(Slot { ..slot_for(key.opens, doors, groups), former })
@@ -285,9 +291,19 @@ fn choose_bittings(
   }
 }
 
+spec fn are_doors_of(numbers: [Size], opens: [Place], doors: [Place]) -> Bool {
+  (every number in numbers { number < doors.size })
+    and every number, door in doors { numbers.has(number) == is_meant_for(opens, door) }
+}
+
 fn slot_for(opens: [Place], doors: [Place], groups: [Text]) -> Slot {
+  claim result.bitting is none and is_rising(result.doors)
+  claim are_doors_of(result.doors, opens, doors)
+
   var numbers = List<Size>()
   for number, door in doors {
+    invariant is_rising(numbers) and are_doors_of(numbers, opens, doors[..number])
+
     if is_meant_for(opens, door) { numbers.push(number) }
   }
 

@@ -15,6 +15,12 @@ pub fn only(depth: Depth) -> DepthSet { u64(1) << depth }
 
 pub fn holds(set: DepthSet, depth: Depth) -> Bool { (set & only(depth)) != 0 }
 
+pub proof fn only_holds_one() {
+  claim every one: Depth {
+    every depth: Depth { holds(only(one), depth) == (depth == one) }
+  }
+}
+
 pub spec fn is_within(bitting: [Depth], zone: [DepthSet]) -> Bool { matches_from(0, bitting, zone) }
 
 spec fn matches_from(start: Int, bitting: [Depth], zone: [DepthSet]) -> Bool {
