@@ -1,11 +1,13 @@
 // Chooses bittings for the keys in a chart that have none. It follows each of a few layouts, which
 // is quick, and if none of them works out, it tries every combination.
+part proofs/backtracking
+
 import random
-import ./chart { Chart, Forbidden, Obstacle }
+import ./chart { Chart, Forbidden, Obstacle, would_turn }
 import ./family { Family }
 import ./keyway { Bitting }
 import ./layout { Advice, Layout, layouts }
-import ./zones { Pattern, only }
+import ./zones { Pattern, Zones, is_within, only }
 
 pub const default_effort = 1000
 
@@ -30,12 +32,28 @@ pub data Stuck { verdict: Verdict, key: Size, obstacles: List<Obstacle> }
 
 // Returns the chart with every bitting filled in, or fails with Stuck.
 pub fn allocate(take chart: Chart, search: Search) -> Chart {
+  // Unless it says that it gave up, there's no safe way to fill in the chart.
+  claim if fails stuck { stuck.verdict is :gave_up or (old chart).has_no_solution() }
+
+  // If it blames one key, then each bitting that can be cut meets one of the obstacles.
+  claim if fails stuck {
+    stuck.verdict is not :none_for_key
+      or rule_out_the_rest(stuck.obstacles, old chart, stuck.key, [])
+  }
+
+  // It never gives up on a single key.
+  claim if fails stuck {
+    stuck.verdict is not :gave_up or has_several_waiting(old chart)
+  }
+
   var rng = random.new(search.seed)
   var anything = shuffled_depths(chart, edit rng)
   family = Family(chart)
   waiting = family.ranked.filter(key => chart.slots[key].bitting is none)
+  prove are_waiting(chart, waiting)
   for key in waiting {
     if next_choice(chart, key, anything, tried: []) is :blocked(obstacles) {
+      proof only_tried_remain(chart, key, obstacles, [])
       fail Stuck { verdict: :none_for_key, key, obstacles }
     }
   }
@@ -44,6 +62,8 @@ pub fn allocate(take chart: Chart, search: Search) -> Chart {
   candidates = layouts(chart.keyway, family)
   round_cost = candidates.size * waiting.sum(key => chart.comparisons_for(key))
   for round in 1..=max_reshuffles + 1 {
+    invariant has_every_depth(anything, chart)
+
     for layout in candidates {
       var attempt = chart
       dead_end = follow(layout, edit attempt, family, waiting, anything) else return attempt
@@ -58,7 +78,30 @@ pub fn allocate(take chart: Chart, search: Search) -> Chart {
   try_every_combination(chart, waiting, anything, search.effort, furthest)
 }
 
+// Every bitting that can be cut for the key has been tried, or meets one of the obstacles.
+spec fn rule_out_the_rest(
+  obstacles: [Obstacle],
+  chart: Chart,
+  key: Size,
+  tried: [Bitting],
+) -> Bool {
+  every cuts: Bitting {
+    if chart.keyway.can_cut(cuts) and not tried.has(cuts) {
+      any obstacle in obstacles { obstacle.applies(chart, key, cuts) }
+    }
+  }
+}
+
+pub spec fn has_several_waiting(chart: Chart) -> Bool {
+  any key in 0..chart.slots.size {
+    chart.is_waiting(key)
+      and any other in 0..chart.slots.size { other != key and chart.is_waiting(other) }
+  }
+}
+
 fn shuffled_depths(chart: Chart, edit rng: random.Rng) -> Pattern {
+  claim has_every_depth(result, chart)
+
   var choices = chart.keyway.depths
   for edit depths in choices { rng.shuffle(edit depths) }
   Pattern { choices }
@@ -67,11 +110,27 @@ fn shuffled_depths(chart: Chart, edit rng: random.Rng) -> Pattern {
 type Choice = safe(Bitting) | blocked(List<Obstacle>)
 
 fn next_choice(chart: Chart, key: Size, anything: Pattern, tried: [Bitting]) -> Choice {
+  proved require has_every_depth(anything, chart)
+  claim if result is :blocked(obstacles) { rule_out_the_rest(obstacles, chart, key, tried) }
+
   var forbidden = chart.forbidden_for(key)
-  for bitting in tried { forbidden.zones.add(bitting.map(only)) }
+  spec unsafe = forbidden
+  for done, bitting in tried {
+    invariant forbidden.zones.rows == unsafe.zones.rows + tried[..done].map(cuts => cuts.map(only))
+    invariant forbidden.obstacles == unsafe.obstacles
+
+    forbidden.zones.add(bitting.map(only))
+  }
+
   match forbidden.zones.search(chart.keyway, anything, forbidden.zones.count()) {
     :found(bitting) => :safe(bitting)
-    :covered(blamed) => :blocked(blamed.filter_map(zone => forbidden.obstacles.get(zone)))
+    :covered(blamed) => {
+      obstacles = blamed.filter_map(zone => forbidden.obstacles.get(zone))
+      proof blamed_rule_out_the_rest(
+        chart, key, anything, tried, unsafe, forbidden.zones, blamed, obstacles,
+      )
+      :blocked(obstacles)
+    }
   }
 }
 
@@ -131,18 +190,36 @@ fn try_every_combination(
   effort: Size,
   earlier: DeadEnd?,
 ) -> Chart {
+  proved require has_every_depth(anything, chart), are_waiting(chart, waiting)
+  claim if fails stuck {
+    (stuck.verdict is :none_for_request and (old chart).has_no_solution())
+      or (stuck.verdict is :gave_up and has_several_waiting(old chart))
+  }
+
+  spec start = chart
   var tried = List.filled(waiting.size, List<Bitting>())
   var placed = 0, comparisons = 0, furthest = earlier
   while placed < waiting.size {
+    invariant is_partway(chart, start, waiting, tried, placed)
+    invariant skips_no_solution(start, waiting, tried, placed)
+
+    spec chart_before = chart
+    spec tried_before = tried
     key = waiting[placed]
     comparisons += chart.comparisons_for(key) + tried[placed].size
     match next_choice(chart, key, anything, tried[placed]) {
       :safe(bitting) => {
         chart.set(key, bitting)
+        spec chosen = bitting
         tried[placed].push(bitting)
+        proof step_forward(start, waiting, tried_before, tried, placed, chosen)
+        proof partway_forward(
+          chart_before, chart, start, waiting, tried_before, tried, placed, chosen,
+        )
         placed += 1
       }
       :blocked(obstacles) => {
+        proof no_solution_from_here(chart, start, waiting, tried, placed, obstacles)
         dead_end = further(furthest, DeadEnd { placed, obstacles })
         if placed == 0 { fail dead_end.stuck(:none_for_request, waiting) }
         if comparisons / 1_000_000 >= effort { fail dead_end.stuck(:gave_up, waiting) }
@@ -150,6 +227,8 @@ fn try_every_combination(
         tried[placed].clear()
         placed -= 1
         chart.set(waiting[placed], none)
+        proof step_back(start, waiting, tried_before, tried, placed)
+        proof partway_back(chart_before, chart, start, waiting, tried_before, tried, placed)
       }
     }
   }

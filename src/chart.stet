@@ -45,6 +45,38 @@ pub spec fn accepts(slots: [Slot], door: Size, at: Int, depth: Depth) -> Bool {
   }
 }
 
+// `plan` has a bitting for every key, keeps those that are chosen already, and is safe.
+pub spec fn Chart.is_solved_by(self, plan: [Bitting]) -> Bool {
+  opaque
+  plan.size == @slots.size and every key, slot in @slots {
+    (slot.bitting is none or slot.bitting == plan[key])
+      and (every door in 0..@keys_of_door.size {
+        slot.doors.has(door) or not would_turn(plan[key], door, @slots, plan)
+      })
+      and if not slot.doors.is_empty() {
+        @keyway.can_cut(plan[key])
+          and every other, cuts in plan { other == key or cuts != plan[key] }
+      }
+  }
+}
+
+pub spec fn would_turn(cuts: [Depth], door: Size, slots: [Slot], plan: [Bitting]) -> Bool {
+  every at, cut in cuts {
+    any key, slot in slots {
+      slot.doors.has(door) and key < plan.size and plan[key].get(at) == cut
+    }
+  }
+}
+
+pub spec fn Chart.has_no_solution(self) -> Bool {
+  every plan: List<Bitting> { not @is_solved_by(plan) }
+}
+
+// The key is to be issued, and has no bitting yet.
+pub spec fn Chart.is_waiting(self, key: Size) -> Bool {
+  key < @slots.size and @slots[key].bitting is none and not @slots[key].doors.is_empty()
+}
+
 // Why a key can't have some bitting.
 pub type Obstacle =
   | opens(door: Size)              // It would open this door.
@@ -127,8 +159,7 @@ pub fn Chart.new(keyway: Keyway, door_count: Size, take slots: List<Slot>) -> Ch
 // Gives a key its bitting, or takes it back.
 pub fn Chart.set(edit self, key: Size, take bitting: Bitting?) {
   require key < @slots.size, if bitting is some(cuts) { cuts.size == @keyway.positions() }
-  claim @slots == (old @slots).with_item_at(key, Slot { ..(old @slots)[key], bitting: old bitting })
-  claim @keyway == old @keyway and @keys_of_door == old @keys_of_door
+  claim @is_set(old self, key, old bitting)
 
   positions = @keyway.positions()
   @slots[key].bitting = bitting
@@ -141,6 +172,14 @@ pub fn Chart.set(edit self, key: Size, take bitting: Bitting?) {
 
     pin(edit @accepted, positions, door, @keys_of_door[door], @slots)
   }
+}
+
+// This is `before`, except for one key's bitting.
+pub spec fn Chart.is_set(self, before: Chart, key: Size, bitting: Bitting?) -> Bool {
+  key < before.slots.size
+    and @slots == before.slots.with_item_at(key, Slot { ..before.slots[key], bitting })
+    and @keyway == before.keyway
+    and @keys_of_door == before.keys_of_door
 }
 
 // Fills in the door's row of `accepted`, from the bittings that its keys have now.

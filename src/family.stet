@@ -21,8 +21,16 @@ pub fn rank(chart: Chart, key: Size) -> (Size, Size) {
 }
 
 pub fn Family.new(chart: Chart) -> Family {
+  claim result.ranked.all_distinct(key => key)
+  claim every key in result.ranked {
+    key < chart.slots.size and not chart.slots[key].doors.is_empty()
+  }
+
   var ranked = List<Size>()
   for key, slot in chart.slots {
+    invariant ranked.all_distinct(each => each)
+    invariant every each in ranked { each < key and not chart.slots[each].doors.is_empty() }
+
     if not slot.doors.is_empty() { ranked.push(key) }
   }
 
