@@ -1,4 +1,6 @@
 // A building's keys and cylinders. An unsafe KeySystem can't be built, or read from a file.
+part proofs/conflicts
+
 import json { Json }
 import ./keyway { Bitting, Cylinder, Depth, Keyway, pin_for, turns }
 import ./places { Name, Place, covers, everywhere, is_inside }
@@ -101,6 +103,28 @@ pub fn KeySystem.new(take keyway: Keyway) -> KeySystem {
   KeySystem { keyway, keys: Map(), retired: [], doors: Map() }
 }
 
+// The system has at least these doors, keys and retired keys.
+pub spec fn KeySystem.includes(
+  self,
+  keyway: Keyway,
+  doors: [Place],
+  keys: Map<Name, Key>,
+  retired: [RetiredKey],
+) -> Bool {
+  @keyway == keyway
+    and (every door in doors { @doors.has(door) })
+    and (every key in retired { @retired.has(key) })
+    and every name, key in keys {
+      @keys.get(name) is some(own)
+        and own.bitting == key.bitting
+        and are_same_places(own.opens, key.opens)
+    }
+}
+
+pub spec fn are_same_places(first: [Place], second: [Place]) -> Bool {
+  (every place in first { second.has(place) }) and every place in second { first.has(place) }
+}
+
 // Pins each door's cylinder for the keys that are meant for it.
 pub fn KeySystem.pinned(
   keyway: Keyway,
@@ -120,16 +144,33 @@ pub fn KeySystem.pinned(
       and every door, _ in result.doors { doors.has(door) }
   }
 
+  // More keys, or other cylinders, wouldn't make these safe.
+  claim if fails {
+    every other: KeySystem { not other.includes(keyway, doors, old keys, old retired) }
+  }
+
   var conflicts = bad_bittings(keyway, keys, retired)
-  if not conflicts.is_empty() { fail Unsafe { conflicts } }
+  if not conflicts.is_empty() {
+    prove every other: KeySystem { not other.includes(keyway, doors, keys, retired) } by {
+      bad_bittings_stay(other, keyway, doors, keys, retired)
+    }
+
+    fail Unsafe { conflicts }
+  }
 
   issued = keys.values()
   var cylinders = Map<Place, Cylinder>()
   for door in doors {
     invariant every pinned, _ in cylinders { doors.has(pinned) }
+    invariant conflicts.is_empty()
+      or every other: KeySystem { not other.includes(keyway, doors, keys, retired) }
 
     cylinder = cylinder_for(door, issued, keyway.positions())
     if find_intruder(door, cylinder, keys, retired) is some(intruder) {
+      prove every other: KeySystem { not other.includes(keyway, doors, keys, retired) } by {
+        intruders_stay(other, keyway, doors, keys, retired, door, cylinder)
+      }
+
       conflicts.push(:mixture(intruder, door, keys_for(door, keys)))
     } else {
       cylinders[door] = cylinder
@@ -140,18 +181,26 @@ pub fn KeySystem.pinned(
   KeySystem { keyway, keys, retired, doors: cylinders }
 }
 
+spec fn are_good_bittings(keyway: Keyway, keys: Map<Name, Key>, retired: [RetiredKey]) -> Bool {
+  (every _, key in keys { keyway.can_cut(key.bitting) })
+    and are_all_different(keys)
+    and every key in retired { key.bitting.size == keyway.positions() }
+}
+
 fn bad_bittings(keyway: Keyway, keys: Map<Name, Key>, retired: [RetiredKey]) -> List<Conflict> {
-  claim if result.is_empty() {
-    (every _, key in keys { keyway.can_cut(key.bitting) })
-      and are_all_different(keys)
-      and every key in retired { key.bitting.size == keyway.positions() }
-  }
+  claim result.is_empty() == are_good_bittings(keyway, keys, retired)
 
   var conflicts = List<Conflict>(), owners = Map<Bitting, Name>()
   for name, key in keys {
     invariant if conflicts.is_empty() {
       every done, its in keys { _rest.has(done) or owners.get(its.bitting) == done }
     }
+
+    invariant every cuts, owner in owners {
+      not _rest.has(owner) and keys.get(owner) is some(its) and its.bitting == cuts
+    }
+
+    invariant if are_good_bittings(keyway, keys, retired) { conflicts.is_empty() }
 
     if not keyway.can_cut(key.bitting) { conflicts.push(:cannot_be_cut(name, key.bitting)) }
     if owners.get(key.bitting) is some(owner) { conflicts.push(:same_bitting(owner, name)) }

@@ -9,6 +9,11 @@ spec fn Request.is_carried_out(self, before: KeySystem, after: KeySystem) -> Boo
     and @has_keys(before, after.keys)
 }
 
+// Every KeySystem is safe, so this says that no safe system would do.
+spec fn Request.is_impossible(self, before: KeySystem) -> Bool {
+  every after: KeySystem { not @is_carried_out(before, after) }
+}
+
 // The doors are the old ones and the new ones.
 spec fn Request.has_doors(self, before: KeySystem, after: KeySystem) -> Bool {
   (every door, _ in before.doors { after.doors.has(door) })

@@ -1,10 +1,11 @@
 // The library's entry point: `apply` carries out a request on a key system, or refuses it whole.
-part outcome, proofs/carrying_out
+part outcome, proofs/carrying_out, proofs/refusing
 
 import ./allocator { Search, Stuck, Verdict, allocate }
 import ./chart { Chart, Obstacle, Slot, is_rising }
 import ./key_system {
-  Conflict, Key, KeyId, KeySystem, RetiredKey, are_known_places, has_no_group, is_meant_for,
+  Conflict, Key, KeyId, KeySystem, RetiredKey, are_known_places, are_same_places, has_no_group,
+  is_meant_for,
 }
 import ./keyway { Bitting, turns }
 import ./places { Name, Place, covers, everywhere, groups_of, is_inside }
@@ -64,6 +65,9 @@ pub fn apply(system: KeySystem, request: Request, search: Search) -> KeySystem {
   // A request is only blamed for a mistake that it has.
   claim if fails Refusal.mistake(mistake) { request.has_mistake(system, mistake) }
 
+  // If it blames keys that are already cut, then no system at all would carry out the request.
+  claim if fails Refusal.conflicts(_) { request.is_impossible(system) }
+
   doors = doors_after(system, request)
   retired = retired_after(system, request)
   kept = kept_keys(system, request)
@@ -74,7 +78,17 @@ pub fn apply(system: KeySystem, request: Request, search: Search) -> KeySystem {
   proof places_stay_known(system, request, doors, kept)
 
   // New keys only make cylinders accept more, so they can't mend a conflict between the others.
-  settled = KeySystem.pinned(system.keyway, doors, with_arrivals(kept, arrivals), retired) catch e {
+  cut_already = with_arrivals(kept, arrivals)
+  spec settled_keys = cut_already
+  prove every other: KeySystem {
+    if request.is_carried_out(system, other) {
+      other.includes(system.keyway, doors, settled_keys, retired) and has_arrivals(other, arrivals)
+    }
+  } by {
+    outcome_has_all(system, request, doors, retired, kept, arrivals, settled_keys, other)
+  }
+
+  settled = KeySystem.pinned(system.keyway, doors, cut_already, retired) catch e {
     fail Refusal.conflicts(e.conflicts)
   }
 
