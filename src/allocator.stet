@@ -41,7 +41,8 @@ pub fn allocate(take chart: Chart, search: Search) -> Chart {
       or rule_out_the_rest(stuck.obstacles, old chart, stuck.key, [])
   }
 
-  // It never gives up on a single key.
+  // It blames a key that's waiting for a bitting, and never gives up if there's only one.
+  claim if fails stuck { (old chart).is_waiting(stuck.key) }
   claim if fails stuck {
     stuck.verdict is not :gave_up or has_several_waiting(old chart)
   }
@@ -191,6 +192,7 @@ fn try_every_combination(
   earlier: DeadEnd?,
 ) -> Chart {
   proved require has_every_depth(anything, chart), are_waiting(chart, waiting)
+  claim if fails stuck { waiting.has(stuck.key) }
   claim if fails stuck {
     (stuck.verdict is :none_for_request and (old chart).has_no_solution())
       or (stuck.verdict is :gave_up and has_several_waiting(old chart))

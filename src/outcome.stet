@@ -98,6 +98,11 @@ spec fn Request.has_places(self, name: Name, before: [Place], after: [Place]) ->
     and every place in after { before.has(place) or @grants.has(Grant { key: name, place }) }
 }
 
+// The request leaves this key's bitting to be chosen.
+spec fn Request.chooses(self, name: Name) -> Bool {
+  @replace.has(name) or any key in @keys { key.name == name and key.bitting is none }
+}
+
 // What each mistake means.
 spec fn Request.has_mistake(self, system: KeySystem, mistake: Mistake) -> Bool {
   doors = system.doors.entry_list().map(entry => entry.key) + @doors

@@ -2,12 +2,12 @@
 part outcome, proofs/carrying_out, proofs/refusing
 
 import ./allocator { Search, Stuck, Verdict, allocate }
-import ./chart { Chart, Obstacle, Slot, is_rising }
+import ./chart { Chart, Obstacle, Slot, is_rising, would_turn }
 import ./key_system {
   Conflict, Key, KeyId, KeySystem, RetiredKey, are_known_places, are_same_places, has_no_group,
   is_meant_for,
 }
-import ./keyway { Bitting, turns }
+import ./keyway { Bitting, Depth, turns }
 import ./places { Name, Place, covers, everywhere, groups_of, is_inside }
 
 // All of a request's changes are made together, so their order doesn't matter.
@@ -68,6 +68,17 @@ pub fn apply(system: KeySystem, request: Request, search: Search) -> KeySystem {
   // If it blames keys that are already cut, then no system at all would carry out the request.
   claim if fails Refusal.conflicts(_) { request.is_impossible(system) }
 
+  // The same goes if it says that no safe bitting remains.
+  claim if fails Refusal.no_bitting(_, verdict, _) {
+    verdict is :gave_up or request.is_impossible(system)
+  }
+
+  // The key that it names is a new one, and it only gives up if there's another to choose too.
+  claim if fails Refusal.no_bitting(key, verdict, _) {
+    request.chooses(key)
+      and (verdict is not :gave_up or any other: Name { other != key and request.chooses(other) })
+  }
+
   doors = doors_after(system, request)
   retired = retired_after(system, request)
   kept = kept_keys(system, request)
@@ -98,6 +109,7 @@ pub fn apply(system: KeySystem, request: Request, search: Search) -> KeySystem {
   }
 
   spec asked = arrivals
+  proof waiting_keys_are_new(system, request, kept, arrivals, settled.keys)
   choose_bittings(edit arrivals, settled, doors, search)
   keys = with_arrivals(kept, arrivals)
   proof keys_are_as_asked(system, request, kept, asked, arrivals, keys)
@@ -218,6 +230,10 @@ fn check_places(doors: [Place], kept: Map<Name, Key>, arrivals: [NewKey], grants
     }
   }
 
+  claim if succeeds {
+    every index, key in arrivals { not is_named(key.name, kept, arrivals[..index]) }
+  }
+
   claim if fails refusal {
     refusal is :mistake(mistake) and is_misplaced(mistake, doors, kept, arrivals, grants)
   }
@@ -264,28 +280,44 @@ fn choose_bittings(
   doors: [Place],
   search: Search,
 ) {
+  proved require are_new(arrivals, settled.keys)
   claim if succeeds { are_completed(old arrivals, arrivals) }
-  claim if fails refusal { refusal is :no_bitting(_, _, _) }
+  claim if fails refusal {
+    refusal is :no_bitting(key, verdict, _)
+      and is_waiting(key, old arrivals)
+      and if verdict is :gave_up {
+        any other in old arrivals { other.name != key and other.bitting is none }
+      } else {
+        every other: KeySystem { not completes(other, settled, old arrivals, doors) }
+      }
+  }
 
   groups = groups_of(doors)
   var slots = List<Slot>(), ids = List<KeyId>()
   for key in settled.retired {
-    invariant every slot in slots { slot.fits(settled.keyway, doors.size) }
+    invariant are_charted(slots, ids, settled, arrivals, doors)
+    invariant every id in ids { id is :retired(_) }
 
     slots.push(Slot { doors: [], bitting: key.bitting })
     ids.push(:retired(key))
   }
 
   for name, key in settled.keys {
-    invariant every slot in slots { slot.fits(settled.keyway, doors.size) }
+    invariant are_charted(slots, ids, settled, arrivals, doors)
+    invariant every id in ids {
+      if id is :issued(done) { settled.keys.has(done) and not _rest.has(done) }
+    }
 
     slots.push(Slot { ..slot_for(key.opens, doors, groups), bitting: key.bitting })
     ids.push(:issued(name))
   }
 
   var next = slots.size
-  for key in arrivals {
-    invariant every slot in slots { slot.fits(settled.keyway, doors.size) }
+  for index, key in arrivals {
+    invariant are_charted(slots, ids, settled, arrivals, doors)
+    invariant every id in ids {
+      if id is :issued(done) { is_named(done, settled.keys, arrivals[..index]) }
+    }
 
     if key.bitting is not none { continue }
     former = settled.retired.last_where(past => past.name == key.name)?.bitting
@@ -293,7 +325,10 @@ fn choose_bittings(
     ids.push(:issued(key.name))
   }
 
-  done = allocate(Chart(settled.keyway, doors.size, slots), search) catch stuck {
+  start = Chart(settled.keyway, doors.size, slots)
+  proof solutions_are_charted(start, ids, settled, arrivals, doors)
+  proof waiting_slots_are_arrivals(start, ids, settled, arrivals, doors)
+  done = allocate(start, search) catch stuck {
     blockers = stuck.obstacles.map(obstacle => blocker(obstacle, ids, doors))
     fail Refusal.no_bitting(ids[stuck.key].name(), stuck.verdict, blockers)
   }
