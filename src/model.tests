@@ -1,8 +1,10 @@
 // Runs random histories through the library, beside a model that's written from the spec alone.
 import ./allocator { Search }
 import ./key_system { KeySystem, RetiredKey }
-import ./keyway { Bitting, Keyway }
+import ./keyway { Bitting, Depth, Keyway }
 import ./places { Name, Place }
+import ./report
+import ./request_text
 import ./requests { Blocker, Grant, NewKey, Refusal, Request }
 
 // The names look alike on purpose. `doors` says what each place means, without parsing a path.
@@ -54,6 +56,24 @@ fn request_for(steps: [Step]) -> Request {
   }
 
   request
+}
+
+fn digits(cuts: [Depth]) -> Text { cuts.map(cut => "{cut}").join("") }
+
+fn line_for(step: Step) -> Text {
+  match step {
+    :door(area) => "door {area.path}"
+    :key(who, area) => "key {who.name} opens {area.path}"
+    :cut_key(who, area, cuts) => "key {who.name} cut {digits(cuts_of(cuts))} opens {area.path}"
+    :past(cuts) => "past past {digits(cuts_of(cuts))}"
+    :grant(who, area) => "grant {who.name} {area.path}"
+    :retire(who) => "retire {who.name}"
+    :replace(who) => "replace {who.name}"
+  }
+}
+
+test "a request's text is read as the changes that it lists" (steps: List<Step>) {
+  expect request_text.parse(steps.map(line_for).join("\n")) == request_for(steps)
 }
 
 // A request's changes are made together, which comes to the same as making them in this order.
@@ -192,9 +212,60 @@ fn expect_same(system: KeySystem, model: Model) {
   }
 }
 
+// What a locksmith has cut, pinned and been warned of, by following what was printed.
+type Workshop {
+  keys: Map<Text, Text> = Map(),
+  doors: Map<Text, Text> = Map(),
+  retired: List<Text> = [],
+  warned: Set<Text> = Set(),
+}
+
+fn Workshop.follow(edit self, printed: Str) {
+  for line in printed.lines() {
+    words = line.words().list()
+    match words {
+      ["retired", name, cuts] => {
+        @retired.push(cuts)
+        _ = @keys.swap_remove(name)
+        _ = @warned.swap_remove(name)
+      }
+      ["key", name, "cut", cuts, "opens", ..] => @keys[name] = cuts
+      ["door", door, "accepts", ..] => @doors[door] = words[3..].join(" ")
+      ["note:", name, ..] => @warned.add(name)
+      ["depths" | "max-step", ..] => {}
+      else => panic("a line of no known kind was printed")
+    }
+  }
+}
+
+fn Model.pinning(self, door: Str) -> Text {
+  List
+    .filled_by(3, at => {
+      cuts =
+        [0, 1, 2].filter(cut => @keys.any((_, key) => key.bitting[at] == cut and key.is_for(door)))
+      if cuts.is_empty() { "-" } else { cuts.map(cut => "{cut}").join(",") }
+    })
+    .join(" ")
+}
+
+// Returns the keys that couldn't be retired alone.
+fn Model.entangled(self) -> Set<Text> {
+  stuck = Holder.all.filter(who => @after([:retire(who)]) is some(next) and not next.is_safe())
+  Set.of(stuck.map(who => who.name + ""))
+}
+
+fn Workshop.expect_matches(self, model: Model) {
+  expect @keys == Map.of(model.keys.entry_list(), key => (key.key, digits(key.value.bitting)))
+  expect @doors == Map.of(model.doors, door => (door + "", model.pinning(door)))
+  expect @retired == model.retired.map(cuts => digits(cuts))
+
+  // A warning isn't taken back when it no longer applies.
+  expect @warned.has_all(model.entangled())
+}
+
 type Outcome = done | mistake | conflicts | none_for_key | none_for_request
 
-type Run { system: KeySystem, model: Model = Model {}, seed: Int }
+type Run { system: KeySystem, model: Model = Model {}, workshop: Workshop = Workshop {}, seed: Int }
 
 fn Run.new(seed: Int) -> Run {
   var run = Run {
@@ -212,6 +283,7 @@ fn Run.apply(edit self, drawn: [Step]) -> Outcome {
   // Only doors are added, and not the groups above them. Other tests try that mistake.
   steps = drawn.filter(step => step is not :door(:all | :wing | :corridor))
   asked = @model.after(steps)
+  before = @system
   @system = requests.apply(@system, request_for(steps), Search { seed: @seed }) catch refusal {
     expect_true(refusal, asked)
     return match refusal {
@@ -228,6 +300,13 @@ fn Run.apply(edit self, drawn: [Step]) -> Outcome {
   @model = asked else panic("a request that makes no sense was accepted")
   for name in @model.waiting() { @model.keys[name].bitting = @system.keys[name].bitting }
   expect_same(@system, @model)
+  @workshop.follow(report.changes(before, @system))
+  @workshop.expect_matches(@model)
+
+  var afresh = Workshop {}
+  afresh.follow(report.whole(@system))
+  afresh.expect_matches(@model)
+  expect afresh.warned == @model.entangled()
   :done
 }
 

@@ -26,7 +26,8 @@ pub fn changes(before: KeySystem, after: KeySystem) -> Text {
 
   known = before.entangled_keys()
   for name, door in after.entangled_keys() {
-    if known.has(name) { continue }
+    // A replacement has its key's name, but nobody has been warned about it yet.
+    if known.has(name) and before.keys[name].bitting == after.keys[name].bitting { continue }
     text.add("note: {name} can't be retired alone, since it's a mixture of other keys to {door}\n")
   }
 

@@ -35,3 +35,12 @@ test "a report has only what changed, and warns of a key that can't be retired a
 
     """
 }
+
+test "a new key is warned of even if the one that had its name was" {
+  empty = KeySystem(Keyway { depths: List.filled(2, [0, 1, 2]), max_step: 2 })
+  keys = "key floor cut 10 opens f\nkey a cut 11 opens f/a"
+  first = after(empty, "door f/a hall\nkey top cut 00 opens *\n" + keys)
+  second = after(first, "retire floor a\n" + keys.replace("1", "2"))
+  expect whole(first).contains("note: floor can't be retired alone")
+  expect changes(first, second).contains("note: floor can't be retired alone")
+}
