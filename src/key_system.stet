@@ -261,6 +261,9 @@ pub fn keys_for(door: Str, keys: Map<Name, Key>) -> List<Name> {
 
 // Returns the doors that a key opens, whoever cut it.
 pub fn KeySystem.doors_opened_by(self, bitting: Bitting) -> List<Place> {
+  claim every door, cylinder in @doors { result.has(door) == turns(bitting, cylinder) }
+  claim every door in result { @doors.has(door) }
+
   @doors.filter_map((door, cylinder) => if turns(bitting, cylinder) { door } else { none })
 }
 

@@ -12,6 +12,9 @@ import ./request_text { BadLine }
 import ./requests { Refusal }
 import ./storage { Saved }
 
+// A file is only written as a new system, or by a whole request.
+claim never uses files except [files.read, storage.create, storage.apply]
+
 // Assigns key cuts across a master key system, so that no key opens a door that it shouldn't.
 type Command =
   | new(file: cli.File, Hardware)  // start a system with no doors or keys
@@ -54,6 +57,11 @@ fn keyway_of(hardware: Hardware) -> Keyway {
 }
 
 fn apply(path: Path, request_path: Path?, options: Applying) -> Text {
+  // A dry run saves nothing, and a real one has nothing to print until it has saved.
+  claim never uses files except [files.read, storage.apply]
+  claim if options.dry_run { storage.apply never called }
+  claim if succeeds and not options.dry_run { storage.apply returned _ }
+
   contents = io.reader_or_stdin(request_path).read_all()
   text = contents.utf8() else fail BadArgument { message: "the request isn't UTF-8" }
   request = request_text.parse(text)

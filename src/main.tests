@@ -60,6 +60,49 @@ test "a refusal leaves the file as it was" with scenarios {
   })
 }
 
+// A request with each kind of refusal, and what the locksmith is told.
+table Refused     | request: Str              | reason: Str {
+  door_exists     | "door f/a"                | "there's already a door named f/a"
+  door_is_group   | "door f"                  | "f can't be both a door and a group of doors"
+  key_exists      | "key a opens f"           | "there's already a key named a"
+  unknown_key     | "retire x"                | "no key in use is named x"
+  withdrawn_twice | "retire a a"              | "a is retired or replaced twice"
+  unknown_place   | "grant a g"               | "a is to open g, but there's no door there"
+  cannot_be_cut   | "key x cut 119 opens f/a" | "x (119) doesn't fit the positions, the depths"
+  wrong_length    | "past x 11"               | "retired x (11) has the wrong number of cuts"
+  same_bitting    | "key x cut 111 opens f/a" | "a and x have the same bitting"
+}
+
+test "each refusal says what's in the way, and changes nothing" with scenarios {
+  refused = each(Refused.all)
+  with_tool(() => {
+    before = read_file("s")
+    result = run_command("apply s -", input: "door h\n{refused.request}")
+    expect result.exit_code == 1 and result.stdout == "" and result.stderr.contains(refused.reason)
+    expect read_file("s") == before
+  })
+}
+
+test "running out of bittings changes nothing, even partway through a request" with scenarios {
+  with_tool(() => {
+    expect run_command("new t --positions 1 --depths 0-1 --max-step 1").exit_code == 0
+    before = read_file("t")
+    result = run_command("apply t -", input: "door a\nkey x opens a\nkey y opens a\nkey z opens a")
+    expect result.exit_code == 1 and result.stdout == ""
+    expect result.stderr.contains("no safe set of bittings remains for these keys together")
+    expect read_file("t") == before
+  })
+}
+
+test "depths that leave no key within the limit are named as the reason" with scenarios {
+  with_tool(() => {
+    expect run_command("new t --positions 2 --depths 0 --depths 5 --max-step 4").exit_code == 0
+    reason = "no key can be cut with these depths and this limit, so x can't"
+    expect run_command("apply t -", input: "door a\nkey x opens a")
+      == failure(1, "refused, and nothing has changed: {reason}")
+  })
+}
+
 test "a file that was edited to be unsafe isn't used" with scenarios {
   with_tool(() => {
     saved = read_file("s") else panic("it was just saved")

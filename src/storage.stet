@@ -11,7 +11,11 @@ pub data Saved { seed: Int, system: KeySystem }
 pub Saved is Json { is_saved = true }
 
 // Fails if the file exists, since it would hold the only record of the retired keys.
-pub fn create(path: Path, saved: Saved) { io.save_new(path, json.encode(saved)) }
+pub fn create(path: Path, saved: Saved) {
+  claim never uses files except [io.save_new]
+
+  io.save_new(path, json.encode(saved))
+}
 
 pub fn load(path: Path) -> Saved { json.decode_saved<Saved>(io.read(path)) }
 
@@ -24,6 +28,10 @@ pub fn Saved.preview(self, request: Request, effort: Size) -> Change {
 
 // Other runs wait for their turn. If the request is refused, the file stays as it was.
 pub fn apply(path: Path, request: Request, effort: Size) -> Change {
+  claim never uses files except [io.update]
+  claim io.update.calls.size <= 1
+  claim if succeeds { io.update returned _ }
+
   var made: Change? = none
   io.update(path, contents => {
     saved = json.decode_saved<Saved>(contents else fail io.error(path, :missing))
