@@ -79,7 +79,12 @@ pub type Conflict =
 // A door has at most one conflict in the list, however many keys would open it.
 pub data Unsafe { conflicts: List<Conflict> }
 
-pub fn is_meant_for(opens: [Place], door: Str) -> Bool { opens.any(place => covers(place, door)) }
+pub fn is_meant_for(opens: [Place], door: Str) -> Bool {
+  // One place is enough. The claims above and the pinning both rest on this.
+  claim result == any place in opens { covers(place, door) }
+
+  opens.any(place => covers(place, door))
+}
 
 spec fn are_all_different(keys: Map<Name, Key>) -> Bool {
   every name, key in keys {
