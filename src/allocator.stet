@@ -51,7 +51,6 @@ pub fn allocate(take chart: Chart, search: Search) -> Chart {
   var anything = shuffled_depths(chart, edit rng)
   family = Family(chart)
   waiting = family.ranked.filter(key => chart.slots[key].bitting is none)
-  prove are_waiting(chart, waiting)
   for key in waiting {
     if next_choice(chart, key, anything, tried: []) is :blocked(obstacles) {
       proof only_tried_remain(chart, key, obstacles, [])
@@ -63,8 +62,6 @@ pub fn allocate(take chart: Chart, search: Search) -> Chart {
   candidates = layouts(chart.keyway, family)
   round_cost = candidates.size * waiting.sum(key => chart.comparisons_for(key))
   for round in 1..=max_reshuffles + 1 {
-    invariant has_every_depth(anything, chart)
-
     for layout in candidates {
       var attempt = chart
       dead_end = follow(layout, edit attempt, family, waiting, anything) else return attempt
@@ -116,12 +113,7 @@ fn next_choice(chart: Chart, key: Size, anything: Pattern, tried: [Bitting]) -> 
 
   var forbidden = chart.forbidden_for(key)
   spec unsafe = forbidden
-  for done, bitting in tried {
-    invariant forbidden.zones.rows == unsafe.zones.rows + tried[..done].map(cuts => cuts.map(only))
-    invariant forbidden.obstacles == unsafe.obstacles
-
-    forbidden.zones.add(bitting.map(only))
-  }
+  for bitting in tried { forbidden.zones.add(bitting.map(only)) }
 
   match forbidden.zones.search(chart.keyway, anything, forbidden.zones.count()) {
     :found(bitting) => :safe(bitting)
@@ -203,21 +195,16 @@ fn try_every_combination(
   var placed = 0, comparisons = 0, furthest = earlier
   while placed < waiting.size {
     invariant is_partway(chart, start, waiting, tried, placed)
+
+    // It only moves on from a bitting once no solution can use it with the choices before it.
     invariant skips_no_solution(start, waiting, tried, placed)
 
-    spec chart_before = chart
-    spec tried_before = tried
     key = waiting[placed]
     comparisons += chart.comparisons_for(key) + tried[placed].size
     match next_choice(chart, key, anything, tried[placed]) {
       :safe(bitting) => {
         chart.set(key, bitting)
-        spec chosen = bitting
         tried[placed].push(bitting)
-        proof step_forward(start, waiting, tried_before, tried, placed, chosen)
-        proof partway_forward(
-          chart_before, chart, start, waiting, tried_before, tried, placed, chosen,
-        )
         placed += 1
       }
       :blocked(obstacles) => {
@@ -229,8 +216,6 @@ fn try_every_combination(
         tried[placed].clear()
         placed -= 1
         chart.set(waiting[placed], none)
-        proof step_back(start, waiting, tried_before, tried, placed)
-        proof partway_back(chart_before, chart, start, waiting, tried_before, tried, placed)
       }
     }
   }

@@ -137,19 +137,12 @@ pub fn Chart.new(keyway: Keyway, door_count: Size, take slots: List<Slot>) -> Ch
   for key, slot in slots {
     invariant keys_of_door.size == door_count and are_keys_of_doors(keys_of_door, slots)
 
-    for door in slot.doors {
-      invariant keys_of_door.size == door_count and are_keys_of_doors(keys_of_door, slots)
-
-      keys_of_door[door].push(key)
-    }
+    for door in slot.doors { keys_of_door[door].push(key) }
   }
 
   positions = keyway.positions()
   var accepted = List.filled(door_count * positions, u64(0))
   for door in 0..door_count {
-    invariant accepted.size == door_count * positions
-    invariant every done in 0..door { is_pinned_for(accepted, positions, done, slots) }
-
     pin(edit accepted, positions, door, keys_of_door[door], slots)
   }
 
@@ -163,9 +156,7 @@ pub fn Chart.set(edit self, key: Size, take bitting: Bitting?) {
 
   positions = @keyway.positions()
   @slots[key].bitting = bitting
-  proof other_doors_stay_pinned(@accepted, positions, @keys_of_door.size, old @slots, @slots, key)
   for index, door in @slots[key].doors {
-    invariant @accepted.size == (old @accepted).size
     invariant every each in 0..@keys_of_door.size {
       is_pinned_for(@accepted, positions, each, @slots) or @slots[key].doors[index..].has(each)
     }
@@ -210,15 +201,8 @@ fn pin_row(edit row: [DepthSet], door: ProofOnly<Size>, keys: [Size], slots: [Sl
 
   row.fill(0)
   for key in keys {
-    invariant every at, set in row { has_only_cuts_of(set, slots, door, at) }
-
     bitting = slots[key].bitting else continue
-    for at, cut in bitting {
-      invariant every each, set in row { has_only_cuts_of(set, slots, door, each) }
-
-      proof one_more_cut(row[at], slots, door, at, cut)
-      row[at] |= only(cut)
-    }
+    for at, cut in bitting { row[at] |= only(cut) }
   }
 }
 
@@ -238,8 +222,6 @@ pub fn Chart.forbidden_for(self, key: Size) -> Forbidden {
   slot = @slots[key]
   var forbidden = Forbidden { zones: Zones(@keyway.positions()) }
   for door in 0..@keys_of_door.size {
-    invariant forbidden.is_true(self, key)
-
     is_pinned = @cylinder(door)[0] != 0
     if is_pinned and not slot.opens(door) {
       prove Obstacle.opens(door).rules_out(self, key, @cylinder(door))
@@ -249,21 +231,13 @@ pub fn Chart.forbidden_for(self, key: Size) -> Forbidden {
 
   var zone = List.filled(@keyway.positions(), any_depth)
   for other, other_slot in @slots {
-    invariant forbidden.is_true(self, key) and zone.size == @keyway.positions()
-
     bitting = other_slot.bitting else continue
     first = forbidden.zones.count()
     for door in slot.doors {
-      invariant forbidden.is_true(self, key) and zone.size == @keyway.positions()
-
       if other_slot.opens(door) { continue }
 
       // The other key gets in if this one brings all of its cuts that the cylinder still lacks.
       for at, accepted in @cylinder(door) {
-        invariant zone.size == @keyway.positions() and every done in 0..at {
-          zone[done] == only(bitting[done]) or accepts(@slots, door, done, bitting[done])
-        }
-
         zone[at] = if holds(accepted, bitting[at]) { any_depth } else { only(bitting[at]) }
       }
 

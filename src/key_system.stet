@@ -155,21 +155,11 @@ pub fn KeySystem.pinned(
   }
 
   var conflicts = bad_bittings(keyway, keys, retired)
-  if not conflicts.is_empty() {
-    prove every other: KeySystem { not other.includes(keyway, doors, keys, retired) } by {
-      bad_bittings_stay(other, keyway, doors, keys, retired)
-    }
-
-    fail Unsafe { conflicts }
-  }
+  if not conflicts.is_empty() { fail Unsafe { conflicts } }
 
   issued = keys.values()
   var cylinders = Map<Place, Cylinder>()
   for door in doors {
-    invariant every pinned, _ in cylinders { doors.has(pinned) }
-    invariant conflicts.is_empty()
-      or every other: KeySystem { not other.includes(keyway, doors, keys, retired) }
-
     cylinder = cylinder_for(door, issued, keyway.positions())
     if find_intruder(door, cylinder, keys, retired) is some(intruder) {
       prove every other: KeySystem { not other.includes(keyway, doors, keys, retired) } by {

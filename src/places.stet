@@ -40,25 +40,12 @@ proof fn parts_of_a_path_inside(door: [u8], group: [u8]) {
   claim (door != group and group.parts('/').is_prefix_of(door.parts('/')))
     == (door.size > group.size and door[group.size] == '/' and door[..group.size] == group)
 
-  if door.size > group.size and door[group.size] == '/' and door[..group.size] == group {
-    prove door == group + ['/'] + door[group.size + 1..]
-    parts_join(group, '/', door[group.size + 1..])
-  } else if group.parts('/').is_prefix_of(door.parts('/')) {
+  if group.parts('/').is_prefix_of(door.parts('/')) {
     rest = door.parts('/')[group.parts('/').size..]
     parts_rejoin(door, door.parts('/'), ['/'])
     parts_rejoin(group, group.parts('/'), ['/'])
     prove door.parts('/') == group.parts('/') + rest
-    prove group.parts('/').size > 0
-    if rest.size > 0 {
-      joins(group.parts('/'), rest)
-      prove door == group + ['/'] + rest.join(['/'])
-    }
   }
-}
-
-proof fn joins(first: [[u8]], rest: [[u8]]) {
-  require first.size > 0, rest.size > 0
-  claim (first + rest).join(['/']) == first.join(['/']) + ['/'] + rest.join(['/'])
 }
 
 // Returns every group that holds one of these doors.

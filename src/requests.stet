@@ -127,8 +127,6 @@ fn doors_after(system: KeySystem, request: Request) -> List<Place> {
 
   doors = system.doors.keys() + request.doors
   for index in system.doors.size..doors.size {
-    invariant has_no_group(doors[..index])
-
     door = doors[index]
 
     // A key for a door that's also a group would open the whole group.
@@ -295,15 +293,11 @@ fn choose_bittings(
   groups = groups_of(doors)
   var slots = List<Slot>(), ids = List<KeyId>()
   for key in settled.retired {
-    invariant are_charted(slots, ids, settled, arrivals, doors)
-    invariant every id in ids { id is :retired(_) }
-
     slots.push(Slot { doors: [], bitting: key.bitting })
     ids.push(:retired(key))
   }
 
   for name, key in settled.keys {
-    invariant are_charted(slots, ids, settled, arrivals, doors)
     invariant every id in ids {
       if id is :issued(done) { settled.keys.has(done) and not _rest.has(done) }
     }

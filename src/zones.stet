@@ -151,7 +151,6 @@ fn Walk.complete(
   at = @cuts.size
   if matching.first_where(index => zones.lengths[index] <= at) is some(index) {
     @is_blamed[index] = true
-    proof blaming_more(zones, keyway, pattern, old @is_blamed, @is_blamed, @dead_ends)
     proof ends_in_zone(zones, keyway, pattern, @is_blamed, at, @cuts.last(), matching, index)
     return false
   }
@@ -178,13 +177,7 @@ fn Walk.complete(
     }
 
     spec before = @is_blamed
-    if situation.previous is some(cut) and not keyway.allows_step(cut, depth) {
-      proof if is_sound {
-        one_more_tried(zones, keyway, pattern, before, before, situation, tried, [])
-      }
-
-      continue
-    }
+    if situation.previous is some(cut) and not keyway.allows_step(cut, depth) { continue }
 
     still_matching = situation.matching.filter(index => holds(zones.set(index, at), depth))
     spec narrowed = still_matching
@@ -197,7 +190,6 @@ fn Walk.complete(
     _ = @cuts.pop()
   }
 
-  proof if is_sound { all_tried(zones, keyway, pattern, @is_blamed, situation) }
   @dead_ends.add(situation)
   false
 }

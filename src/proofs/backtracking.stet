@@ -42,18 +42,6 @@ proof fn blamed_rule_out_the_rest(
     if chart.keyway.can_cut(cuts) and not tried.has(cuts) {
       any obstacle in obstacles { obstacle.applies(chart, key, cuts) }
     }
-  } by {
-    prove anything.allows(chart.keyway, cuts)
-    prove every earlier in tried { not is_within(cuts, earlier.map(only)) }
-    prove every index in unsafe.obstacles.size..all.rows.size {
-      not is_within(cuts, all.rows[index])
-    }
-
-    prove every index, obstacle in unsafe.obstacles {
-      if is_within(cuts, all.rows[index]) { obstacle.applies(chart, key, cuts) }
-    } by {
-      prove obstacle.rules_out(chart, key, all.rows[index])
-    }
   }
 }
 
@@ -62,7 +50,6 @@ proof fn solution_meets_no_obstacle(chart: Chart, key: Size, plan: [Bitting], ob
   claim not obstacle.applies(chart, key, plan[key])
 
   if obstacle.applies(chart, key, plan[key]) {
-    if obstacle is :opens(door) { prove would_turn(plan[key], door, chart.slots, plan) }
     if obstacle is :admits(other, door) { prove would_turn(plan[other], door, chart.slots, plan) }
   }
 }
@@ -76,7 +63,6 @@ proof fn only_tried_remain(chart: Chart, key: Size, obstacles: [Obstacle], tried
   prove every plan: List<Bitting> {
     if chart.is_solved_by(plan) { key < plan.size and tried.has(plan[key]) }
   } by {
-    prove plan.size == chart.slots.size and chart.keyway.can_cut(plan[key])
     prove every obstacle in obstacles { not obstacle.applies(chart, key, plan[key]) } by {
       solution_meets_no_obstacle(chart, key, plan, obstacle)
     }
@@ -136,84 +122,6 @@ spec fn skips_no_solution(
     }
 }
 
-proof fn step_forward(
-  start: Chart,
-  waiting: [Size],
-  before: [List<Bitting>],
-  after: [List<Bitting>],
-  placed: Size,
-  chosen: Bitting,
-) {
-  require placed < before.size, after == before.with_item_at(placed, before[placed] + [chosen])
-  require skips_no_solution(start, waiting, before, placed)
-  claim skips_no_solution(start, waiting, after, placed + 1)
-
-  prove every plan: List<Bitting> {
-    if is_skipped(plan, waiting, after, placed + 1) { is_skipped(plan, waiting, before, placed) }
-  } by {
-    prove every level in 0..=placed {
-      agrees(plan, waiting, after, level) == agrees(plan, waiting, before, level)
-    }
-  }
-}
-
-proof fn step_back(
-  start: Chart,
-  waiting: [Size],
-  before: [List<Bitting>],
-  after: [List<Bitting>],
-  placed: Size,
-) {
-  require placed + 1 < before.size, after == before.with_item_at(placed + 1, [])
-  require skips_no_solution(start, waiting, before, placed + 1)
-  require every plan: List<Bitting> {
-    if start.is_solved_by(plan) { not agrees(plan, waiting, before, placed + 1) }
-  }
-
-  claim skips_no_solution(start, waiting, after, placed)
-
-  prove every plan: List<Bitting> {
-    if is_skipped(plan, waiting, after, placed) {
-      is_skipped(plan, waiting, before, placed + 1) or agrees(plan, waiting, before, placed + 1)
-    }
-  } by {
-    prove every level in 0..=placed {
-      agrees(plan, waiting, after, level) == agrees(plan, waiting, before, level)
-    }
-  }
-}
-
-proof fn partway_forward(
-  chart_before: Chart,
-  chart: Chart,
-  start: Chart,
-  waiting: [Size],
-  before: [List<Bitting>],
-  after: [List<Bitting>],
-  placed: Size,
-  chosen: Bitting,
-) {
-  require is_partway(chart_before, start, waiting, before, placed), placed < waiting.size
-  require after == before.with_item_at(placed, before[placed] + [chosen])
-  require chart.is_set(chart_before, waiting[placed], chosen)
-  claim is_partway(chart, start, waiting, after, placed + 1)
-}
-
-proof fn partway_back(
-  chart_before: Chart,
-  chart: Chart,
-  start: Chart,
-  waiting: [Size],
-  before: [List<Bitting>],
-  after: [List<Bitting>],
-  placed: Size,
-) {
-  require is_partway(chart_before, start, waiting, before, placed + 1), placed + 1 < waiting.size
-  require after == before.with_item_at(placed + 1, []), are_waiting(start, waiting)
-  require chart.is_set(chart_before, waiting[placed], none)
-  claim is_partway(chart, start, waiting, after, placed)
-}
-
 proof fn no_solution_from_here(
   chart: Chart,
   start: Chart,
@@ -229,16 +137,12 @@ proof fn no_solution_from_here(
     if start.is_solved_by(plan) { not agrees(plan, waiting, tried, placed) }
   }
 
-  prove chart.is_waiting(waiting[placed])
-
   only_tried_remain(chart, waiting[placed], obstacles, tried[placed])
   prove every plan: List<Bitting> {
     if start.is_solved_by(plan) and agrees(plan, waiting, tried, placed) {
       is_skipped(plan, waiting, tried, placed)
     }
   } by {
-    prove plan.size == start.slots.size
-    prove every key, slot in chart.slots { slot.bitting is none or slot.bitting == plan[key] }
     still_solves(chart, start, plan)
   }
 }
@@ -252,10 +156,4 @@ proof fn still_solves(chart: Chart, start: Chart, plan: [Bitting]) {
   }
 
   claim chart.is_solved_by(plan)
-
-  prove every cuts in plan {
-    every door in 0..chart.keys_of_door.size {
-      if would_turn(cuts, door, chart.slots, plan) { would_turn(cuts, door, start.slots, plan) }
-    }
-  }
 }

@@ -79,21 +79,6 @@ proof fn keys_are_as_asked(
   require every grant in request.grants { is_named(grant.key, kept, asked) }
   require are_completed(asked, done), is_merged(kept, done, keys)
   claim request.has_keys(system, keys)
-
-  prove every index, key in asked {
-    done[index].name == key.name
-      and keys.get(key.name) is some(issued)
-      and issued.opens == key.opens
-      and (key.bitting is none or key.bitting == issued.bitting)
-  }
-
-  prove request.has_kept_keys(system, keys)
-  prove every index, name in request.replace { asked[index].name == name }
-  prove request.has_replacements(system, keys)
-  prove every index, key in request.keys { asked[request.replace.size + index].name == key.name }
-  prove request.has_new_keys(keys)
-  prove request.has_grants(keys)
-  prove request.has_no_other_keys(system, keys)
 }
 
 // The mistakes that `check_places` finds, in terms of its own arguments.
@@ -134,26 +119,8 @@ proof fn misplaced_is_a_mistake(
     }
   }
 
-  prove every index, name in request.replace { arrivals[index].name == name }
   prove every index, key in request.keys { arrivals[request.replace.size + index].name == key.name }
   prove every door, _ in system.doors { doors.has(door) }
-  prove every index, key in arrivals {
-    if is_named(key.name, kept, arrivals[..index]) {
-      request.has_mistake(system, :key_exists(key.name))
-    }
-  } by {
-    prove every at, name in request.replace {
-      (request.retire + request.replace)[request.retire.size + at] == name
-    }
-
-    prove every name in request.replace { not request.retire.has(name) }
-    prove index >= request.replace.size
-    prove request.keys[index - request.replace.size].name == key.name
-  }
-
-  prove every grant in request.grants {
-    if request.issues(system, grant.key) { is_named(grant.key, kept, arrivals) }
-  }
 
   prove every key in arrivals {
     if key.opens.is_empty() { request.has_mistake(system, :opens_nothing(key.name)) }

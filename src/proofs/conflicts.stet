@@ -1,16 +1,6 @@
 // Why no larger system can mend a conflict between keys that are already cut.
 part of key_system
 
-proof fn bad_bittings_stay(
-  other: KeySystem,
-  keyway: Keyway,
-  doors: [Place],
-  keys: Map<Name, Key>,
-  retired: [RetiredKey],
-) {
-  claim if other.includes(keyway, doors, keys, retired) { are_good_bittings(keyway, keys, retired) }
-}
-
 // Its cylinder for the door accepts all that this one does, so it lets in the same keys.
 proof fn intruders_stay(
   other: KeySystem,
@@ -46,10 +36,6 @@ proof fn intruders_stay(
 
     prove every at, depths in cylinder {
       every depth in depths { theirs[at].has(depth) }
-    }
-
-    prove every cuts: Bitting {
-      if turns(cuts, cylinder) { turns(cuts, theirs) }
     }
   }
 }

@@ -70,22 +70,6 @@ spec fn has_tried(
   }
 }
 
-proof fn blaming_more(
-  zones: Zones,
-  keyway: Keyway,
-  pattern: Pattern,
-  before: [Bool],
-  after: [Bool],
-  dead_ends: Set<Situation>,
-) {
-  require blames_all(after, before)
-  claim every known in dead_ends {
-    if is_dead_end(zones, keyway, pattern, before, known.at, known.previous, known.matching) {
-      is_dead_end(zones, keyway, pattern, after, known.at, known.previous, known.matching)
-    }
-  }
-}
-
 proof fn ends_in_zone(
   zones: Zones,
   keyway: Keyway,
@@ -100,11 +84,6 @@ proof fn ends_in_zone(
   require index < is_blamed.size, is_blamed[index]
   require index < zones.lengths.size, zones.lengths[index] <= at
   claim is_dead_end(zones, keyway, pattern, is_blamed, at, previous, matching)
-
-  prove every depth: Depth { holds(any_depth, depth) }
-  prove every bitting: Bitting {
-    if bitting.size == zones.positions { matches_from(at, bitting, zones.rows[index]) }
-  }
 }
 
 proof fn one_more_tried(
@@ -145,25 +124,5 @@ proof fn one_more_tried(
         and bitting[here.at] == pattern.choices[here.at][tried] {
       is_blocked(zones, after, here.at, here.matching, bitting)
     }
-  } by {
-    prove is_blocked(zones, after, here.at + 1, still_matching, bitting)
   }
-
-  prove every bitting: Bitting {
-    if is_blocked(zones, before, here.at, here.matching, bitting) {
-      is_blocked(zones, after, here.at, here.matching, bitting)
-    }
-  }
-}
-
-proof fn all_tried(
-  zones: Zones,
-  keyway: Keyway,
-  pattern: Pattern,
-  is_blamed: [Bool],
-  here: Situation,
-) {
-  require here.at < pattern.choices.size
-  require has_tried(zones, keyway, pattern, is_blamed, here, pattern.choices[here.at].size)
-  claim is_dead_end(zones, keyway, pattern, is_blamed, here.at, here.previous, here.matching)
 }

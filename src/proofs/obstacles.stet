@@ -20,31 +20,6 @@ spec fn is_pinned_for(accepted: [DepthSet], positions: Size, door: Size, slots: 
   }
 }
 
-proof fn one_more_cut(set: DepthSet, slots: [Slot], door: Size, at: Int, cut: Depth) {
-  require has_only_cuts_of(set, slots, door, at), accepts(slots, door, at, cut)
-  claim has_only_cuts_of(set | only(cut), slots, door, at)
-
-  prove every depth: Depth {
-    if holds(set | only(cut), depth) { depth == cut or holds(set, depth) }
-  }
-}
-
-proof fn other_doors_stay_pinned(
-  accepted: [DepthSet],
-  positions: Size,
-  door_count: Size,
-  before: [Slot],
-  after: [Slot],
-  key: Size,
-) {
-  require key < before.size, after.size == before.size
-  require every other, slot in before { other == key or after[other] == slot }
-  require every door in 0..door_count { is_pinned_for(accepted, positions, door, before) }
-  claim every door in 0..door_count {
-    before[key].doors.has(door) or is_pinned_for(accepted, positions, door, after)
-  }
-}
-
 proof fn zone_admits(chart: Chart, key: Size, other: Size, door: Size, zone: [DepthSet]) {
   require key < chart.slots.size, other < chart.slots.size
   require chart.slots[key].doors.has(door), not chart.slots[other].doors.has(door)
@@ -52,13 +27,9 @@ proof fn zone_admits(chart: Chart, key: Size, other: Size, door: Size, zone: [De
     and zone.size == theirs.size
     and every at, cut in theirs { zone[at] == only(cut) or accepts(chart.slots, door, at, cut) }
   claim Obstacle.admits(other, door).rules_out(chart, key, zone)
-
-  zones.only_holds_one()
 }
 
 proof fn zone_duplicates(chart: Chart, key: Size, other: Size, theirs: Bitting) {
   require key < chart.slots.size, other < chart.slots.size, chart.slots[other].bitting == theirs
   claim Obstacle.duplicates(other).rules_out(chart, key, theirs.map(only))
-
-  zones.only_holds_one()
 }

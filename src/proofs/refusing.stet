@@ -210,8 +210,6 @@ proof fn plan_solves(
     every number in 0..doors.size {
       if would_turn(plan[key], number, start.slots, plan) { slot.doors.has(number) }
     }
-  } by {
-    prove turns(plan[key], other.doors[doors[number]])
   }
 
   prove every key, slot in start.slots {
