@@ -146,6 +146,10 @@ test "a retired key with the wrong number of cuts isn't taken to be locked out" 
   })
 }
 
+test "a file in which a retired key is a mixture of a door's keys isn't used" with scenarios {
+  with_tool(() => expect_rejected(`"retired":[]`, `"retired":[{"name":"old","bitting":[1,0,1]}]`))
+}
+
 test "a file in which two keys share a bitting isn't used" with scenarios {
   twin = `"keys":{"twin":{"opens":["f/a"],"bitting":[1,1,1]},`
   with_tool(() => expect_rejected(`"keys":{`, twin))
@@ -164,6 +168,29 @@ test "a file that has lost a key's door isn't used" with scenarios {
 
 test "a file with a key for no place isn't used" with scenarios {
   with_tool(() => expect_rejected(`"keys":{`, `"keys":{"odd":{"opens":[],"bitting":[3,3,3]},`))
+}
+
+test "a file that the first version wrote is still read" with scenarios {
+  with_tool(() => {
+    write_file(
+      "s",
+      `{"seed":1,"system":{"keyway":{"depths":[[0,1,2,3],[0,1,2,3],[0,1,2,3]],"max_step":3},`
+        + `"keys":{"top":{"opens":["*"],"bitting":[0,0,0]},"a":{"opens":["f/a"],"bitting":[1,1,1]}},`
+        + `"retired":[{"name":"old","bitting":[3,3,3]}],`
+        + `"doors":{"f/a":[[0,1],[0,1],[0,1]],"f/b":[[0],[0],[0]]}}}`,
+    )
+
+    expect run_command("show s").stdout == """
+      depths 0,1,2,3 0,1,2,3 0,1,2,3
+      max-step 3
+      retired old 333
+      key top cut 000 opens *
+      key a cut 111 opens f/a
+      door f/a accepts 0,1 0,1 0,1
+      door f/b accepts 0 0 0
+
+      """
+  })
 }
 
 test "bad input exits with 2" with scenarios {

@@ -10,6 +10,11 @@ pub data Saved { seed: Int, system: KeySystem }
 
 pub Saved is Json { is_saved = true }
 
+// What's written reads back the same, so a reader's checks never refuse the program's own file.
+pub proof fn reads_back(saved: Saved) {
+  claim json.decode_saved<Saved>(json.encode(saved)) == saved
+}
+
 // Fails if the file exists, since it would hold the only record of the retired keys.
 pub fn create(path: Path, saved: Saved) {
   claim never uses files except [io.save_new]
