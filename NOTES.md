@@ -27,8 +27,11 @@
 - `retire` and `replace` mean keys from before the request. A retired key's name can be used again.
 - Doors are never removed, and the depths and the limit are fixed when a system is created.
 - A cylinder accepts just the cuts of its own keys. A door with no keys accepts nothing, shown as `-`.
+- A saved file that breaks rules 1 to 4, or the rules here on places, cylinders and shared bittings,
+  is refused by every command, and never repaired. So is one with a retired key of the wrong length.
 - `new` never overwrites a file. It makes one that only its owner can read, with a random seed, so
   that two buildings don't get the same keys. A dry run gives the same bittings as the real one.
 - Room for growth, and being able to replace any key alone, are given up before a request is refused.
 - A note names each key that can't be retired alone. That's usual at an entrance that many keys share.
+  `apply` prints it when that becomes true of a key, even a replacement, and `show` prints them all.
   A key with no note can be retired, but in a crowded system no replacement for it may be left.
