@@ -105,3 +105,20 @@ test "past keys in every block don't make the masters share one" {
   first_cuts = List.filled_by(5, n => system.keys["{n}"].bitting[0])
   expect Set.of(first_cuts).size == 5
 }
+
+// Adds flats whose keys also open an entrance that they share.
+fn add_flats(edit request: Request, block: Str, count: Size) {
+  entrance: Place = "{block}/entrance"
+  request.doors.push(entrance)
+  for n in 0..count {
+    flat: Place = "{block}/{n}"
+    request.doors.push(flat)
+    request.keys.push(NewKey { name: flat, opens: [flat, entrance] })
+  }
+}
+
+test "an entrance that 50 flats share leaves a bitting for the boiler room" {
+  var request = Request { doors: ["boiler"], keys: [key_for("*"), key_for("boiler")] }
+  add_flats(edit request, "block", 50)
+  expect plan(empty(6, 6, 5), request, seed: 1).keys.size == 52
+}
