@@ -122,3 +122,30 @@ test "an entrance that 50 flats share leaves a bitting for the boiler room" {
   add_flats(edit request, "block", 50)
   expect plan(empty(6, 6, 5), request, seed: 1).keys.size == 52
 }
+
+type Flats = Int where 1 <= it <= 60
+type Rooms = Int where 0 <= it <= 3
+data Block { flats: Flats, has_master: Bool, staff_rooms: Rooms }
+
+// There's always a plan. Beside the top master's cuts, each position has five depths. The first cut
+// can tell the blocks apart, the second the flats from the staff's rooms, and the rest the doors.
+test "blocks with an entrance each are planned, whoever else needs a key" (
+  blocks: [Block?; 3],
+  has_top: Bool,
+  seed: Int,
+) {
+  var request = Request {}
+  for number, drawn in blocks {
+    block = drawn else continue
+    add_flats(edit request, "{number}", block.flats)
+    if block.has_master { request.keys.push(key_for("{number}")) }
+    for n in 0..block.staff_rooms {
+      room: Place = "{number}/staff{n}"
+      request.doors.push(room)
+      request.keys.push(key_for(room))
+    }
+  }
+
+  if has_top and not request.doors.is_empty() { request.keys.push(key_for("*")) }
+  expect plan(empty(6, 6, 5), request, seed).keys.size == request.keys.size
+}
