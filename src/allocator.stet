@@ -61,16 +61,22 @@ pub fn allocate(take chart: Chart, search: Search) -> Chart {
   var furthest: DeadEnd? = none
   candidates = layouts(chart.keyway, family)
   round_cost = candidates.size * waiting.sum(key => chart.comparisons_for(key))
-  for round in 1..=max_reshuffles + 1 {
-    for layout in candidates {
-      var attempt = chart
-      dead_end = follow(layout, edit attempt, family, waiting, anything) else return attempt
-      furthest = further(furthest, dead_end)
-    }
 
-    // Under a limit on steps, some top masters leave much more room than others.
-    if round * round_cost / 1_000_000 >= search.effort { break }
-    anything = shuffled_depths(chart, edit rng)
+  // Each key that can be retired alone needs a depth to itself at each of its doors. An entrance
+  // that many keys share may then accept every bitting, which leaves none for any other key.
+  for avoids_entangling in [true, false] {
+    for round in 1..=max_reshuffles + 1 {
+      for layout in candidates {
+        var attempt = chart
+        dead_end = follow(layout, edit attempt, family, waiting, anything, avoids_entangling)
+          else return attempt
+        furthest = further(furthest, dead_end)
+      }
+
+      // Under a limit on steps, some top masters leave much more room than others.
+      if round * round_cost / 1_000_000 >= search.effort { break }
+      anything = shuffled_depths(chart, edit rng)
+    }
   }
 
   try_every_combination(chart, waiting, anything, search.effort, furthest)
@@ -129,13 +135,13 @@ fn next_choice(chart: Chart, key: Size, anything: Pattern, tried: [Bitting]) -> 
 
 // For each pattern, it drops its wishes one at a time: that a new block is empty, that every key
 // can be retired alone, and that blocks are kept apart. It never drops what's forbidden.
-fn best_choice(chart: Chart, key: Size, advice: Advice) -> Choice {
+fn best_choice(chart: Chart, key: Size, advice: Advice, avoids_entangling: Bool) -> Choice {
   Forbidden { zones, obstacles } = chart.forbidden_for(key)
   var avoided = zones, blamed = List<Size>()
   var counts: List<Size> = [avoided.count()]
   for zone in advice.reserved { avoided.add(zone) }
   counts.push_unique(avoided.count())
-  chart.add_entangling(key, edit avoided)
+  if avoids_entangling { chart.add_entangling(key, edit avoided) }
   counts.push_unique(avoided.count())
   for zone in advice.occupied { avoided.add(zone) }
   counts.push_unique(avoided.count())
@@ -165,9 +171,11 @@ fn follow(
   family: Family,
   waiting: [Size],
   anything: Pattern,
+  avoids_entangling: Bool,
 ) -> DeadEnd? {
   for placed, key in waiting {
-    match best_choice(chart, key, layout.advise(chart, family, key, anything)) {
+    advice = layout.advise(chart, family, key, anything)
+    match best_choice(chart, key, advice, avoids_entangling) {
       :safe(bitting) => chart.set(key, bitting)
       :blocked(obstacles) => return DeadEnd { placed, obstacles }
     }
