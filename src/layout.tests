@@ -149,3 +149,11 @@ test "blocks with an entrance each are planned, whoever else needs a key" (
   if has_top and not request.doors.is_empty() { request.keys.push(key_for("*")) }
   expect plan(empty(6, 6, 5), request, seed).keys.size == request.keys.size
 }
+
+test "50 flats are rekeyed at once, when their keys have 20 positions" {
+  var request = Request { keys: [key_for("*")] }
+  add_flats(edit request, "block", 50)
+  system = plan(empty(20, 4, 3), request, seed: 1)
+  replace = request.keys[1..].map(key => key.name)
+  expect plan(system, Request { replace }, seed: 1).retired.size == 50
+}
