@@ -1,3 +1,5 @@
+import random
+
 // One of the sets of the depths 0 to 2, or else any depth.
 type SmallSet = Int where 0 <= it <= 8
 type SmallStep = Int where 0 <= it <= 2
@@ -35,6 +37,43 @@ test "zones that block only the last of many positions are found at once" {
   expect zones.search(keyway, Pattern { choices: keyway.depths }, 2) == :covered([0, 1])
   expect zones.search(keyway, Pattern { choices: keyway.depths }, 1)
     == :found(List.filled(39, 0) + [1])
+}
+
+type Positions = Int where 40 <= it <= 60
+
+// One zone holds every bitting of 0s and 1s, and others forbid a 2 at each position but `open`.
+// A hundred more are inside the first, so they don't change the answer, but each start of a bitting
+// matches different ones. A search that tells those starts apart would never end.
+test "zones that don't bear on the answer don't hold a search up" (
+  positions: Positions,
+  gap: u8?,
+  seed: Int,
+) {
+  open = gap.map(number => Int(number) % positions)
+  low = only(0) | only(1)
+  var all = [List.filled(positions, low)].map(zone => zone), rng = random.new(seed)
+  for at in 0..positions {
+    if at == open { continue }
+    all.push(List.filled_by(positions, each => if each == at { only(2) } else { any_depth }))
+  }
+
+  for _ in 0..100 {
+    var zone = List.filled(positions, low)
+    for _ in 0..6 { zone[rng.below(positions)] = only(rng.below(2)) }
+    all.push(zone)
+  }
+
+  rng.shuffle(edit all)
+  var zones = Zones(positions)
+  for zone in all { zones.add(zone) }
+
+  keyway = Keyway { depths: List.filled(positions, [0, 1, 2]), max_step: 2 }
+  outcome = zones.search(keyway, Pattern { choices: keyway.depths }, all.size)
+  if open is not none {
+    expect outcome == :found(List.filled_by(positions, at => if at == open { 2 } else { 0 }))
+  } else {
+    expect outcome is :covered(_)
+  }
 }
 
 test "a zone is included only by one that's as wide everywhere" {
