@@ -102,57 +102,46 @@ pub fn Zones.search(self, keyway: Keyway, pattern: Pattern, count: Size) -> Outc
     }
   }
 
-  var walk = Walk { is_blamed: List.filled(count, false) }
-  if walk.complete(self, keyway, pattern, List.filled_by(count, index => index)) {
-    return :found(walk.cuts)
-  }
-
-  var blamed = List<Size>()
-  for index, is_blamed in walk.is_blamed {
-    invariant every earlier in 0..index {
-      if walk.is_blamed[earlier] { blamed.has(earlier) }
-    }
-
-    if is_blamed { blamed.push(index) }
-  }
-
-  :covered(blamed)
+  var walk = Walk {}
+  walk.complete(self, keyway, pattern, List.filled_by(count, index => index))
 }
 
 type Walk {
   cuts: Bitting = [],
-  is_blamed: List<Bool>,
-  // Without these, zones that only block the last cuts would be met again after every start.
-  dead_ends: Set<Situation> = Set(),
+  // Each list is some zones that blocked every way on from the situation. They do so again after
+  // any other cuts that they all match, whichever other zones match too.
+  dead_ends: Map<Situation, List<List<Size>>> = Map(),
 }
 
-// All that decides whether the cuts so far can be completed.
-type Situation { at: Size, previous: Depth?, shared: Size, matching: List<Size> }
+// Apart from the zones, all that decides whether the cuts so far can be completed.
+type Situation { at: Size, previous: Depth?, shared: Size }
 
-// Adds the remaining cuts, or returns false. `matching` is the zones that match the cuts so far.
+// Adds the remaining cuts, or blames some of `matching`, the zones that match the cuts so far.
 fn Walk.complete(
   edit self,
   zones: Zones,
   keyway: Keyway,
   pattern: Pattern,
-  take matching: List<Size>,
-) -> Bool {
+  matching: [Size],
+) -> Outcome {
   proved require pattern.choices.size == zones.positions, @cuts.size <= zones.positions
   proved require every index in matching { index < zones.rows.size }
-  claim if result { @cuts.size == zones.positions } else { @cuts == old @cuts }
-  claim blames_all(@is_blamed, old @is_blamed)
-  claim if not result
+  claim if result is :found(bitting) { bitting.size == zones.positions }
+  claim if result is :covered(blamed) {
+    @cuts == old @cuts and every index in blamed { matching.has(index) }
+  }
+
+  claim if result is :covered(blamed)
       and pattern.overlap is none
       and (old self).knows_dead_ends(zones, keyway, pattern) {
     @knows_dead_ends(zones, keyway, pattern)
-      and is_dead_end(zones, keyway, pattern, @is_blamed, @cuts.size, @cuts.last(), old matching)
+      and is_dead_end(zones, keyway, pattern, @cuts.size, @cuts.last(), blamed)
   }
 
   at = @cuts.size
   if matching.first_where(index => zones.lengths[index] <= at) is some(index) {
-    @is_blamed[index] = true
-    proof ends_in_zone(zones, keyway, pattern, @is_blamed, at, @cuts.last(), matching, index)
-    return false
+    proof ends_in_zone(zones, keyway, pattern, at, @cuts.last(), index)
+    return :covered([index])
   }
 
   var shared = 0
@@ -161,35 +150,46 @@ fn Walk.complete(
       if cut == overlap.other[position] { shared += 1 }
     }
 
-    if not (shared <= overlap.count <= shared + zones.positions - at) { return false }
+    if not (shared <= overlap.count <= shared + zones.positions - at) { return :covered([]) }
   }
 
-  if at == zones.positions { return true }
-  situation = Situation { at, previous: @cuts.last(), shared, matching }
-  if @dead_ends.has(situation) { return false }
+  if at == zones.positions { return :found(@cuts) }
+  situation = Situation { at, previous: @cuts.last(), shared }
+  if @dead_ends.get(situation) is some(known)
+      and known.last_where(blamed => has_all(matching, blamed)) is some(blamed) {
+    return :covered(blamed)
+  }
 
   spec is_sound = pattern.overlap is none and @knows_dead_ends(zones, keyway, pattern)
+  var blamed = List<Size>()
   for tried, depth in pattern.choices[at] {
-    invariant @cuts == old @cuts and blames_all(@is_blamed, old @is_blamed)
+    invariant @cuts == old @cuts and every index in blamed { matching.has(index) }
     invariant if is_sound { @knows_dead_ends(zones, keyway, pattern) }
-    invariant if is_sound {
-      has_tried(zones, keyway, pattern, @is_blamed, situation, tried)
-    }
+    invariant if is_sound { has_tried(zones, keyway, pattern, situation, tried, blamed) }
 
-    spec before = @is_blamed
     if situation.previous is some(cut) and not keyway.allows_step(cut, depth) { continue }
 
-    still_matching = situation.matching.filter(index => holds(zones.set(index, at), depth))
-    spec narrowed = still_matching
+    still_matching = matching.filter(index => holds(zones.set(index, at), depth))
     @cuts.push(depth)
-    if @complete(zones, keyway, pattern, still_matching) { return true }
-    proof if is_sound {
-      one_more_tried(zones, keyway, pattern, before, @is_blamed, situation, tried, narrowed)
+    match @complete(zones, keyway, pattern, still_matching) {
+      :found(bitting) => return :found(bitting)
+      :covered(more) => blamed += more
     }
 
     _ = @cuts.pop()
   }
 
-  @dead_ends.add(situation)
-  false
+  blamed.sort()
+  blamed.dedup()
+  @dead_ends.get_or_insert(situation, []).push(blamed)
+  :covered(blamed)
+}
+
+// Both lists are in rising order.
+fn has_all(all: [Size], wanted: [Size]) -> Bool {
+  claim if result {
+    every index in wanted { all.has(index) }
+  }
+
+  wanted.all(index => all.get(all.partition_point(each => each < index)) == index)
 }
