@@ -131,7 +131,7 @@ pub spec fn are_same_places(first: [Place], second: [Place]) -> Bool {
 }
 
 // Pins each door's cylinder for the keys that are meant for it.
-pub fn KeySystem.pinned(
+internal fn KeySystem.pinned(
   keyway: Keyway,
   doors: [Place],
   take keys: Map<Name, Key>,

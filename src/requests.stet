@@ -1,4 +1,4 @@
-// The library's entry point: `apply` carries out a request on a key system, or refuses it whole.
+// The heart of the library: `apply` carries out a request on a key system, or refuses it whole.
 part outcome, proofs/carrying_out, proofs/refusing
 
 import ./allocator { Search, Stuck, Verdict, allocate }

@@ -1,0 +1,47 @@
+// Assigns key cuts across a master key system, so that no key opens a door that it shouldn't.
+// This is all that another project can use. The command is in src/main.stet.
+pub module
+
+import ./src/allocator
+import ./src/explain as wording
+import ./src/key_system
+import ./src/keyway
+import ./src/places
+import ./src/requests
+
+// The hardware.
+pub type Keyway = keyway.Keyway
+pub type Depth = keyway.Depth
+pub type Bitting = keyway.Bitting
+pub type Cylinder = keyway.Cylinder
+
+// A building's keys and cylinders.
+pub type KeySystem = key_system.KeySystem
+pub type Key = key_system.Key
+pub type RetiredKey = key_system.RetiredKey
+pub type Name = places.Name
+pub type Place = places.Place
+
+// What to change.
+pub type Request = requests.Request
+pub type NewKey = requests.NewKey
+pub type Grant = requests.Grant
+pub type Search = allocator.Search
+
+// Why it can't be done.
+pub type Refusal = requests.Refusal
+pub type Mistake = requests.Mistake
+pub type Conflict = key_system.Conflict
+pub type Verdict = allocator.Verdict
+pub type Blocker = requests.Blocker
+pub type KeyId = key_system.KeyId
+
+// Returns the system after all of the request's changes, or refuses it whole.
+pub fn apply(system: KeySystem, request: Request, search: Search) -> KeySystem fails Refusal {
+  claim same as requests.apply
+
+  requests.apply(system, request, search)
+}
+
+// Puts a refusal in a locksmith's words.
+pub fn explain(refusal: Refusal) -> Text { wording.explain(refusal) }
