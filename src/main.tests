@@ -222,6 +222,15 @@ test "lost output is reported, and the change is kept" with scenarios {
   })
 }
 
+test "a dry run whose output is lost doesn't say that the work was done" with scenarios {
+  with_tool(() => {
+    process = start_command("apply s lose_a --dry-run")
+    process.close_output()
+    expect process.wait_for_exit(1m) == 3
+    expect not process.stderr().contains("the work was done")
+  })
+}
+
 table Concurrent | arguments: Str {
   add_c          | "apply s add_c"
   add_d          | "apply s add_d"
