@@ -231,6 +231,17 @@ test "a dry run whose output is lost doesn't say that the work was done" with sc
   })
 }
 
+test "when output is lost, it says that the work was done just if the file has it" with scenarios {
+  command = each("apply s lose_a", "apply s lose_a --dry-run", "show s", "opens s 111")
+  with_tool(() => {
+    before = read_file("s")
+    process = start_command(command)
+    process.close_output()
+    expect process.wait_for_exit(1m) == 3 and process.stderr().contains("output was lost")
+    expect process.stderr().contains("the work was done") == (read_file("s") != before)
+  })
+}
+
 table Concurrent | arguments: Str {
   add_c          | "apply s add_c"
   add_d          | "apply s add_d"
