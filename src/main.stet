@@ -84,6 +84,14 @@ fn opened_doors(keys: KeySystem, text: Str) -> Text {
   fail BadArgument { message: "{text} isn't a bitting with {positions.with_noun("cut", "cuts")}" }
 }
 
+fn Command.saves(self) -> Bool {
+  match self {
+    :new(_, _) => true
+    :apply(_, _, options) => not options.dry_run
+    :show(_) | :opens(_, _) => false
+  }
+}
+
 // Returns what to print. So no bitting is shown for cutting until it has been saved.
 fn run(command: Command) -> Text {
   match command {
@@ -118,6 +126,10 @@ fn main() -> u8 {
   }
 
   io.write_stdout(output) catch e {
+    if not command.saves() {
+      return complain(3, "nothing was saved, and the output was lost: {e}")
+    }
+
     return complain(3, "the work was done, but its output was lost. Use show to see it: {e}")
   }
 
