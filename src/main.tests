@@ -258,3 +258,20 @@ test "two commands at once act as if one ran after the other" with scenarios {
 test "whatever fails, the system is the old one or the new one" with scenarios {
   with_tool(() => check_all_or_nothing("apply s add_c", reads: ["show s"]))
 }
+
+test "whichever disk operation fails, a change isn't saved without a word" with scenarios {
+  with_tool(() => {
+    before = read_file("s")
+    result = simulate(only: [:error], () => run_command("apply s -", input: "retire a"))
+    is_saved = read_file("s") != before
+
+    // Later requests only print what they change, so this is the one chance to hear of the door.
+    match result.exit_code {
+      0 => expect is_saved and result.stdout == "retired a 111\ndoor f/a accepts 0 0 0\n"
+      2 => expect not is_saved and result.stdout == ""
+      // The message is missing if standard error failed too.
+      else => expect result.exit_code == 3
+        and (result.stderr.contains("Use show") or result.stderr.is_empty())
+    }
+  })
+}
