@@ -10,7 +10,7 @@ import ./keyway { Keyway, parse_bitting, parse_depths }
 import ./report
 import ./request_text { BadLine }
 import ./requests { Refusal }
-import ./storage { Saved }
+import ./storage { Saved, Unconfirmed }
 
 // A file is only written as a new system, or by a whole request.
 claim never uses files except [files.read, storage.create, storage.apply]
@@ -122,6 +122,9 @@ fn main() -> u8 {
       BadArgument(argument) => complain(2, argument.message)
       json.Error(reason) => complain(2, "the system's file is damaged or unsafe: {reason}")
       io.Error(reason) => complain(2, "{reason}")
+      Unconfirmed(save) => {
+        complain(3, "the change may have been saved. Use show before you try again: {save.reason}")
+      }
     }
   }
 

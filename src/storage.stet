@@ -31,6 +31,9 @@ pub fn Saved.preview(self, request: Request, effort: Size) -> Change {
   Change { before: @system, after }
 }
 
+// A save can fail after the new file has taken the old one's place.
+pub data Unconfirmed { reason: io.Error }
+
 // Other runs wait for their turn. If the request is refused, the file stays as it was.
 pub fn apply(path: Path, request: Request, effort: Size) -> Change {
   claim never uses files except [io.update]
@@ -44,7 +47,10 @@ pub fn apply(path: Path, request: Request, effort: Size) -> Change {
     encoded = json.encode(Saved { seed: saved.seed, system: change.after })
     made = change
     encoded.into_bytes()
-  })
+  }) catch io.Error(reason) {
+    if made is none { fail reason }
+    fail Unconfirmed { reason }
+  }
 
   made else panic("an update that succeeds has called its closure")
 }
