@@ -34,6 +34,10 @@ test "a bad line is refused with its number" {
   expect parse(line) fails BadLine { number: 1, .. }
 }
 
+test "a comment doesn't swallow the lines after it when they end with just CR" {
+  expect parse("# Lost on Monday.\rretire ann\r") fails BadLine { number: 1, .. }
+}
+
 test "no text makes it panic" (verb: Verb, words: List<Text>) {
   _ = parse("{verb.name} {words.join(" ")}") catch _ { Request {} }
 }
