@@ -76,6 +76,19 @@ test "a request's text is read as the changes that it lists" (steps: List<Step>)
   expect request_text.parse(steps.map(line_for).join("\n")) == request_for(steps)
 }
 
+test "however its lines end, a request is read in full or else refused" (steps: List<Step>) {
+  // These are all of Unicode's line breaks, and an editor may show any of them as one.
+  ending = each("\n", "\r\n", "\r", "\u{b}", "\u{c}", "\u{85}", "\u{2028}", "\u{2029}")
+  comment = each("", " # why")
+  text = steps.map(step => line_for(step) + comment + ending).join("")
+  request = request_text.parse(text) catch _ {
+    expect not ending.has('\n')
+    return
+  }
+
+  expect request == request_for(steps)
+}
+
 // A request's changes are made together, which comes to the same as making them in this order.
 table Step.turn(self) -> Int {
   :door(_) or :past(_)            => 0
