@@ -23,6 +23,7 @@
 ## Other rules that a user would notice
 - Depths are numbered from 0 to 63. The command allows up to 255 positions.
 - A name is one word that doesn't begin with `#`, and upper and lower case differ.
+- A request's lines end with LF or CR LF. One with any other line break inside it is refused.
 - Nothing can be both a door and a group. A key's place has to hold at least one door.
 - `retire` and `replace` mean keys from before the request. A retired key's name can be used again.
 - Doors are never removed, and the depths and the limit are fixed when a system is created.

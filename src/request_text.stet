@@ -22,6 +22,11 @@ pub fn parse(text: Str) -> Request {
 
   // Some editors begin a file with a byte-order mark.
   for index, line in text.trim_prefix("\u{feff}").lines() {
+    // What follows another kind of break would be taken for more names, or more of a comment.
+    if line.trim().chars.any(is_line_break) {
+      fail BadLine { number: index + 1, problem: "lines have to end with LF or CR LF" }
+    }
+
     var words = line.words().list()
     if words.find_where(word => word.starts_with("#")) is some(comment) { words.truncate(comment) }
     if words.is_empty() { continue }
@@ -30,6 +35,8 @@ pub fn parse(text: Str) -> Request {
 
   request
 }
+
+fn is_line_break(c: Char) -> Bool { c is '\n'..='\r' | '\u{85}' | '\u{2028}' | '\u{2029}' }
 
 fn add_line(edit request: Request, words: [Str]) {
   verb = Verb.from_name(words[0]) else {
