@@ -8,7 +8,15 @@
 - **May two keys for the same doors share a bitting?** We say no. That would be a copy, and one
   couldn't be retired without the other.
 - **What if the search can't tell whether a safe choice remains?** Choosing many bittings at once
-  is a hard search. When it runs out of effort it refuses, and says that it gave up.
+  is a hard search. When it runs out of effort it refuses, and says that it gave up. That can
+  happen where a plan exists, as for two floors of ten doors on 16 positions of just two depths.
+- **May a shared entrance accept every key that can be cut?** We say yes, since the spec only speaks
+  of issued and retired keys. Each tenant gets a new depth there while one is left, so that most can
+  be retired alone. On six positions of six depths, 25 flats can use them all. A stranger's key then
+  opens the entrance, with no warning, and no key can be added that doesn't. Sharing depths from the
+  start would keep the entrance tight, but then hardly any tenant's key could be retired alone.
+- **May a replacement differ from the lost key by just one cut?** We say yes, as it leaves the most
+  room. Whoever finds the lost key could file it into the new one, if that cut is deeper.
 
 ## Rules that must always hold
 1. Every key opens all the doors that it's meant for.
