@@ -202,6 +202,7 @@ fn try_every_combination(
   var tried = List.filled(waiting.size, List<Bitting>())
   var placed = 0, comparisons = 0, furthest = earlier
   while placed < waiting.size {
+    // The first `placed` keys have the bittings that were last tried for them, and the rest none.
     invariant is_partway(chart, start, waiting, tried, placed)
 
     // It only moves on from a bitting once no solution can use it with the choices before it.

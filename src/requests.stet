@@ -345,8 +345,6 @@ fn slot_for(opens: [Place], doors: [Place], groups: [Text]) -> Slot {
 
   var numbers = List<Size>()
   for number, door in doors {
-    invariant is_rising(numbers) and are_doors_of(numbers, opens, doors[..number])
-
     if is_meant_for(opens, door) { numbers.push(number) }
   }
 

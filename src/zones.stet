@@ -140,7 +140,6 @@ fn Walk.complete(
 
   at = @cuts.size
   if matching.first_where(index => zones.lengths[index] <= at) is some(index) {
-    proof ends_in_zone(zones, keyway, pattern, at, @cuts.last(), index)
     return :covered([index])
   }
 

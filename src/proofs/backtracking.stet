@@ -37,7 +37,6 @@ proof fn blamed_rule_out_the_rest(
 
   claim rule_out_the_rest(obstacles, chart, key, tried)
 
-  zones.only_holds_one()
   prove every cuts: Bitting {
     if chart.keyway.can_cut(cuts) and not tried.has(cuts) {
       any obstacle in obstacles { obstacle.applies(chart, key, cuts) }

@@ -119,7 +119,6 @@ proof fn misplaced_is_a_mistake(
     }
   }
 
-  prove every index, key in request.keys { arrivals[request.replace.size + index].name == key.name }
   prove every door, _ in system.doors { doors.has(door) }
 
   prove every key in arrivals {

@@ -57,16 +57,3 @@ spec fn has_tried(
     }
   }
 }
-
-proof fn ends_in_zone(
-  zones: Zones,
-  keyway: Keyway,
-  pattern: Pattern,
-  at: Int,
-  previous: Depth?,
-  index: Size,
-) {
-  require pattern.choices.size == zones.positions
-  require index < zones.lengths.size, zones.lengths[index] <= at
-  claim is_dead_end(zones, keyway, pattern, at, previous, [index])
-}
