@@ -8,6 +8,7 @@ import ./src/key_system
 import ./src/keyway
 import ./src/places
 import ./src/requests
+import ./src/share
 
 // The hardware.
 pub type Keyway = keyway.Keyway
@@ -19,6 +20,7 @@ pub type Cylinder = keyway.Cylinder
 pub type KeySystem = key_system.KeySystem
 pub type Key = key_system.Key
 pub type RetiredKey = key_system.RetiredKey
+pub type Share = share.Share
 pub type Name = places.Name
 pub type Place = places.Place
 

@@ -4,6 +4,7 @@ part proofs/conflicts
 import json { Json }
 import ./keyway { Bitting, Cylinder, Depth, Keyway, pin_for, turns }
 import ./places { Name, Place, covers, everywhere, is_inside }
+import ./share { Share, shares }
 
 pub data Key { opens: List<Place>, bitting: Bitting }
 
@@ -260,6 +261,13 @@ pub fn KeySystem.doors_opened_by(self, bitting: Bitting) -> List<Place> {
   claim every door in result { @doors.has(door) }
 
   @doors.filter_map((door, cylinder) => if turns(bitting, cylinder) { door } else { none })
+}
+
+// Returns how many of the keys that can be cut would open the door, or none if there's no such
+// door.
+pub fn KeySystem.share_of(self, door: Str) -> Share? {
+  cylinder = try @doors.get(door)
+  shares(@keyway, [cylinder])[0]
 }
 
 // Returns the keys that can't be retired alone, each with a door that would still accept it.

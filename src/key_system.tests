@@ -43,3 +43,11 @@ test "two keys can't share a bitting, even for the same door" {
     conflicts: [:same_bitting("a", "twin")],
   }
 }
+
+test "a door's share counts the mixtures of its keys" {
+  // Of the 16 bittings, 03 and 30 are beyond the limit.
+  system = pinned_with([])
+  expect system.share_of("f/a")?.percent() == 100 * 4 / 14
+  expect system.share_of("f/b")?.percent() == 100 * 1 / 14
+  expect system.share_of("f") is none
+}
