@@ -50,6 +50,23 @@ test "a dry run saves nothing, and shows what a real one does" with scenarios {
   })
 }
 
+test "apply warns of the wide doors that it lists, and show of them all" with scenarios {
+  with_tool(() => {
+    expect run_command("new t --positions 2 --depths 1-4 --max-step 1").exit_code == 0
+    request = "door a\nkey x cut 12 opens a\nkey y cut 34 opens a"
+    warning = "warning: a accepts 30% of the keys that can be cut\n"
+    for command in ["apply t - --dry-run", "apply t -"] {
+      result = run_command(command, input: request)
+      expect result.exit_code == 0 and result.stderr == ""
+      expect result.stdout.ends_with("door a accepts 1,3 2,4\n{warning}")
+    }
+
+    expect run_command("apply t -", input: "door b")
+      == CommandResult { stdout: "door b accepts - -\n" }
+    expect run_command("show t").stdout.ends_with("door b accepts - -\n{warning}")
+  })
+}
+
 test "a refusal leaves the file as it was" with scenarios {
   with_tool(() => {
     before = read_file("s")
@@ -188,6 +205,7 @@ test "a file that the first version wrote is still read" with scenarios {
       key a cut 111 opens f/a
       door f/a accepts 0,1 0,1 0,1
       door f/b accepts 0 0 0
+      warning: f/a accepts 12% of the keys that can be cut
 
       """
   })

@@ -231,6 +231,7 @@ type Workshop {
   doors: Map<Text, Text> = Map(),
   retired: List<Text> = [],
   warned: Set<Text> = Set(),
+  shares: Map<Text, Text> = Map(),  // The figure that came with each door's latest pinning.
 }
 
 fn Workshop.follow(edit self, printed: Str) {
@@ -243,8 +244,15 @@ fn Workshop.follow(edit self, printed: Str) {
         _ = @warned.swap_remove(name)
       }
       ["key", name, "cut", cuts, "opens", ..] => @keys[name] = cuts
-      ["door", door, "accepts", ..] => @doors[door] = words[3..].join(" ")
+      ["door", door, "accepts", ..] => {
+        @doors[door] = words[3..].join(" ")
+        _ = @shares.swap_remove(door)
+      }
       ["note:", name, ..] => @warned.add(name)
+      ["warning:", door, "accepts", figure, ..] => {
+        expect not @shares.has(door)
+        @shares[door] = figure
+      }
       ["depths" | "max-step", ..] => {}
       else => panic("a line of no known kind was printed")
     }
@@ -267,12 +275,25 @@ fn Model.entangled(self) -> Set<Text> {
   Set.of(stuck.map(who => who.name + ""))
 }
 
+// Returns the doors that one key in ten would open, each with its percentage.
+fn Model.wide_doors(self) -> Map<Text, Text> {
+  cuttable = every_bitting().filter(fits_keyway)
+  var wide = Map<Text, Text>()
+  for door in @doors {
+    opening = cuttable.count(cuts => @would_open(cuts, door))
+    if opening * 10 >= cuttable.size { wide[door] = "{opening * 100 / cuttable.size}%" }
+  }
+
+  wide
+}
+
 fn Workshop.expect_matches(self, model: Model) {
   expect @keys == Map.of(model.keys.entry_list(), key => (key.key, digits(key.value.bitting)))
   expect @doors == Map.of(model.doors, door => (door + "", model.pinning(door)))
   expect @retired == model.retired.map(cuts => digits(cuts))
+  expect @shares == model.wide_doors()
 
-  // A warning isn't taken back when it no longer applies.
+  // A note isn't taken back when it no longer applies.
   expect @warned.has_all(model.entangled())
 }
 

@@ -1,6 +1,10 @@
 // Lists the keys to cut and the cylinders to pin.
 import ./key_system { KeySystem }
 import ./keyway { bitting_text, depths_text }
+import ./share { shares }
+
+// A door is warned of if one key in ten would open it.
+const warning_percent = 10
 
 pub fn whole(system: KeySystem) -> Text {
   heading = "depths {depths_text(system.keyway.depths)}\nmax-step {system.keyway.max_step}\n"
@@ -19,9 +23,9 @@ pub fn changes(before: KeySystem, after: KeySystem) -> Text {
     text.add("key {name} cut {bitting_text(key.bitting)} opens {key.opens.join(" ")}\n")
   }
 
-  for door, cylinder in after.doors {
-    if before.doors.get(door) == cylinder { continue }
-    text.add("door {door} accepts {depths_text(cylinder)}\n")
+  repinned = after.doors.keys().filter(door => before.doors.get(door) != after.doors[door])
+  for door in repinned {
+    text.add("door {door} accepts {depths_text(after.doors[door])}\n")
   }
 
   known = before.entangled_keys()
@@ -29,6 +33,12 @@ pub fn changes(before: KeySystem, after: KeySystem) -> Text {
     // A replacement has its key's name, but nobody has been warned about it yet.
     if known.has(name) and before.keys[name].bitting == after.keys[name].bitting { continue }
     text.add("note: {name} can't be retired alone, since it's a mixture of other keys to {door}\n")
+  }
+
+  for index, share in shares(after.keyway, repinned.map(door => after.doors[door])) {
+    percent = share.percent()
+    if percent < warning_percent { continue }
+    text.add("warning: {repinned[index]} accepts {percent}% of the keys that can be cut\n")
   }
 
   text

@@ -25,6 +25,8 @@ test "a report has only what changed, and warns of a key that can't be retired a
     door f/a accepts 0,1 0,1
     door hall accepts 0 0
     note: floor can't be retired alone, since it's a mixture of other keys to f/a
+    warning: f/a accepts 66% of the keys that can be cut
+    warning: hall accepts 16% of the keys that can be cut
 
     """
 
@@ -32,6 +34,7 @@ test "a report has only what changed, and warns of a key that can't be retired a
     retired a 11
     key b cut 12 opens f/a
     door f/a accepts 0,1 0,2
+    warning: f/a accepts 66% of the keys that can be cut
 
     """
 }
@@ -43,4 +46,30 @@ test "a new key is warned of even if the one that had its name was" {
   second = after(first, "retire floor a\n" + keys.replace("1", "2"))
   expect whole(first).contains("note: floor can't be retired alone")
   expect changes(first, second).contains("note: floor can't be retired alone")
+}
+
+// Reports on a system whose only door, a, has keys with these cuts.
+fn door_with(keyway: Keyway, bittings: [Text]) -> Text {
+  lines = bittings.map(cuts => "key {cuts} cut {cuts} opens a")
+  changes(KeySystem(keyway), after(KeySystem(keyway), "door a\n" + lines.join("\n")))
+}
+
+fn warning_of(percent: Int) -> Text {
+  "\nwarning: a accepts {percent}% of the keys that can be cut\n"
+}
+
+test "a door is warned of from one key in ten up" {
+  keyway = Keyway { depths: List.filled(2, [0, 1, 2, 3, 4, 5, 6, 7, 8, 9]), max_step: 9 }
+  expect not door_with(keyway, ["11", "22", "33"]).contains("warning")
+  expect door_with(keyway, ["11", "22", "31", "41", "51"]).ends_with(warning_of(10))
+  expect door_with(Keyway { depths: [[1, 2, 3]], max_step: 2 }, ["1", "2"])
+    .ends_with(warning_of(66))
+}
+
+test "the figure is exact for keys of 255 positions" {
+  keyway = Keyway { depths: List.filled(255, [0, 1]), max_step: 1 }
+  zeros = "0".repeat(255)
+  expect door_with(keyway, [zeros, "1".repeat(255)]).ends_with(warning_of(100))
+  expect door_with(keyway, [zeros, "000" + "1".repeat(252)]).ends_with(warning_of(12))
+  expect not door_with(keyway, [zeros, "0000" + "1".repeat(251)]).contains("warning")
 }
