@@ -44,6 +44,13 @@ pub fn turns(bitting: [Depth], cylinder: [List<Depth>]) -> Bool {
   true
 }
 
+// A higher number is a deeper cut, and a file only deepens.
+pub fn can_be_filed(from: [Depth], into: [Depth]) -> Bool {
+  claim result == (from.size == into.size and not any at, cut in into { cut < from[at] })
+
+  from.size == into.size and every at, cut in from { cut <= into[at] }
+}
+
 // Returns the cylinder that accepts these keys' cuts and no others. Every cylinder that they all
 // turn accepts at least as much, so there's never a reason to pin a lock in another way.
 pub fn pin_for(bittings: [Bitting], positions: Size) -> Cylinder {

@@ -14,6 +14,12 @@ test "a cylinder accepts its keys and their mixtures, and nothing else" {
 
 expect depths_text(pin_for([], 2)) == "- -"
 
+test "a key can be filed into another unless that has a shallower cut" {
+  expect can_be_filed([1, 2], into: [each(1, 3), each(2, 3)])
+  expect not can_be_filed([1, 2], into: [3, 1]) and not can_be_filed([1, 2], into: [0, 9])
+  expect not can_be_filed([1, 2], into: [3]) and not can_be_filed([1, 2], into: [3, 3, 3])
+}
+
 test "a bitting reads back from its text" (first: Depth, rest: Bitting) {
   bitting: Bitting = [first] + rest
   expect parse_bitting(bitting_text(bitting)) == bitting

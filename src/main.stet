@@ -68,11 +68,11 @@ fn apply(path: Path, request_path: Path?, options: Applying) -> Text {
   if options.dry_run {
     trial = storage.load(path).preview(request, options.effort)
     return "note: this is a dry run, and nothing was saved\n"
-      + report.changes(trial.before, trial.after)
+      + report.changes(trial.before, trial.after, request.replace)
   }
 
   change = storage.apply(path, request, options.effort)
-  report.changes(change.before, change.after)
+  report.changes(change.before, change.after, request.replace)
 }
 
 fn opened_doors(keys: KeySystem, text: Str) -> Text {

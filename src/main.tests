@@ -67,6 +67,24 @@ test "apply warns of the wide doors that it lists, and show of them all" with sc
   })
 }
 
+test "a lost key that could be filed into its replacement is warned of" with scenarios {
+  with_tool(() => {
+    expect run_command("new t --positions 2 --depths 1-3 --max-step 2").exit_code == 0
+    request = "door a\nkey ann cut 12 opens a\npast p 11\npast q 21\npast r 31"
+    expect run_command("apply t -", input: request).exit_code == 0
+    for command in ["apply t - --dry-run", "apply t -"] {
+      result = run_command(command, input: "replace ann")
+      expect result.exit_code == 0 and result.stderr == ""
+      expect [13, 22, 23, 32, 33].any(cuts => result.stdout.contains("key ann cut {cuts} opens a"))
+      expect result.stdout.ends_with("""
+        warning: a accepts 11% of the keys that can be cut
+        warning: retired ann could be filed into its replacement
+
+        """)
+    }
+  })
+}
+
 test "a refusal leaves the file as it was" with scenarios {
   with_tool(() => {
     before = read_file("s")

@@ -232,9 +232,11 @@ type Workshop {
   retired: List<Text> = [],
   warned: Set<Text> = Set(),
   shares: Map<Text, Text> = Map(),  // The figure that came with each door's latest pinning.
+  fileable: List<Text> = [],        // The keys that the latest report said could be filed.
 }
 
 fn Workshop.follow(edit self, printed: Str) {
+  @fileable.clear()
   for line in printed.lines() {
     words = line.words().list()
     match words {
@@ -253,6 +255,7 @@ fn Workshop.follow(edit self, printed: Str) {
         expect not @shares.has(door)
         @shares[door] = figure
       }
+      ["warning:", "retired", name, "could", "be", "filed", ..] => @fileable.push(name)
       ["depths" | "max-step", ..] => {}
       else => panic("a line of no known kind was printed")
     }
@@ -297,6 +300,16 @@ fn Workshop.expect_matches(self, model: Model) {
   expect @warned.has_all(model.entangled())
 }
 
+fn has_shallower_cut(cuts: Bitting, than: Bitting) -> Bool {
+  cuts[0] < than[0] or cuts[1] < than[1] or cuts[2] < than[2]
+}
+
+// Returns the keys that were replaced, in order, if they could be filed into their replacements.
+fn Model.fileable(self, before: Model, steps: [Step]) -> List<Text> {
+  replaced = steps.filter_map(step => if step is :replace(who) { who.name + "" } else { none })
+  replaced.filter(name => not has_shallower_cut(@keys[name].bitting, before.keys[name].bitting))
+}
+
 type Outcome = done | mistake | conflicts | none_for_key | none_for_request
 
 type Run { system: KeySystem, model: Model = Model {}, workshop: Workshop = Workshop {}, seed: Int }
@@ -318,7 +331,9 @@ fn Run.apply(edit self, drawn: [Step]) -> Outcome {
   steps = drawn.filter(step => step is not :door(:all | :wing | :corridor))
   asked = @model.after(steps)
   before = @system
-  @system = requests.apply(@system, request_for(steps), Search { seed: @seed }) catch refusal {
+  earlier = @model
+  request = request_for(steps)
+  @system = requests.apply(@system, request, Search { seed: @seed }) catch refusal {
     expect_true(refusal, asked)
     return match refusal {
       :mistake(_) => :mistake
@@ -334,8 +349,9 @@ fn Run.apply(edit self, drawn: [Step]) -> Outcome {
   @model = asked else panic("a request that makes no sense was accepted")
   for name in @model.waiting() { @model.keys[name].bitting = @system.keys[name].bitting }
   expect_same(@system, @model)
-  @workshop.follow(report.changes(before, @system))
+  @workshop.follow(report.changes(before, @system, request.replace))
   @workshop.expect_matches(@model)
+  expect @workshop.fileable == @model.fileable(earlier, steps)
 
   var afresh = Workshop {}
   afresh.follow(report.whole(@system))

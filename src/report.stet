@@ -1,6 +1,7 @@
 // Lists the keys to cut and the cylinders to pin.
 import ./key_system { KeySystem }
-import ./keyway { bitting_text, depths_text }
+import ./keyway { bitting_text, can_be_filed, depths_text }
+import ./places { Name }
 import ./share { shares }
 
 // A door is warned of if one key in ten would open it.
@@ -8,11 +9,12 @@ const warning_percent = 10
 
 pub fn whole(system: KeySystem) -> Text {
   heading = "depths {depths_text(system.keyway.depths)}\nmax-step {system.keyway.max_step}\n"
-  heading + changes(KeySystem(system.keyway), system)
+  heading + changes(KeySystem(system.keyway), system, replaced: [])
 }
 
-// `after` has to come from applying requests to `before`.
-pub fn changes(before: KeySystem, after: KeySystem) -> Text {
+// `after` has to come from applying requests to `before`. A new key may take a retired one's name,
+// so the systems alone don't tell which keys were replaced.
+pub fn changes(before: KeySystem, after: KeySystem, replaced: [Name]) -> Text {
   var text = ""
   for key in after.retired[before.retired.size..] {
     text.add("retired {key.name} {bitting_text(key.bitting)}\n")
@@ -39,6 +41,12 @@ pub fn changes(before: KeySystem, after: KeySystem) -> Text {
     percent = share.percent()
     if percent < warning_percent { continue }
     text.add("warning: {repinned[index]} accepts {percent}% of the keys that can be cut\n")
+  }
+
+  for name, key in after.keys {
+    if replaced.has(name) and can_be_filed(before.keys[name].bitting, into: key.bitting) {
+      text.add("warning: retired {name} could be filed into its replacement\n")
+    }
   }
 
   text

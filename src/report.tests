@@ -7,6 +7,10 @@ fn after(system: KeySystem, request: Str) -> KeySystem {
   requests.apply(system, request_text.parse(request), Search { seed: 1 })
 }
 
+fn printed(system: KeySystem, request: Str) -> Text {
+  changes(system, after(system, request), request_text.parse(request).replace)
+}
+
 test "a report has only what changed, and warns of a key that can't be retired alone" {
   empty = KeySystem(Keyway { depths: [[0, 1], [0, 1, 2]], max_step: 2 })
   first = after(empty, """
@@ -30,7 +34,7 @@ test "a report has only what changed, and warns of a key that can't be retired a
 
     """
 
-  expect changes(first, after(first, "retire a\nkey b cut 12 opens f/a")) == """
+  expect printed(first, "retire a\nkey b cut 12 opens f/a") == """
     retired a 11
     key b cut 12 opens f/a
     door f/a accepts 0,1 0,2
@@ -45,13 +49,13 @@ test "a new key is warned of even if the one that had its name was" {
   first = after(empty, "door f/a hall\nkey top cut 00 opens *\n" + keys)
   second = after(first, "retire floor a\n" + keys.replace("1", "2"))
   expect whole(first).contains("note: floor can't be retired alone")
-  expect changes(first, second).contains("note: floor can't be retired alone")
+  expect changes(first, second, replaced: []).contains("note: floor can't be retired alone")
 }
 
 // Reports on a system whose only door, a, has keys with these cuts.
 fn door_with(keyway: Keyway, bittings: [Text]) -> Text {
   lines = bittings.map(cuts => "key {cuts} cut {cuts} opens a")
-  changes(KeySystem(keyway), after(KeySystem(keyway), "door a\n" + lines.join("\n")))
+  printed(KeySystem(keyway), "door a\n" + lines.join("\n"))
 }
 
 fn warning_of(percent: Int) -> Text {
@@ -72,4 +76,19 @@ test "the figure is exact for keys of 255 positions" {
   expect door_with(keyway, [zeros, "1".repeat(255)]).ends_with(warning_of(100))
   expect door_with(keyway, [zeros, "000" + "1".repeat(252)]).ends_with(warning_of(12))
   expect not door_with(keyway, [zeros, "0000" + "1".repeat(251)]).contains("warning")
+}
+
+test "filing is warned of last, in the keys' order, and only for a replacement" {
+  // The depths that are left are all deeper than these keys' cuts.
+  empty = KeySystem(Keyway { depths: [[0, 1, 2, 3, 4]], max_step: 4 })
+  first = after(empty, "door a\nkey x cut 0 opens a\nkey y cut 1 opens a")
+  expect printed(first, "replace y x").ends_with("""
+    warning: a accepts 40% of the keys that can be cut
+    warning: retired y could be filed into its replacement
+    warning: retired x could be filed into its replacement
+
+    """)
+
+  expect not printed(first, "retire x\nkey x opens a").contains("filed")
+  expect not whole(after(first, "replace y x")).contains("filed")
 }
