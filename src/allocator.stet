@@ -3,11 +3,11 @@
 part proofs/backtracking
 
 import random
-import ./chart { Chart, Forbidden, Obstacle, would_turn }
+import ./chart { Chart, Forbidden, Obstacle, Slot, would_turn }
 import ./family { Family }
-import ./keyway { Bitting }
+import ./keyway { Bitting, can_be_filed }
 import ./layout { Advice, Layout, layouts }
-import ./zones { Pattern, Zones, is_within, only }
+import ./zones { Pattern, Zones, filed_from, is_within, only }
 
 pub const default_effort = 1000
 
@@ -48,17 +48,64 @@ pub fn allocate(take chart: Chart, search: Search) -> Chart {
   }
 
   var rng = random.new(search.seed)
-  var anything = shuffled_depths(chart, edit rng)
+  anything = shuffled_depths(chart, edit rng)
   family = Family(chart)
   waiting = family.ranked.filter(key => chart.slots[key].bitting is none)
+  var unfileable = Set<Size>()
   for key in waiting {
-    if next_choice(chart, key, anything, tried: []) is :blocked(obstacles) {
+    if unfileable_choice(chart, key, anything) is not none {
+      unfileable.add(key)
+    } else if next_choice(chart, key, anything, tried: []) is :blocked(obstacles) {
       proof only_tried_remain(chart, key, obstacles, [])
       fail Stuck { verdict: :none_for_key, key, obstacles }
     }
   }
 
-  var furthest: DeadEnd? = none
+  var plan = find_plan(chart, family, waiting, search, Aims { unfileable })
+  mend_fileable(edit plan, waiting, anything)
+  plan
+}
+
+// What a plan should be, apart from safe.
+data Aims {
+  unfileable: Set<Size> = Set(),  // The replacements that have to get a shallower cut.
+}
+
+// It ends with the search that it would make with no aims, so they're never a reason to refuse.
+fn find_plan(chart: Chart, family: Family, waiting: [Size], search: Search, aims: Aims) -> Chart {
+  proved require are_waiting(chart, waiting)
+  claim if fails stuck { waiting.has(stuck.key) }
+  claim if fails stuck {
+    (stuck.verdict is :none_for_request and chart.has_no_solution())
+      or (stuck.verdict is :gave_up and has_several_waiting(chart))
+  }
+
+  if aims != Aims {} and try_layouts(chart, family, waiting, search, aims) is :planned(plan) {
+    return plan
+  }
+
+  match try_layouts(chart, family, waiting, search, Aims {}) {
+    :planned(plan) => plan
+    :failed(furthest, anything) => {
+      try_every_combination(chart, waiting, anything, search.effort, furthest)
+    }
+  }
+}
+
+// After a failure, the search goes on with the last order of the depths.
+type Attempt = planned(Chart) | failed(furthest: DeadEnd?, anything: Pattern)
+
+fn try_layouts(
+  chart: Chart,
+  family: Family,
+  waiting: [Size],
+  search: Search,
+  aims: Aims,
+) -> Attempt {
+  claim if result is :failed(_, anything) { has_every_depth(anything, chart) }
+
+  var rng = random.new(search.seed), furthest: DeadEnd? = none
+  var anything = shuffled_depths(chart, edit rng)
   candidates = layouts(chart.keyway, family)
   round_cost = candidates.size * waiting.sum(key => chart.comparisons_for(key))
 
@@ -68,8 +115,8 @@ pub fn allocate(take chart: Chart, search: Search) -> Chart {
     for round in 1..=max_reshuffles + 1 {
       for layout in candidates {
         var attempt = chart
-        dead_end = follow(layout, edit attempt, family, waiting, anything, avoids_entangling)
-          else return attempt
+        dead_end = follow(layout, edit attempt, family, waiting, anything, aims, avoids_entangling)
+          else return :planned(attempt)
         furthest = further(furthest, dead_end)
       }
 
@@ -79,7 +126,25 @@ pub fn allocate(take chart: Chart, search: Search) -> Chart {
     }
   }
 
-  try_every_combination(chart, waiting, anything, search.effort, furthest)
+  :failed(furthest, anything)
+}
+
+// Gives a shallower cut to each replacement that has none, if the other keys leave it one.
+fn mend_fileable(edit plan: Chart, waiting: [Size], anything: Pattern) {
+  loop {
+    var has_changed = false
+    for key in waiting {
+      Slot { lost: some(lost), bitting: some(chosen), .. } = copy plan.slots[key] else continue
+      if not can_be_filed(lost, into: chosen) { continue }
+      plan.set(key, none)
+      better = unfileable_choice(plan, key, anything)
+      plan.set(key, better else chosen)
+      if better is not none { has_changed = true }
+    }
+
+    // A bitting that was given up may have been in an earlier key's way.
+    if not has_changed { return }
+  }
 }
 
 // Every bitting that can be cut for the key has been tried, or meets one of the obstacles.
@@ -133,11 +198,32 @@ fn next_choice(chart: Chart, key: Size, anything: Pattern, tried: [Bitting]) -> 
   }
 }
 
+// Returns a safe bitting for a replacement that its lost key can't be filed into, if there is one.
+fn unfileable_choice(chart: Chart, key: Size, anything: Pattern) -> Bitting? {
+  lost = try chart.slots[key].lost
+  var forbidden = chart.forbidden_for(key)
+  forbidden.zones.add(filed_from(lost))
+  match forbidden.zones.search(chart.keyway, anything, forbidden.zones.count()) {
+    :found(bitting) => bitting
+    :covered(_) => none
+  }
+}
+
 // For each pattern, it drops its wishes one at a time: that a new block is empty, that every key
-// can be retired alone, and that blocks are kept apart. It never drops what's forbidden.
-fn best_choice(chart: Chart, key: Size, advice: Advice, avoids_entangling: Bool) -> Choice {
+// can be retired alone, and that blocks are kept apart. It never drops what's forbidden, or an aim.
+fn best_choice(
+  chart: Chart,
+  key: Size,
+  advice: Advice,
+  aims: Aims,
+  avoids_entangling: Bool,
+) -> Choice {
   Forbidden { zones, obstacles } = chart.forbidden_for(key)
   var avoided = zones, blamed = List<Size>()
+  if aims.unfileable.has(key) and chart.slots[key].lost is some(lost) {
+    avoided.add(filed_from(lost))
+  }
+
   var counts: List<Size> = [avoided.count()]
   for zone in advice.reserved { avoided.add(zone) }
   counts.push_unique(avoided.count())
@@ -154,7 +240,8 @@ fn best_choice(chart: Chart, key: Size, advice: Advice, avoids_entangling: Bool)
     }
   }
 
-  :blocked(blamed.map(zone => obstacles[zone]))
+  // An aim's zone has no obstacle. A refusal only quotes an attempt that had no aims.
+  :blocked(blamed.filter_map(zone => obstacles.get(zone)))
 }
 
 // The point at which a search had given the most keys their bittings.
@@ -171,11 +258,12 @@ fn follow(
   family: Family,
   waiting: [Size],
   anything: Pattern,
+  aims: Aims,
   avoids_entangling: Bool,
 ) -> DeadEnd? {
   for placed, key in waiting {
     advice = layout.advise(chart, family, key, anything)
-    match best_choice(chart, key, advice, avoids_entangling) {
+    match best_choice(chart, key, advice, aims, avoids_entangling) {
       :safe(bitting) => chart.set(key, bitting)
       :blocked(obstacles) => return DeadEnd { placed, obstacles }
     }

@@ -9,7 +9,8 @@ pub data Slot {
   doors: List<Size>,  // In rising order. A retired key has none.
   bitting: Bitting?,
   groups: Size = 0,  // How many whole groups it opens. Their later doors will be its doors too.
-  former: Bitting? = none,  // The bitting of the key that it replaces.
+  former: Bitting? = none,  // The bitting of the last retired key that had its name.
+  lost: Bitting? = none,  // The bitting of the key that it replaces, if it's a replacement.
 }
 
 pub type Chart {

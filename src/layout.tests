@@ -2,6 +2,7 @@
 // try.
 import ./allocator { Search }
 import ./key_system { KeySystem, RetiredKey }
+import ./keyway { can_be_filed }
 import ./places { Name, Place }
 import ./requests { NewKey, Request }
 
@@ -51,6 +52,15 @@ test "with room to spare, any one key can be replaced, again and again" {
   var system = plan(empty(6, 10, 7), building([2, 3, 6]), seed)
   for _ in 0..3 { system = plan(system, Request { replace: [name] }, seed) }
   expect system.retired.size == 3
+}
+
+test "when a whole building is rekeyed, no lost key can be filed into its replacement" {
+  seed = each(0..5)
+  before = plan(empty(6, 10, 7), building([2, 3, 6]), seed)
+  after = plan(before, Request { replace: before.keys.keys() }, seed)
+  for name, key in after.keys {
+    expect not can_be_filed(before.keys[name].bitting, into: key.bitting)
+  }
 }
 
 test "a building grows to many times its first size, a door at a time" {

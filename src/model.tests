@@ -310,6 +310,11 @@ fn Model.fileable(self, before: Model, steps: [Step]) -> List<Text> {
   replaced.filter(name => not has_shallower_cut(@keys[name].bitting, before.keys[name].bitting))
 }
 
+// Says whether another bitting for this key alone would be safe, and would have a shallower cut.
+fn Model.could_be_shallower(self, name: Str, lost: Bitting) -> Bool {
+  every_bitting().any(cuts => has_shallower_cut(cuts, lost) and @with_bitting(name, cuts).is_safe())
+}
+
 type Outcome = done | mistake | conflicts | none_for_key | none_for_request
 
 type Run { system: KeySystem, model: Model = Model {}, workshop: Workshop = Workshop {}, seed: Int }
@@ -352,6 +357,9 @@ fn Run.apply(edit self, drawn: [Step]) -> Outcome {
   @workshop.follow(report.changes(before, @system, request.replace))
   @workshop.expect_matches(@model)
   expect @workshop.fileable == @model.fileable(earlier, steps)
+  for name in @workshop.fileable {
+    expect not @model.could_be_shallower(name, earlier.keys[name].bitting)
+  }
 
   var afresh = Workshop {}
   afresh.follow(report.whole(@system))

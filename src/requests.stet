@@ -110,7 +110,8 @@ pub fn apply(system: KeySystem, request: Request, search: Search) -> KeySystem {
 
   spec asked = arrivals
   proof waiting_keys_are_new(system, request, kept, arrivals, settled.keys)
-  choose_bittings(edit arrivals, settled, doors, search)
+  lost = Map.of(request.replace, name => (name, system.keys[name].bitting))
+  choose_bittings(edit arrivals, settled, doors, lost, search)
   keys = with_arrivals(kept, arrivals)
   proof keys_are_as_asked(system, request, kept, asked, arrivals, keys)
   KeySystem.pinned(system.keyway, doors, keys, retired) catch _ {
@@ -276,6 +277,7 @@ fn choose_bittings(
   edit arrivals: List<NewKey>,
   settled: KeySystem,
   doors: [Place],
+  lost: Map<Name, Bitting>,
   search: Search,
 ) {
   proved require are_new(arrivals, settled.keys)
@@ -315,7 +317,7 @@ fn choose_bittings(
 
     if key.bitting is not none { continue }
     former = settled.retired.last_where(past => past.name == key.name)?.bitting
-    slots.push(Slot { ..slot_for(key.opens, doors, groups), former })
+    slots.push(Slot { ..slot_for(key.opens, doors, groups), former, lost: lost.get(key.name) })
     ids.push(:issued(key.name))
   }
 

@@ -13,6 +13,9 @@ pub const any_depth: DepthSet = u64.max_value()
 
 pub fn only(depth: Depth) -> DepthSet { u64(1) << depth }
 
+// Returns the zone of the bittings that a key could be filed into.
+pub fn filed_from(lost: [Depth]) -> List<DepthSet> { lost.map(cut => any_depth <<% cut) }
+
 pub fn holds(set: DepthSet, depth: Depth) -> Bool { (set & only(depth)) != 0 }
 
 pub proof fn only_holds_one() {
