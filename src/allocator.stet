@@ -19,6 +19,8 @@ pub data Search {
   seed: Int,
   // How long to search if the layouts fail at their first try, in millions of comparisons.
   effort: Size = default_effort,
+  // Prefers cylinders that accept few depths, even if keys then can't be retired alone.
+  is_tight: Bool = false,
 }
 
 pub type Verdict =
@@ -61,7 +63,7 @@ pub fn allocate(take chart: Chart, search: Search) -> Chart {
     }
   }
 
-  var plan = find_plan(chart, family, waiting, search, Aims { unfileable })
+  var plan = find_plan(chart, family, waiting, search, unfileable)
   mend_fileable(edit plan, waiting, anything)
   plan
 }
@@ -69,10 +71,18 @@ pub fn allocate(take chart: Chart, search: Search) -> Chart {
 // What a plan should be, apart from safe.
 data Aims {
   unfileable: Set<Size> = Set(),  // The replacements that have to get a shallower cut.
+  is_tight: Bool = false,
 }
 
-// It ends with the search that it would make with no aims, so they're never a reason to refuse.
-fn find_plan(chart: Chart, family: Family, waiting: [Size], search: Search, aims: Aims) -> Chart {
+// Gives up tightness before it gives up shallower cuts. It ends with the search that it would make
+// with no aims, so they're never a reason to refuse.
+fn find_plan(
+  chart: Chart,
+  family: Family,
+  waiting: [Size],
+  search: Search,
+  unfileable: Set<Size>,
+) -> Chart {
   proved require are_waiting(chart, waiting)
   claim if fails stuck { waiting.has(stuck.key) }
   claim if fails stuck {
@@ -80,8 +90,15 @@ fn find_plan(chart: Chart, family: Family, waiting: [Size], search: Search, aims
       or (stuck.verdict is :gave_up and has_several_waiting(chart))
   }
 
-  if aims != Aims {} and try_layouts(chart, family, waiting, search, aims) is :planned(plan) {
-    return plan
+  var preferred = List<Aims>()
+  if not unfileable.is_empty() {
+    if search.is_tight { preferred.push(Aims { unfileable, is_tight: true }) }
+    preferred.push(Aims { unfileable })
+  }
+
+  if search.is_tight { preferred.push(Aims { is_tight: true }) }
+  for aims in preferred {
+    if try_layouts(chart, family, waiting, search, aims) is :planned(plan) { return plan }
   }
 
   match try_layouts(chart, family, waiting, search, Aims {}) {
@@ -106,12 +123,13 @@ fn try_layouts(
 
   var rng = random.new(search.seed), furthest: DeadEnd? = none
   var anything = shuffled_depths(chart, edit rng)
-  candidates = layouts(chart.keyway, family)
+  candidates = layouts(chart.keyway, family, aims.is_tight)
   round_cost = candidates.size * waiting.sum(key => chart.comparisons_for(key))
 
   // Each key that can be retired alone needs a depth to itself at each of its doors. An entrance
   // that many keys share may then accept every bitting, which leaves none for any other key.
   for avoids_entangling in [true, false] {
+    if avoids_entangling and aims.is_tight { continue }
     for round in 1..=max_reshuffles + 1 {
       for layout in candidates {
         var attempt = chart
@@ -231,6 +249,12 @@ fn best_choice(
   counts.push_unique(avoided.count())
   for zone in advice.occupied { avoided.add(zone) }
   counts.push_unique(avoided.count())
+  for pattern in advice.shortcuts {
+    if avoided.search(chart.keyway, pattern, avoided.count()) is :found(bitting) {
+      return :safe(bitting)
+    }
+  }
+
   for pattern in advice.patterns {
     for count in reverse counts {
       match avoided.search(chart.keyway, pattern, count) {

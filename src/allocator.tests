@@ -100,6 +100,22 @@ test "it refuses just when trying everything finds nothing, and its reasons are 
   }
 }
 
+// With no effort to spare, the search hardly goes beyond its first try at each layout.
+test "neither tightness nor a lost key is a reason to refuse" (
+  drawn: [DrawnKey; 6],
+  max_step: Tiny,
+  seed: Int,
+) {
+  keyway = Keyway { depths: List.filled(2, [0, 1, 2]), max_step }
+  var slots = slots_from(drawn)
+  _ = allocate(Chart(keyway, 3, slots), Search { seed, effort: 0 }) catch _ { return }
+
+  lost: Bitting? = each(none, [0, 1], [1, 1], [2, 0])
+  for edit slot in slots { slot.lost = lost }
+  search = Search { seed, effort: 0, is_tight: each(false, true) }
+  expect is_safe(allocate(Chart(keyway, 3, slots), search).slots)
+}
+
 // A top master, and one key for each door.
 fn flat_chart(positions: Size, depths: List<Depth>, door_count: Size) -> Chart {
   top = Slot { doors: List.filled_by(door_count, door => door), bitting: none }

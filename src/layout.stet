@@ -16,6 +16,11 @@
 //
 // When that can't hold enough keys, the rotating constant method may. There each door's key keeps
 // the same number of the top's cuts, its *constants*, at any positions.
+//
+// A *tight* layout has no markers, and tries first the cuts that add the fewest depths to a key's
+// doors. It still keeps door keys apart from the top master. Keys that differed from it by one cut
+// would each add less, but between them they'd soon bring every depth to an entrance that they
+// share.
 import ./chart { Chart }
 import ./family { Family, rank }
 import ./keyway { Bitting, Depth, Keyway }
@@ -27,23 +32,25 @@ pub data Layout {
   has_markers: Bool,
   constants: Size,
   free_positions: List<Size>,  // For each master, how many positions are left after its block.
+  is_tight: Bool = false,
 }
 
 // Returns the layouts to try, from the one that's kindest to later changes to the densest.
-pub fn layouts(keyway: Keyway, family: Family) -> List<Layout> {
+pub fn layouts(keyway: Keyway, family: Family, is_tight: Bool) -> List<Layout> {
+  has_markers = not is_tight
   var room = max_room
-  while room > 1.0 and not size_blocks(keyway, family, room, has_markers: true).fits { room /= 2.0 }
+  while room > 1.0 and not size_blocks(keyway, family, room, has_markers).fits { room /= 2.0 }
 
   var all = List<Layout>()
-  all.push_unique(size_blocks(keyway, family, room, has_markers: true).layout)
-  all.push_unique(size_blocks(keyway, family, 1.0, has_markers: true).layout)
+  all.push_unique(size_blocks(keyway, family, room, has_markers).layout)
+  all.push_unique(size_blocks(keyway, family, 1.0, has_markers).layout)
   all.push_unique(size_blocks(keyway, family, 1.0, has_markers: false).layout)
   for constants in 1..=keyway.positions() / 2 {
     rotating = size_blocks(keyway, family, 1.0, has_markers: false, constants)
     if rotating.fits { all.push(rotating.layout) }
   }
 
-  all
+  all.map(layout => Layout { ..layout, is_tight })
 }
 
 data Sizing { layout: Layout, fits: Bool }
@@ -108,16 +115,31 @@ pub data Advice {
   reserved: List<List<DepthSet>> = [],  // Zones in which it would crowd another master.
   // Zones in which its block would have other keys in it already.
   occupied: List<List<DepthSet>> = [],
+  // To be tried before `patterns`, but only outside all those zones.
+  shortcuts: List<Pattern> = [],
 }
 
 // The key's seniors have to have their bittings. The last pattern has all that `anything` does.
 pub fn Layout.advise(self, chart: Chart, family: Family, key: Size, anything: Pattern) -> Advice {
-  member = family.members[key]
-  parent = member.parent else return Advice { patterns: [among_existing(chart, key, anything)] }
-  if has_company(chart, key) {
-    return Advice { patterns: [among_existing(chart, key, anything)] }
+  var advice = if family.members[key].parent is some(parent) and not @has_company(chart, key) {
+    @within_block(chart, family, key, parent, @ordered(chart, key, anything))
+  } else {
+    Advice { patterns: [@ordered(chart, key, among_existing(chart, key, anything))] }
   }
 
+  if @is_tight { add_shortcuts(edit advice, chart, family, key) }
+  advice
+}
+
+fn Layout.within_block(
+  self,
+  chart: Chart,
+  family: Family,
+  key: Size,
+  parent: Size,
+  anything: Pattern,
+) -> Advice {
+  member = family.members[key]
   top = bitting_of(chart, family.ranked[0])
   inherited = @block_of(chart, family, parent)
   var open = List<Size>()
@@ -132,7 +154,13 @@ pub fn Layout.advise(self, chart: Chart, family: Family, key: Size, anything: Pa
   is_rotating = @constants > 0 and not member.is_master
   if is_rotating { strict.overlap = Overlap { other: top, count: @constants } }
   for at in 0..top.size {
-    taken = member.seniors.map(senior => bitting_of(chart, senior)[at])
+    // Avoiding the cuts of the masters below the top only lets those be retired alone.
+    taken = if @is_tight {
+      [top[at]]
+    } else {
+      member.seniors.map(senior => bitting_of(chart, senior)[at])
+    }
+
     is_marker = @has_markers and free.first() == at
     if inherited[at] != any_depth {
       strict.choices[at].retain(depth => holds(inherited[at], depth))
@@ -151,10 +179,49 @@ pub fn Layout.advise(self, chart: Chart, family: Family, key: Size, anything: Pa
   advice
 }
 
-// Says whether a master has to fit in with keys that are already below it or beside it.
-fn has_company(chart: Chart, key: Size) -> Bool {
+// Returns how many of the key's cylinders would have to accept one more depth for this cut.
+fn added_depths(chart: Chart, key: Size, at: Size, depth: Depth) -> Size {
+  chart.slots[key].doors.count(door => not holds(chart.cylinder(door)[at], depth))
+}
+
+fn Layout.ordered(self, chart: Chart, key: Size, take pattern: Pattern) -> Pattern {
+  if not @is_tight { return pattern }
+  for at, edit depths in pattern.choices {
+    depths.sort_by(depth => added_depths(chart, key, at, depth))
+  }
+
+  pattern
+}
+
+// A search changes the last cuts first, and would add a depth there before it changed an earlier
+// cut for free. So these patterns have only each position's cheapest depths.
+fn add_shortcuts(edit advice: Advice, chart: Chart, family: Family, key: Size) {
+  if chart.slots[key].doors.all(door => chart.cylinder(door)[0] == 0) { return }
+  for pattern in reverse advice.patterns {
+    var cheapest = pattern
+    for at, edit depths in cheapest.choices {
+      fewest = depths.map(depth => added_depths(chart, key, at, depth)).min()
+      depths.retain(depth => added_depths(chart, key, at, depth) == fewest)
+    }
+
+    advice.shortcuts.push(cheapest)
+  }
+
+  // A mixture of its masters would add nothing, but would open any door that's added below them.
+  var mixtures = List.filled(chart.keyway.positions(), u64(0))
+  for senior in family.members[key].seniors {
+    if chart.slots[senior].groups == 0 { continue }
+    for at, cut in bitting_of(chart, senior) { mixtures[at] |= only(cut) }
+  }
+
+  advice.reserved.push(mixtures)
+}
+
+// Says whether a master has to fit in with keys that are already below it or beside it. In a tight
+// layout, so does a second key for one door.
+fn Layout.has_company(self, chart: Chart, key: Size) -> Bool {
   slot = chart.slots[key]
-  if slot.doors.size == 1 and slot.groups == 0 { return false }
+  if slot.doors.size == 1 and slot.groups == 0 and not @is_tight { return false }
   slot.doors.any(door => chart.keys_of_door[door].any(other => {
     theirs = chart.slots[other]
     theirs.bitting is not none

@@ -4,6 +4,7 @@ import ./allocator { Search }
 import ./key_system { KeySystem, RetiredKey }
 import ./keyway { can_be_filed }
 import ./places { Name, Place }
+import ./report
 import ./requests { NewKey, Request }
 
 fn empty(positions: Size, depths: Size, max_step: Size) -> KeySystem {
@@ -24,6 +25,10 @@ fn building(shape: [Size]) -> Request {
   }
 
   Request { doors: level.map(door => Place(door)), keys }
+}
+
+fn plan_tightly(system: KeySystem, request: Request, seed: Int) -> KeySystem {
+  requests.apply(system, request, Search { seed, effort: 0, is_tight: true })
 }
 
 fn plan(system: KeySystem, request: Request, seed: Int) -> KeySystem {
@@ -166,4 +171,70 @@ test "50 flats are rekeyed at once, when their keys have 20 positions" {
   system = plan(empty(20, 4, 3), request, seed: 1)
   replace = request.keys[1..].map(key => key.name)
   expect plan(system, Request { replace }, seed: 1).retired.size == 50
+}
+
+const six_by_six = KeySystem(Keyway { depths: List.filled(6, [1, 2, 3, 4, 5, 6]), max_step: 5 })
+
+fn lobby_and_top() -> Request { Request { doors: ["lobby"], keys: [key_for("*")] } }
+
+fn add_tenant(edit request: Request, number: Size) {
+  flat: Place = "flat/{number}"
+  request.doors.push(flat)
+  request.keys.push(NewKey { name: flat, opens: [flat, "lobby"] })
+}
+
+test "a tight plan for 25 or 50 flats has no wide door" (seed: Int) {
+  var request = lobby_and_top()
+  for number in 0..each(25, 50) { add_tenant(edit request, number) }
+  expect not report.whole(plan_tightly(six_by_six, request, seed)).contains("warning")
+}
+
+test "50 flats that are added tightly, one at a time, have no wide door" {
+  seed = each(0..20)
+  var system = plan_tightly(six_by_six, lobby_and_top(), seed)
+  for number in 0..50 {
+    var request = Request {}
+    add_tenant(edit request, number)
+    system = plan_tightly(system, request, seed)
+  }
+
+  expect not report.whole(system).contains("warning")
+}
+
+test "a tight key adds no depth to a door if a mixture of its keys will do" (seed: Int) {
+  keys = [
+    NewKey { name: "x", opens: ["a"], bitting: [1, 1, 1] },
+    NewKey { name: "y", opens: ["a"], bitting: [2, 2, 1] },
+  ]
+
+  before = plan(empty(3, 4, 3), Request { doors: ["a"], keys }, seed)
+  request = Request { keys: [key_for("a")] }
+  expect plan_tightly(before, request, seed).doors == before.doors
+  expect plan(before, request, seed).doors != before.doors
+}
+
+test "tight tenants use the depths that earlier ones brought to the lobby" (seed: Int) {
+  var first = lobby_and_top(), later = Request {}
+  for number in 0..2 { add_tenant(edit first, number) }
+  for index, edit key in first.keys { key.bitting = List.filled(6, Depth(index + 1)) }
+  for number in 2..40 { add_tenant(edit later, number) }
+  before = plan(six_by_six, first, seed)
+  expect plan_tightly(before, later, seed).doors["lobby"] == before.doors["lobby"]
+}
+
+test "a tight plan gives its masters no depth of their own" {
+  system = plan_tightly(empty(6, 10, 7), building([2, 3, 6]), seed: each(0..5))
+  expect system.doors.all((_, cylinder) => cylinder.all(depths => depths.size <= 2))
+}
+
+test "a tight key isn't a mixture of its masters, so a floor of one door can grow" {
+  seed = each(0..5)
+  first = plan_tightly(empty(6, 10, 7), building([2, 1]), seed)
+  expect plan_tightly(first, Request { doors: ["0/1"], keys: [key_for("0/1")] }, seed).doors.size
+    == 3
+}
+
+test "a tight plan holds as many keys as total position progression does" {
+  shape: List<Size> = each([256], [4, 64], [4, 4, 16])
+  expect plan_tightly(empty(4, 5, 4), building(shape), seed: 1).doors.size == 256
 }

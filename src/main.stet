@@ -35,8 +35,9 @@ data Hardware {
 type Positions = u8 where it >= 1
 
 data Applying {
-  dry_run: Bool,                  // print the changes, but don't save them
+  dry_run: Bool,  // print the changes, but don't save them
   effort: Size = default_effort,  // how long to search before giving up
+  tight: Bool,  // prefer cylinders that accept few depths, even if keys can't be retired alone
 }
 
 Command is cli.Cli
@@ -66,12 +67,12 @@ fn apply(path: Path, request_path: Path?, options: Applying) -> Text {
   text = contents.utf8() else fail BadArgument { message: "the request isn't UTF-8" }
   request = request_text.parse(text)
   if options.dry_run {
-    trial = storage.load(path).preview(request, options.effort)
+    trial = storage.load(path).preview(request, options.effort, options.tight)
     return "note: this is a dry run, and nothing was saved\n"
       + report.changes(trial.before, trial.after, request.replace)
   }
 
-  change = storage.apply(path, request, options.effort)
+  change = storage.apply(path, request, options.effort, options.tight)
   report.changes(change.before, change.after, request.replace)
 }
 

@@ -67,6 +67,34 @@ test "apply warns of the wide doors that it lists, and show of them all" with sc
   })
 }
 
+test "25 flats' lobby accepts every key, unless the request is tight" with scenarios {
+  var request = "door lobby\nkey top opens *\n"
+  for n in 0..25 {
+    request.add("door flat/{n}\nkey k{n} opens flat/{n} lobby\n")
+  }
+
+  // These are the bittings from before there was a --tight.
+  bittings = """
+    151441 442315 442313 442314 442316 442312 442325 442355 442365 442335 442515 442215 442115
+    442615 443315 444315 445315 446315 432315 422315 462315 412315 242315 642315 342315 542315
+    """
+
+  with_tool(() => {
+    expect run_command("new t --positions 6 --depths 1-6 --max-step 5 --seed 1").exit_code == 0
+    tight = run_command("apply t - --tight --dry-run", input: request)
+    expect tight.exit_code == 0 and not tight.stdout.contains("warning")
+    expect tight.stdout.contains("note: k0 can't be retired alone")
+
+    plain = run_command("apply t - --dry-run", input: request).stdout
+    expect plain.ends_with("\nwarning: lobby accepts 100% of the keys that can be cut\n")
+    keys = plain.lines().filter(line => line.starts_with("key "))
+    expect keys.map(line => line.words().list()[3]) == bittings.words().list()
+
+    expect tight.stdout.ends_with(run_command("apply t - --tight", input: request).stdout)
+    expect not run_command("show t").stdout.contains("warning")
+  })
+}
+
 test "a lost key that could be filed into its replacement is warned of" with scenarios {
   with_tool(() => {
     expect run_command("new t --positions 2 --depths 1-3 --max-step 2").exit_code == 0

@@ -331,14 +331,14 @@ fn Run.new(seed: Int) -> Run {
 }
 
 // Makes one request of both the library and the model.
-fn Run.apply(edit self, drawn: [Step]) -> Outcome {
+fn Run.apply(edit self, drawn: [Step], is_tight: Bool = false) -> Outcome {
   // Only doors are added, and not the groups above them. Other tests try that mistake.
   steps = drawn.filter(step => step is not :door(:all | :wing | :corridor))
   asked = @model.after(steps)
   before = @system
   earlier = @model
   request = request_for(steps)
-  @system = requests.apply(@system, request, Search { seed: @seed }) catch refusal {
+  @system = requests.apply(@system, request, Search { seed: @seed, is_tight }) catch refusal {
     expect_true(refusal, asked)
     return match refusal {
       :mistake(_) => :mistake
@@ -376,10 +376,13 @@ test "a step is refused just when no bitting is safe, and the cylinders match th
   for step in steps { _ = run.apply([step]) }
 }
 
-test "requests that mix changes agree with the model" (history: List<List<Step>>, seed: Int) {
+test "requests that mix changes agree with the model" (
+  history: List<(List<Step>, Bool)>,
+  seed: Int,
+) {
   var run = Run(seed)
-  for drawn in history {
-    if run.apply(drawn) is not :mistake { continue }
+  for (drawn, is_tight) in history {
+    if run.apply(drawn, is_tight) is not :mistake { continue }
 
     // Most long requests have a mistake, so it's made again with just the steps that make sense.
     var steps = List<Step>()
@@ -387,7 +390,7 @@ test "requests that mix changes agree with the model" (history: List<List<Step>>
       if run.model.after(steps + [step]) is not none { steps.push(step) }
     }
 
-    _ = run.apply(steps)
+    _ = run.apply(steps, is_tight)
   }
 }
 
@@ -405,6 +408,7 @@ test "every mixture of some changes that bear on each other agrees with the mode
     :replace(:ann),
   ]
 
+  is_tight = each(false, true)
   var outcomes = Set<Outcome>()
   var start = Run(seed: 1)
   loop {
@@ -414,7 +418,7 @@ test "every mixture of some changes that bear on each other agrees with the mode
         if (chosen >> index) % 2 == 1 { steps.push(change) }
       }
 
-      outcomes.add(run.apply(steps))
+      outcomes.add(run.apply(steps, is_tight))
     }
 
     // Each replacement uses up bittings, so the next round is more crowded.

@@ -105,6 +105,15 @@ test "a replacement gets a shallower cut, whatever the seed" (seed: Int) {
   expect replaced.keys["ann"].bitting[1] == 1
 }
 
+test "a shallower cut comes before tightness" (seed: Int) {
+  // 23 and 32 would add no depth to the cylinder, but 11 could be filed into either.
+  empty = KeySystem(Keyway { depths: List.filled(2, [0, 1, 2, 3]), max_step: 3 })
+  keys = [new_key("x", "a", [2, 2]), new_key("y", "a", [3, 3]), new_key("ann", "a", [1, 1])]
+  system = apply(empty, Request { doors: ["a"], keys }, search)
+  replaced = apply(system, Request { replace: ["ann"] }, Search { seed, is_tight: true })
+  expect replaced.keys["ann"].bitting.has(0)
+}
+
 test "a shallower cut comes before retiring alone" (seed: Int) {
   // The only shallower cut is a 0 in front, and each key that has it is a mixture of those that
   // stay.

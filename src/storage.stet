@@ -26,8 +26,8 @@ pub fn load(path: Path) -> Saved { json.decode_saved<Saved>(io.read(path)) }
 
 pub data Change { before: KeySystem, after: KeySystem }
 
-pub fn Saved.preview(self, request: Request, effort: Size) -> Change {
-  after = requests.apply(@system, request, Search { seed: @seed, effort })
+pub fn Saved.preview(self, request: Request, effort: Size, is_tight: Bool) -> Change {
+  after = requests.apply(@system, request, Search { seed: @seed, effort, is_tight })
   Change { before: @system, after }
 }
 
@@ -35,7 +35,7 @@ pub fn Saved.preview(self, request: Request, effort: Size) -> Change {
 pub data Unconfirmed { reason: io.Error }
 
 // Other runs wait for their turn. If the request is refused, the file stays as it was.
-pub fn apply(path: Path, request: Request, effort: Size) -> Change {
+pub fn apply(path: Path, request: Request, effort: Size, is_tight: Bool) -> Change {
   claim never uses files except [io.update]
   claim io.update.calls.size <= 1
   claim if succeeds { io.update returned _ }
@@ -43,7 +43,7 @@ pub fn apply(path: Path, request: Request, effort: Size) -> Change {
   var made: Change? = none
   io.update(path, contents => {
     saved = json.decode_saved<Saved>(contents else fail io.error(path, :missing))
-    change = saved.preview(request, effort)
+    change = saved.preview(request, effort, is_tight)
     encoded = json.encode(Saved { seed: saved.seed, system: change.after })
     made = change
     encoded.into_bytes()
