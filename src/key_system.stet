@@ -266,6 +266,9 @@ pub fn KeySystem.doors_opened_by(self, bitting: Bitting) -> List<Place> {
 // Returns how many of the keys that can be cut would open the door, or none if there's no such
 // door.
 pub fn KeySystem.share_of(self, door: Str) -> Share? {
+  claim (result is not none) == @doors.has(door)
+  claim if result is some(share) { share.is_of(@keyway, @doors[door]) }
+
   cylinder = try @doors.get(door)
   shares(@keyway, [cylinder])[0]
 }
