@@ -1,13 +1,13 @@
 // Chooses bittings for the keys in a chart that have none. It follows each of a few layouts, which
 // is quick, and if none of them works out, it tries every combination.
-part proofs/backtracking
+part proofs/backtracking, proofs/filing
 
 import random
 import ./chart { Chart, Forbidden, Obstacle, Slot, would_turn }
 import ./family { Family }
-import ./keyway { Bitting, can_be_filed }
+import ./keyway { Bitting, Depth, can_be_filed, is_fileable }
 import ./layout { Advice, Layout, layouts }
-import ./zones { Pattern, Zones, filed_from, is_within, only }
+import ./zones { DepthSet, Pattern, Zones, filed_from, is_within, only }
 
 pub const default_effort = 1000
 
@@ -49,6 +49,13 @@ pub fn allocate(take chart: Chart, search: Search) -> Chart {
     stuck.verdict is not :gave_up or has_several_waiting(old chart)
   }
 
+  // A lost key can only be filed into a lone replacement if that's so of every safe bitting.
+  claim if succeeds {
+    is_filled_from(result, old chart) and every key, slot in result.slots {
+      if (old chart).is_waiting(key) { is_mended(slot, old chart, key) }
+    }
+  }
+
   var rng = random.new(search.seed)
   anything = shuffled_depths(chart, edit rng)
   family = Family(chart)
@@ -64,7 +71,7 @@ pub fn allocate(take chart: Chart, search: Search) -> Chart {
   }
 
   var plan = find_plan(chart, family, waiting, search, unfileable)
-  mend_fileable(edit plan, waiting, anything)
+  mend_fileable(edit plan, proof_only(chart), waiting, anything)
   plan
 }
 
@@ -84,6 +91,7 @@ fn find_plan(
   unfileable: Set<Size>,
 ) -> Chart {
   proved require are_waiting(chart, waiting)
+  claim if succeeds { is_filled_from(result, chart) }
   claim if fails stuck { waiting.has(stuck.key) }
   claim if fails stuck {
     (stuck.verdict is :none_for_request and chart.has_no_solution())
@@ -119,6 +127,8 @@ fn try_layouts(
   search: Search,
   aims: Aims,
 ) -> Attempt {
+  proved require are_waiting(chart, waiting)
+  claim if result is :planned(plan) { is_filled_from(plan, chart) }
   claim if result is :failed(_, anything) { has_every_depth(anything, chart) }
 
   var rng = random.new(search.seed), furthest: DeadEnd? = none
@@ -148,14 +158,27 @@ fn try_layouts(
 }
 
 // Gives a shallower cut to each replacement that has none, if the other keys leave it one.
-fn mend_fileable(edit plan: Chart, waiting: [Size], anything: Pattern) {
+fn mend_fileable(edit plan: Chart, start: ProofOnly<Chart>, waiting: [Size], anything: Pattern) {
+  proved require is_filled_from(plan, start),
+    are_waiting(start, waiting),
+    has_every_depth(anything, start)
+  claim is_filled_from(plan, start)
+  claim every key in waiting { is_mended(plan.slots[key], start, key) }
+
   loop {
+    invariant is_filled_from(plan, start)
+
     var has_changed = false
-    for key in waiting {
+    for done, key in waiting {
+      invariant is_filled_from(plan, start)
+      invariant has_changed
+        or every each in waiting[..done] { is_mended(plan.slots[each], start, each) }
+
       Slot { lost: some(lost), bitting: some(chosen), .. } = copy plan.slots[key] else continue
       if not can_be_filed(lost, into: chosen) { continue }
       plan.set(key, none)
       better = unfileable_choice(plan, key, anything)
+      proof was_always_fileable(plan, start, key, lost)
       plan.set(key, better else chosen)
       if better is not none { has_changed = true }
     }
@@ -218,12 +241,22 @@ fn next_choice(chart: Chart, key: Size, anything: Pattern, tried: [Bitting]) -> 
 
 // Returns a safe bitting for a replacement that its lost key can't be filed into, if there is one.
 fn unfileable_choice(chart: Chart, key: Size, anything: Pattern) -> Bitting? {
+  proved require has_every_depth(anything, chart), chart.is_waiting(key)
+  claim if result is none and chart.slots[key].lost is some(lost) {
+    is_always_fileable(chart, key, lost)
+  }
+
   lost = try chart.slots[key].lost
   var forbidden = chart.forbidden_for(key)
-  forbidden.zones.add(filed_from(lost))
+  spec unsafe = forbidden
+  filed = filed_from(lost)
+  forbidden.zones.add(filed)
   match forbidden.zones.search(chart.keyway, anything, forbidden.zones.count()) {
     :found(bitting) => bitting
-    :covered(_) => none
+    :covered(_) => {
+      proof blamed_leave_only_fileable(chart, key, anything, lost, unsafe, filed, forbidden.zones)
+      none
+    }
   }
 }
 
@@ -285,7 +318,12 @@ fn follow(
   aims: Aims,
   avoids_entangling: Bool,
 ) -> DeadEnd? {
+  proved require are_waiting(chart, waiting)
+  claim is_filled_from(chart, old chart)
+
   for placed, key in waiting {
+    invariant is_filled_from(chart, old chart)
+
     advice = layout.advise(chart, family, key, anything)
     match best_choice(chart, key, advice, aims, avoids_entangling) {
       :safe(bitting) => chart.set(key, bitting)
@@ -304,6 +342,7 @@ fn try_every_combination(
   earlier: DeadEnd?,
 ) -> Chart {
   proved require has_every_depth(anything, chart), are_waiting(chart, waiting)
+  claim if succeeds { is_filled_from(result, old chart) }
   claim if fails stuck { waiting.has(stuck.key) }
   claim if fails stuck {
     (stuck.verdict is :none_for_request and (old chart).has_no_solution())
@@ -314,6 +353,8 @@ fn try_every_combination(
   var tried = List.filled(waiting.size, List<Bitting>())
   var placed = 0, comparisons = 0, furthest = earlier
   while placed < waiting.size {
+    invariant is_filled_from(chart, start)
+
     // The first `placed` keys have the bittings that were last tried for them, and the rest none.
     invariant is_partway(chart, start, waiting, tried, placed)
 

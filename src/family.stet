@@ -26,8 +26,11 @@ pub fn Family.new(chart: Chart) -> Family {
     key < chart.slots.size and not chart.slots[key].doors.is_empty()
   }
 
+  claim every key, slot in chart.slots { slot.doors.is_empty() or result.ranked.has(key) }
+
   var ranked = List<Size>()
   for key, slot in chart.slots {
+    invariant every each in 0..key { chart.slots[each].doors.is_empty() or ranked.has(each) }
     invariant ranked.all_distinct(each => each)
     invariant every each in ranked { each < key and not chart.slots[each].doors.is_empty() }
 

@@ -46,9 +46,14 @@ pub fn turns(bitting: [Depth], cylinder: [List<Depth>]) -> Bool {
 
 // A higher number is a deeper cut, and a file only deepens.
 pub fn can_be_filed(from: [Depth], into: [Depth]) -> Bool {
-  claim result == (from.size == into.size and not any at, cut in into { cut < from[at] })
+  claim result == is_fileable(from, into)
 
   from.size == into.size and every at, cut in from { cut <= into[at] }
+}
+
+// `into` has no cut that's shallower than the same cut of `from`.
+pub spec fn is_fileable(from: [Depth], into: [Depth]) -> Bool {
+  from.size == into.size and not any at, cut in into { cut < from[at] }
 }
 
 // Returns the cylinder that accepts these keys' cuts and no others. Every cylinder that they all

@@ -103,6 +103,17 @@ spec fn Request.chooses(self, name: Name) -> Bool {
   @replace.has(name) or any key in @keys { key.name == name and key.bitting is none }
 }
 
+spec fn Request.chooses_only(self, name: Name) -> Bool {
+  every other: Name { other == name or not @chooses(other) }
+}
+
+// The key that had this name before could be filed into the one that has it after.
+spec fn could_file(before: KeySystem, after: KeySystem, name: Name) -> Bool {
+  before.keys.get(name) is some(lost)
+    and after.keys.get(name) is some(key)
+    and is_fileable(lost.bitting, key.bitting)
+}
+
 // What each mistake means.
 spec fn Request.has_mistake(self, system: KeySystem, mistake: Mistake) -> Bool {
   doors = system.doors.entry_list().map(entry => entry.key) + @doors

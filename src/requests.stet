@@ -1,13 +1,16 @@
 // The heart of the library: `apply` carries out a request on a key system, or refuses it whole.
-part outcome, proofs/carrying_out, proofs/refusing
+part outcome, proofs/carrying_out, proofs/refusing, proofs/replacing
 
-import ./allocator { Search, Stuck, Verdict, allocate }
+import ./allocator {
+  Search, Stuck, Verdict, allocate, has_several_waiting, is_always_fileable, is_filled_from,
+  is_mended,
+}
 import ./chart { Chart, Obstacle, Slot, is_rising, would_turn }
 import ./key_system {
   Conflict, Key, KeyId, KeySystem, RetiredKey, are_known_places, are_same_places, has_no_group,
   is_meant_for,
 }
-import ./keyway { Bitting, Depth, turns }
+import ./keyway { Bitting, Depth, is_fileable, turns }
 import ./places { Name, Place, covers, everywhere, groups_of, is_inside }
 
 // All of a request's changes are made together, so their order doesn't matter.
@@ -55,6 +58,18 @@ pub fn apply(system: KeySystem, request: Request, search: Search) -> KeySystem {
     every name, key in system.keys {
       if request.withdraws(name) {
         every _, cylinder in result.doors { not turns(key.bitting, cylinder) }
+      }
+    }
+  }
+
+  // If a replacement is the only bitting to choose, then its lost key can only be filed into it if
+  // that's so of every system that would carry out the request.
+  claim if succeeds {
+    every name in request.replace {
+      if request.chooses_only(name) and could_file(system, result, name) {
+        every other: KeySystem {
+          if request.is_carried_out(system, other) { could_file(system, other, name) }
+        }
       }
     }
   }
@@ -114,6 +129,7 @@ pub fn apply(system: KeySystem, request: Request, search: Search) -> KeySystem {
   choose_bittings(edit arrivals, settled, doors, lost, search)
   keys = with_arrivals(kept, arrivals)
   proof keys_are_as_asked(system, request, kept, asked, arrivals, keys)
+  proof lone_replacement_is_mended(system, request, settled, asked, arrivals, doors, lost, keys)
   KeySystem.pinned(system.keyway, doors, keys, retired) catch _ {
     panic("the search chose an unsafe bitting")
   }
@@ -282,6 +298,7 @@ fn choose_bittings(
 ) {
   proved require are_new(arrivals, settled.keys)
   claim if succeeds { are_completed(old arrivals, arrivals) }
+  claim if succeeds { are_mended(old arrivals, arrivals, settled, doors, lost) }
   claim if fails refusal {
     refusal is :no_bitting(key, verdict, _)
       and is_waiting(key, old arrivals)
@@ -309,7 +326,9 @@ fn choose_bittings(
   }
 
   var next = slots.size
+  spec first = next
   for index, key in arrivals {
+    invariant are_waiting_from(first, slots, ids, lost)
     invariant are_charted(slots, ids, settled, arrivals, doors)
     invariant every id in ids {
       if id is :issued(done) { is_named(done, settled.keys, arrivals[..index]) }
@@ -324,16 +343,21 @@ fn choose_bittings(
   start = Chart(settled.keyway, doors.size, slots)
   proof solutions_are_charted(start, ids, settled, arrivals, doors)
   proof waiting_slots_are_arrivals(start, ids, settled, arrivals, doors)
+  spec charted = start
   done = allocate(start, search) catch stuck {
     blockers = stuck.obstacles.map(obstacle => blocker(obstacle, ids, doors))
     fail Refusal.no_bitting(ids[stuck.key].name(), stuck.verdict, blockers)
   }
 
-  for edit key in arrivals {
+  for index, edit key in arrivals {
+    invariant first <= next and are_copied(old arrivals, arrivals, index, first, done.slots)
+
     if key.bitting is not none { continue }
     key.bitting = done.slots[next].bitting else panic("the search left a key out")
     next += 1
   }
+
+  proof lone_slot_is_mended(charted, done, first, ids, old arrivals, arrivals, settled, doors, lost)
 }
 
 spec fn are_doors_of(numbers: [Size], opens: [Place], doors: [Place]) -> Bool {

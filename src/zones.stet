@@ -4,7 +4,7 @@
 // just as a cylinder does. Every reason not to use a bitting can be put in this form.
 part proofs/dead_ends
 
-import ./keyway { Bitting, Depth, Keyway }
+import ./keyway { Bitting, Depth, Keyway, is_fileable }
 
 // Bit n stands for depth n.
 pub type DepthSet = u64
@@ -14,7 +14,15 @@ pub const any_depth: DepthSet = u64.max_value()
 pub fn only(depth: Depth) -> DepthSet { u64(1) << depth }
 
 // Returns the zone of the bittings that a key could be filed into.
-pub fn filed_from(lost: [Depth]) -> List<DepthSet> { lost.map(cut => any_depth <<% cut) }
+pub fn filed_from(lost: [Depth]) -> List<DepthSet> {
+  claim every cuts: Bitting { is_within(cuts, result) == is_fileable(lost, cuts) }
+
+  prove every cut: Depth {
+    every depth: Depth { holds(any_depth <<% cut, depth) == (depth >= cut) }
+  }
+
+  lost.map(cut => any_depth <<% cut)
+}
 
 pub fn holds(set: DepthSet, depth: Depth) -> Bool { (set & only(depth)) != 0 }
 

@@ -156,13 +156,29 @@ proof fn solutions_are_charted(
   prove every other: KeySystem {
     if completes(other, settled, arrivals, doors) { not start.has_no_solution() }
   } by {
-    plan = ids.map(id => bitting_in(other, id))
-    prove every key, slot in start.slots { is_like(other, slot, ids[key], plan[key], doors) } by {
-      slot_is_like(other, slot, ids[key], settled, arrivals, doors)
-    }
-
-    plan_solves(other, start, ids, plan, doors)
+    solution_is_charted(other, start, ids, settled, arrivals, doors)
   }
+}
+
+proof fn solution_is_charted(
+  other: KeySystem,
+  start: Chart,
+  ids: [KeyId],
+  settled: KeySystem,
+  arrivals: [NewKey],
+  doors: [Place],
+) {
+  require are_charted(start.slots, ids, settled, arrivals, doors)
+  require start.keyway == settled.keyway, start.keys_of_door.size == doors.size
+  require completes(other, settled, arrivals, doors)
+  claim start.is_solved_by(ids.map(id => bitting_in(other, id)))
+
+  plan = ids.map(id => bitting_in(other, id))
+  prove every key, slot in start.slots { is_like(other, slot, ids[key], plan[key], doors) } by {
+    slot_is_like(other, slot, ids[key], settled, arrivals, doors)
+  }
+
+  plan_solves(other, start, ids, plan, doors)
 }
 
 // In `other`, the slot's key has these cuts, and opens just the slot's doors.

@@ -1,0 +1,83 @@
+// Why a lone replacement is only left fileable if every safe bitting for it is.
+part of allocator
+
+// `chart` is `start`, except for the bittings of keys that were waiting.
+pub spec fn is_filled_from(chart: Chart, start: Chart) -> Bool {
+  chart.keyway == start.keyway
+    and chart.keys_of_door.size == start.keys_of_door.size
+    and chart.slots.size == start.slots.size
+    and every key, slot in chart.slots {
+      slot.doors == start.slots[key].doors
+        and slot.lost == start.slots[key].lost
+        and (slot.bitting == start.slots[key].bitting or start.is_waiting(key))
+    }
+}
+
+// However the chart is solved, `lost` could be filed into this key.
+pub spec fn is_always_fileable(chart: Chart, key: Size, lost: [Depth]) -> Bool {
+  opaque
+  every plan: List<Bitting> {
+    if chart.is_solved_by(plan) { key < plan.size and is_fileable(lost, plan[key]) }
+  }
+}
+
+// If the slot's lost key could be filed into it, and it was the only one waiting, there was no
+// choice.
+pub spec fn is_mended(slot: Slot, start: Chart, key: Size) -> Bool {
+  if slot.lost is some(lost) and slot.bitting is some(cuts) and is_fileable(lost, cuts) {
+    has_several_waiting(start) or is_always_fileable(start, key, lost)
+  }
+}
+
+proof fn blamed_leave_only_fileable(
+  chart: Chart,
+  key: Size,
+  anything: Pattern,
+  lost: Bitting,
+  unsafe: Forbidden,
+  filed: [DepthSet],
+  all: Zones,
+) {
+  require has_every_depth(anything, chart), unsafe.is_true(chart, key), chart.is_waiting(key)
+  require all.rows == unsafe.zones.rows + [filed]
+  require every cuts: Bitting {
+    if is_within(cuts, filed) { is_fileable(lost, cuts) }
+  }
+
+  require every cuts: Bitting {
+    if anything.allows(chart.keyway, cuts) {
+      any index in 0..all.rows.size { is_within(cuts, all.rows[index]) }
+    }
+  }
+
+  claim is_always_fileable(chart, key, lost)
+
+  prove every plan: List<Bitting> {
+    if chart.is_solved_by(plan) { key < plan.size and is_fileable(lost, plan[key]) }
+  } by {
+    prove plan.size == chart.slots.size and chart.keyway.can_cut(plan[key])
+    prove anything.allows(chart.keyway, plan[key])
+    prove every index, obstacle in unsafe.obstacles {
+      not is_within(plan[key], unsafe.zones.rows[index])
+    } by {
+      solution_meets_no_obstacle(chart, key, plan, obstacle)
+    }
+  }
+}
+
+// With its only new bitting taken back, a chart is as it was at the start.
+proof fn was_always_fileable(chart: Chart, start: Chart, key: Size, lost: [Depth]) {
+  require is_filled_from(chart, start), start.is_waiting(key), chart.is_waiting(key)
+  claim if is_always_fileable(chart, key, lost) and not has_several_waiting(start) {
+    is_always_fileable(start, key, lost)
+  }
+
+  if is_always_fileable(chart, key, lost) and not has_several_waiting(start) {
+    prove every other, slot in chart.slots { slot.bitting == start.slots[other].bitting }
+    prove every plan: List<Bitting> {
+      if start.is_solved_by(plan) { key < plan.size and is_fileable(lost, plan[key]) }
+    } by {
+      still_solves(chart, start, plan)
+    }
+  }
+}
