@@ -46,7 +46,11 @@ pub fn apply(system: KeySystem, request: Request, search: Search) -> KeySystem f
 }
 
 // Says whether filing a key, which only makes its cuts deeper, could give it the other bitting.
-pub fn can_be_filed(from: Bitting, into: Bitting) -> Bool { keyway.can_be_filed(from, into) }
+pub fn can_be_filed(from: Bitting, into: Bitting) -> Bool {
+  claim result == keyway.is_fileable(from, into)
+
+  keyway.can_be_filed(from, into)
+}
 
 // Puts a refusal in a locksmith's words.
 pub fn explain(refusal: Refusal) -> Text { wording.explain(refusal) }

@@ -1,5 +1,6 @@
 #!/usr/bin/env python3
 # Plans and rekeys 5,000 doors with the built program, and checks what it prints against the spec.
+# Then checks a warning's figure on the largest keyway.
 import itertools
 import os
 import subprocess
@@ -57,3 +58,13 @@ later = [f"w0/10/{n}" for n in range(100)]
 add(later, ["w0/10"], places)
 after = check(places, doors + later)
 assert all((after[name] != cuts) == (name in lost) for name, cuts in before.items())
+assert all(any(new < old for new, old in zip(after[name], before[name])) for name in lost)
+
+# The largest keyway, with a door that accepts every depth but a few at the first position.
+run("new", "widest", "--positions", "255", "--depths", "0-63", "--max-step", "9")
+lines = [f"key k{n} cut {'.'.join(map(str, [max(n, 5)] + [n] * 254))} opens a" for n in range(64)]
+ways = [1] * 64  # How many ways there are to finish a key, after a cut of each depth.
+for _ in range(254):
+    ways = [sum(ways[max(depth - 9, 0) : depth + 10]) for depth in range(64)]
+warning = f"warning: a accepts {100 * sum(ways[5:]) // sum(ways)}% of the keys that can be cut"
+assert run("apply", "widest", "-", request="\n".join(["door a"] + lines)).splitlines()[-1] == warning

@@ -9,7 +9,7 @@ stet add "$library" locks/masterkey
 
 cat > src/main.stet <<'END'
 import json
-import locks/masterkey { KeySystem, Keyway, NewKey, Request, Search }
+import locks/masterkey { KeySystem, Keyway, NewKey, Request, Search, Share }
 
 fn main() {
   search = Search { seed: 1 }
@@ -19,11 +19,24 @@ fn main() {
 
   system = json.decode<KeySystem>(json.encode(planned))
   Console.print(system.doors_opened_by(system.keys["ann"].bitting).join(" "))
+  replace_ann(system)
   _ = masterkey.apply(system, Request { retire: ["bob"] }, search) catch refusal {
     Console.print(masterkey.explain(refusal))
   }
 }
+
+fn replace_ann(system: KeySystem) {
+  after = masterkey.apply(system, Request { replace: ["ann"] }, Search { seed: 1, is_tight: true })
+  share: Share = after.share_of("east/102") else panic("the door was added")
+  Console.print("{share.turning} of {share.cuttable} is {share.percent()}%")
+  lost = system.keys["ann"].bitting
+  Console.print("{masterkey.can_be_filed(lost, into: after.keys["ann"].bitting)}")
+  Console.print("{masterkey.can_be_filed(lost, into: [6, 6, 6, 6, 6])}")
+}
 END
 
 [ "$(stet run src/main.stet)" = "east/101
+1 of 6306 is 0%
+false
+true
 no key in use is named bob" ]
