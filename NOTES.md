@@ -47,4 +47,6 @@
 - Warnings go to standard output after the notes, and the exit code stays 0. Those of doors come
   first, in the doors' order, and then those of filing, in the keys' order. `show` has none of filing.
 - `--tight` prefers cylinders that accept few depths, and adds no depth just so that a key can be
-  retired alone. It's for one request, and isn't saved.
+  retired alone. It's for one request, and isn't saved. If no tight plan is found, the usual one is
+  given. A tight key avoids being a mixture of its masters, though that would add no depth, since it
+  would open any door that's added below them.
