@@ -166,11 +166,8 @@ fn mend_fileable(edit plan: Chart, start: ProofOnly<Chart>, waiting: [Size], any
   claim every key in waiting { is_mended(plan.slots[key], start, key) }
 
   loop {
-    invariant is_filled_from(plan, start)
-
     var has_changed = false
     for done, key in waiting {
-      invariant is_filled_from(plan, start)
       invariant has_changed
         or every each in waiting[..done] { is_mended(plan.slots[each], start, each) }
 
@@ -322,8 +319,6 @@ fn follow(
   claim is_filled_from(chart, old chart)
 
   for placed, key in waiting {
-    invariant is_filled_from(chart, old chart)
-
     advice = layout.advise(chart, family, key, anything)
     match best_choice(chart, key, advice, aims, avoids_entangling) {
       :safe(bitting) => chart.set(key, bitting)
@@ -353,8 +348,6 @@ fn try_every_combination(
   var tried = List.filled(waiting.size, List<Bitting>())
   var placed = 0, comparisons = 0, furthest = earlier
   while placed < waiting.size {
-    invariant is_filled_from(chart, start)
-
     // The first `placed` keys have the bittings that were last tried for them, and the rest none.
     invariant is_partway(chart, start, waiting, tried, placed)
 

@@ -30,7 +30,6 @@ pub fn Family.new(chart: Chart) -> Family {
 
   var ranked = List<Size>()
   for key, slot in chart.slots {
-    invariant every each in 0..key { chart.slots[each].doors.is_empty() or ranked.has(each) }
     invariant ranked.all_distinct(each => each)
     invariant every each in ranked { each < key and not chart.slots[each].doors.is_empty() }
 

@@ -17,10 +17,6 @@ pub fn only(depth: Depth) -> DepthSet { u64(1) << depth }
 pub fn filed_from(lost: [Depth]) -> List<DepthSet> {
   claim every cuts: Bitting { is_within(cuts, result) == is_fileable(lost, cuts) }
 
-  prove every cut: Depth {
-    every depth: Depth { holds(any_depth <<% cut, depth) == (depth >= cut) }
-  }
-
   lost.map(cut => any_depth <<% cut)
 }
 

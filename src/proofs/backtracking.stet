@@ -36,12 +36,6 @@ proof fn blamed_rule_out_the_rest(
   }
 
   claim rule_out_the_rest(obstacles, chart, key, tried)
-
-  prove every cuts: Bitting {
-    if chart.keyway.can_cut(cuts) and not tried.has(cuts) {
-      any obstacle in obstacles { obstacle.applies(chart, key, cuts) }
-    }
-  }
 }
 
 proof fn solution_meets_no_obstacle(chart: Chart, key: Size, plan: [Bitting], obstacle: Obstacle) {

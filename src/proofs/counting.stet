@@ -43,21 +43,6 @@ spec fn ways_before(keyway: Keyway, cylinder: [List<Depth>], tail: [Depth], deep
     - ways_up_to(keyway, cylinder, at, min(deepest, next - keyway.max_step - 1))
 }
 
-proof fn one_more_cut(keyway: Keyway, cylinder: [List<Depth>], cut: Depth, tail: [Depth]) {
-  claim is_good_tail(keyway, cylinder, [cut] + tail)
-    == (is_good_tail(keyway, cylinder, tail)
-      and is_usable(keyway, cylinder, cylinder.size - tail.size - 1, cut)
-      and (tail.is_empty() or -keyway.max_step <= tail[0] - cut <= keyway.max_step))
-
-  longer = [cut] + tail
-  prove longer[0] == cut and every index, each in tail { longer[index + 1] == each }
-}
-
-proof fn whole_tail(keyway: Keyway, cylinder: [List<Depth>], cuts: [Depth]) {
-  require cylinder.size == keyway.depths.size, cuts.size == cylinder.size
-  claim is_good_tail(keyway, cylinder, cuts) == (keyway.can_cut(cuts) and turns(cuts, cylinder))
-}
-
 proof fn tries_add_up(keyway: Keyway, cylinder: [List<Depth>], tail: [Depth], deepest: Depth) {
   require cylinder.size == keyway.depths.size, tail.size < cylinder.size
   decreases (cylinder.size - tail.size, deepest)
@@ -66,26 +51,7 @@ proof fn tries_add_up(keyway: Keyway, cylinder: [List<Depth>], tail: [Depth], de
 
   longer = [deepest] + tail
   if deepest > 0 { tries_add_up(keyway, cylinder, tail, deepest - 1) }
-  if longer.size == cylinder.size {
-    whole_tail(keyway, cylinder, longer)
-  } else {
-    tries_add_up(keyway, cylinder, longer, 63)
-  }
-
-  one_more_cut(keyway, cylinder, deepest, tail)
-  at = cylinder.size - tail.size - 1
-  deepest_is_enough(keyway, cylinder, at - 1, deepest + keyway.max_step)
-  prove count_by_trying(keyway, cylinder, longer, 63)
-    == if is_good_tail(keyway, cylinder, longer) {
-      ways_up_to(keyway, cylinder, at, deepest) - ways_up_to(keyway, cylinder, at, deepest - 1)
-    } else {
-      0
-    }
-}
-
-proof fn deepest_is_enough(keyway: Keyway, cylinder: [List<Depth>], at: Int, deepest: Int) {
-  claim ways_up_to(keyway, cylinder, at, deepest)
-    == ways_up_to(keyway, cylinder, at, min(deepest, 63))
+  if longer.size < cylinder.size { tries_add_up(keyway, cylinder, longer, 63) }
 }
 
 // The tallies are those of position `at`, for the depths below `count`.

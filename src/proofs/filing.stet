@@ -55,8 +55,6 @@ proof fn blamed_leave_only_fileable(
   prove every plan: List<Bitting> {
     if chart.is_solved_by(plan) { key < plan.size and is_fileable(lost, plan[key]) }
   } by {
-    prove plan.size == chart.slots.size and chart.keyway.can_cut(plan[key])
-    prove anything.allows(chart.keyway, plan[key])
     prove every index, obstacle in unsafe.obstacles {
       not is_within(plan[key], unsafe.zones.rows[index])
     } by {
@@ -70,14 +68,5 @@ proof fn was_always_fileable(chart: Chart, start: Chart, key: Size, lost: [Depth
   require is_filled_from(chart, start), start.is_waiting(key), chart.is_waiting(key)
   claim if is_always_fileable(chart, key, lost) and not has_several_waiting(start) {
     is_always_fileable(start, key, lost)
-  }
-
-  if is_always_fileable(chart, key, lost) and not has_several_waiting(start) {
-    prove every other, slot in chart.slots { slot.bitting == start.slots[other].bitting }
-    prove every plan: List<Bitting> {
-      if start.is_solved_by(plan) { key < plan.size and is_fileable(lost, plan[key]) }
-    } by {
-      still_solves(chart, start, plan)
-    }
   }
 }

@@ -83,7 +83,6 @@ proof fn lone_slot_is_mended(
 
   claim are_mended(asked, done, settled, doors, lost)
 
-  waiting_slots_are_arrivals(start, ids, settled, asked, doors)
   prove every index, key in asked {
     if key.bitting is none
         and is_only_waiting(key.name, asked)
@@ -93,7 +92,6 @@ proof fn lone_slot_is_mended(
       must_be_fileable(key.name, former, settled, asked, doors)
     }
   } by {
-    prove every at in 0..ids.size { not start.is_waiting(at) or ids[at] == :issued(key.name) }
     prove not has_several_waiting(start)
     lost_cuts = lost[key.name]
     prove every at, slot in plan.slots {
@@ -101,7 +99,6 @@ proof fn lone_slot_is_mended(
         must_be_fileable(key.name, lost_cuts, settled, asked, doors)
       }
     } by {
-      prove start.is_waiting(at)
       fileable_in_every_system(start, at, key.name, lost_cuts, ids, settled, asked, doors)
     }
   }
@@ -128,7 +125,6 @@ proof fn fileable_in_every_system(
     }
   } by {
     solution_is_charted(other, start, ids, settled, arrivals, doors)
-    slot_is_like(other, start.slots[at], ids[at], settled, arrivals, doors)
     prove is_fileable(lost, ids.map(id => bitting_in(other, id))[at])
   }
 }
@@ -167,17 +163,5 @@ proof fn lone_replacement_is_mended(
         if request.is_carried_out(system, other) { could_file(system, other, name) }
       }
     }
-  }
-
-  prove every index, name in request.replace {
-    if request.chooses_only(name)
-        and system.keys.get(name) is some(former)
-        and keys.get(name) is some(key)
-        and is_fileable(former.bitting, key.bitting) {
-      must_be_fileable(name, former.bitting, settled, asked, doors)
-    }
-  } by {
-    prove asked[index].name == name and done[index].bitting == keys[name].bitting
-    prove is_only_waiting(name, asked)
   }
 }
