@@ -1,8 +1,9 @@
 # Notes
 
 ## Open questions about the spec
-- **Is a new key that takes a retired key's name a replacement?** We say no, even if `retire ann` and
-  `key ann` are in one request. Only `replace` seeks a shallower cut, and warns if there's none.
+- **Should `--rekey` also act when a request only lacks a bitting?** Replacing other keys might free
+  one. We say no, since no key that's already cut would open a wrong door. Nor does it act on two
+  keys with the same bitting, or on a bitting that doesn't fit, whatever else is in the request.
 
 ## Rules that must always hold
 1. Every key opens all the doors that it's meant for.
@@ -10,7 +11,9 @@
 3. A retired key opens no door, not even those that it used to, and is never forgotten.
 4. Every issued key uses only the available depths, and its neighboring cuts never differ by more
    than the limit.
-5. A key in someone's pocket keeps its bitting and its doors until I retire or replace it.
+5. A key in someone's pocket keeps its bitting and its doors until I retire or replace it. The one
+   exception is an extra key under `--rekey`: never one that I keep, and never without a note that
+   names it. Its old bitting then opens nothing, and its replacement opens all of its places.
 6. A refusal changes nothing, and tells me what's in the way.
 7. I'm told that no safe bitting remains only when that's true. With several keys to choose, the
    search may give up though a plan exists, so long as it says so.
@@ -20,6 +23,8 @@
 10. If a lost key can be filed into its replacement, I'm warned. Where that's the only bitting
     chosen, it happens only when no safe one avoids it.
 11. Neither `--tight` nor the wish for a shallower cut is ever a reason to refuse a request.
+12. Unless I'm told that a cheaper rekeying may exist, none does.
+13. I'm told that no other keys can be replaced only when that's true.
 
 ## Other rules that a user would notice
 - Depths are numbered from 0 to 63. The command allows up to 255 positions.
@@ -28,7 +33,8 @@
 - A name is one word that doesn't begin with `#`, and upper and lower case differ.
 - A request's lines end with LF or CR LF. One with any other line break inside it is refused.
 - Nothing can be both a door and a group. A key's place has to hold at least one door.
-- `retire` and `replace` mean keys from before the request. A retired key's name can be used again.
+- `retire`, `replace` and `keep` mean keys from before the request. A retired key's name can be used
+  again, but the new key isn't a replacement, so it's given no shallower cut or warning of filing.
 - Doors are never removed, and the depths and the limit are fixed when a system is created.
 - A cylinder accepts just the cuts of its own keys. A door with no keys accepts nothing, shown as `-`.
 - A saved file that breaks rules 1 to 4 or 8, or the rules here on places and cylinders,
@@ -50,3 +56,10 @@
   retired alone. It's for one request, and isn't saved. If no tight plan is found, the usual one is
   given. A tight key avoids being a mixture of its masters, though that would add no depth, since it
   would open any door that's added below them.
+- `--rekey` acts only on a request that's refused because a key that's already cut would open a wrong
+  door. Its extra keys were in use before the request, which doesn't retire, replace or keep them.
+- The cheapest rekeying is the one whose extra keys open the fewest doors after the request, counting
+  each door once, even one that's repinned anyway. Then it's the one with the fewest keys.
+- Extra keys are listed after the request's own replacements, in the order that `show` had them.
+- `keep` is for one request. Keeping a key that wasn't in use, or that the request retires or
+  replaces, is a mistake, with or without `--rekey`. Keeping one twice is harmless.
