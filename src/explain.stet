@@ -39,6 +39,7 @@ fn mistake_text(mistake: Mistake) -> Text {
     :key_exists(key) => "there's already a key named {key}"
     :unknown_key(key) => "no key in use is named {key}"
     :withdrawn_twice(key) => "{key} is retired or replaced twice"
+    :kept_and_withdrawn(key) => "{key} can't be kept, since it's retired or replaced"
     :unknown_place(key, place) => "{key} is to open {place}, but there's no door there"
     :opens_nothing(key) => "{key} has to open at least one door"
   }

@@ -130,6 +130,8 @@ table Refused     | request: Str              | reason: Str {
   key_exists      | "key a opens f"           | "there's already a key named a"
   unknown_key     | "retire x"                | "no key in use is named x"
   withdrawn_twice | "retire a a"              | "a is retired or replaced twice"
+  kept_unknown    | "keep x"                  | "no key in use is named x"
+  kept_withdrawn  | "keep a\nretire a"        | "a can't be kept, since it's retired or replaced"
   unknown_place   | "grant a g"               | "a is to open g, but there's no door there"
   cannot_be_cut   | "key x cut 119 opens f/a" | "x (119) doesn't fit the positions, the depths"
   wrong_length    | "past x 11"               | "retired x (11) has the wrong number of cuts"

@@ -128,11 +128,12 @@ spec fn Request.has_mistake(self, system: KeySystem, mistake: Mistake) -> Bool {
         and ((system.keys.has(name) and not @retire.has(name))
           or any earlier in @keys[..index] { earlier.name == name })
     }
-    :unknown_key(name) => (withdrawn.has(name) and not system.keys.has(name))
+    :unknown_key(name) => ((withdrawn.has(name) or @keep.has(name)) and not system.keys.has(name))
       or ((any grant in @grants { grant.key == name }) and not @issues(system, name))
     :withdrawn_twice(name) => any index, each in withdrawn {
       each == name and withdrawn[..index].has(name)
     }
+    :kept_and_withdrawn(name) => @keep.has(name) and withdrawn.has(name)
     :unknown_place(name, place) => @asks_for(name, place)
       and every door in doors { not covers(place, door) }
     :opens_nothing(name) => any key in @keys { key.name == name and key.opens.is_empty() }

@@ -15,6 +15,7 @@ table Verb | usage: Str {
   grant    | "grant NAME PLACE..."
   retire   | "retire NAME..."
   replace  | "replace NAME..."
+  keep     | "keep NAME..."
 }
 
 pub fn parse(text: Str) -> Request {
@@ -62,6 +63,7 @@ fn add_line(edit request: Request, words: [Str]) {
     }
     (:retire, [_, ..]) => request.retire += rest.map(word => read_name(word))
     (:replace, [_, ..]) => request.replace += rest.map(word => read_name(word))
+    (:keep, [_, ..]) => request.keep += rest.map(word => read_name(word))
     else => fail Problem { text: "expected: {verb.usage}" }
   }
 }

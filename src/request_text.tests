@@ -9,6 +9,8 @@ test "every kind of line is read" {
     grant top a b
     retire x y
     replace z
+    keep v w
+    keep v
     """
 
   expect parse(each(text, "\u{feff}" + text.replace("\n", "\r\n"))) == Request {
@@ -21,6 +23,7 @@ test "every kind of line is read" {
     grants: [Grant { key: "top", place: "a" }, Grant { key: "top", place: "b" }],
     retire: ["x", "y"],
     replace: ["z"],
+    keep: ["v", "w", "v"],
   }
 }
 
@@ -29,6 +32,8 @@ test "a bad line is refused with its number" {
     number: 3,
     problem: "expected: past NAME BITTING",
   }
+
+  expect parse("keep") fails BadLine { number: 1, problem: "expected: keep NAME..." }
 
   line = each("lock a", "door", "door a/", "key a opens", "key a cut 1x opens b", "retire a\u{7}")
   expect parse(line) fails BadLine { number: 1, .. }

@@ -21,6 +21,7 @@ pub data Request {
   grants: List<Grant> = [],
   retire: List<Name> = [],
   replace: List<Name> = [],  // Each is retired, and a new key takes its name and doors.
+  keep: List<Name> = [],     // Keys that a rekeying mustn't replace.
 }
 
 // A key that has been cut already comes with its bitting.
@@ -40,6 +41,7 @@ pub type Mistake =
   | key_exists(Name)
   | unknown_key(Name)
   | withdrawn_twice(Name)
+  | kept_and_withdrawn(Name)
   | unknown_place(key: Name, place: Place)
   | opens_nothing(Name)
 
@@ -96,6 +98,7 @@ pub fn apply(system: KeySystem, request: Request, search: Search) -> KeySystem {
 
   doors = doors_after(system, request)
   retired = retired_after(system, request)
+  check_keep(system, request)
   kept = kept_keys(system, request)
   var arrivals = arriving_keys(system, request)
   proof misplaced_is_a_mistake(system, request, doors, kept, arrivals)
@@ -192,6 +195,13 @@ fn retired_after(system: KeySystem, request: Request) -> List<RetiredKey> {
   }
 
   retired
+}
+
+fn check_keep(system: KeySystem, request: Request) {
+  for name in request.keep {
+    if not system.keys.has(name) { fail Refusal.mistake(:unknown_key(name)) }
+    if request.withdraws(name) { fail Refusal.mistake(:kept_and_withdrawn(name)) }
+  }
 }
 
 fn kept_keys(system: KeySystem, request: Request) -> Map<Name, Key> {

@@ -98,6 +98,21 @@ test "mistakes in a request are refused" {
   )
 }
 
+test "only a key that was in use, and stays in use, can be kept" {
+  expect after(Request { keep: ["a", "a"], replace: ["b"] }) == after(Request { replace: ["b"] })
+  expect after(Request { keep: ["a", "x"] }) fails :mistake(:unknown_key("x"))
+  added = Request { keep: ["x"], keys: [new_key("x", "hall")] }
+  expect after(added) fails :mistake(:unknown_key("x"))
+
+  withdrawing = each(
+    Request { retire: ["a"] },
+    Request { replace: ["a"] },
+    Request { retire: ["a"], keys: [new_key("a", "hall")] },
+  )
+
+  expect after(Request { ..withdrawing, keep: ["a"] }) fails :mistake(:kept_and_withdrawn("a"))
+}
+
 test "a replacement gets a shallower cut, whatever the seed" (seed: Int) {
   empty = KeySystem(Keyway { depths: List.filled(2, [1, 2, 3]), max_step: 2 })
   system = apply(empty, Request { doors: ["a"], keys: [new_key("ann", "a", [1, 2])] }, search)

@@ -99,7 +99,7 @@ spec fn is_misplaced(
       and (grants.has(Grant { key: name, place })
         or any key in arrivals { key.name == name and key.opens.has(place) })
     :opens_nothing(name) => any key in arrivals { key.name == name and key.opens.is_empty() }
-    :door_exists(_) | :door_is_group(_) | :withdrawn_twice(_) => false
+    :door_exists(_) | :door_is_group(_) | :withdrawn_twice(_) | :kept_and_withdrawn(_) => false
   }
 }
 
