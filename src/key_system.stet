@@ -211,7 +211,7 @@ fn bad_bittings(keyway: Keyway, keys: Map<Name, Key>, retired: [RetiredKey]) -> 
   conflicts
 }
 
-fn cylinder_for(door: Str, keys: [Key], positions: Size) -> Cylinder {
+pub fn cylinder_for(door: Str, keys: [Key], positions: Size) -> Cylinder {
   claim every key in keys {
     if is_meant_for(key.opens, door) { turns(key.bitting, result) }
   }
