@@ -1,5 +1,5 @@
 // Puts a refusal in a locksmith's words.
-import ./key_system { Conflict, KeyId }
+import ./key_system { Conflict, KeyId, has_mixture }
 import ./keyway { bitting_text }
 import ./requests { Blocker, Mistake, Refusal }
 
@@ -9,15 +9,15 @@ const max_listed = 6
 pub fn explain(refusal: Refusal) -> Text {
   match refusal {
     :mistake(mistake) => mistake_text(mistake)
-    :conflicts(conflicts) => {
-      has_mixture = conflicts.any(conflict => conflict is :mixture(_, _, _))
-      advice = if has_mixture {
-        "\nReplace some of those doors' keys in the same request."
-      } else {
-        ""
-      }
-
-      "keys that are already cut are in the way:{conflicts_text(conflicts)}{advice}"
+    :conflicts(conflicts) if has_mixture(conflicts) => conflicts_text(conflicts)
+      + "\nReplace some of those doors' keys in the same request,"
+      + " or ask for a rekeying with --rekey."
+    :conflicts(conflicts) => conflicts_text(conflicts)
+    :no_rekeying(conflicts, true) => {
+      conflicts_text(conflicts) + "\nNo other keys can be replaced to make this safe."
+    }
+    :no_rekeying(conflicts, false) => {
+      conflicts_text(conflicts) + "\nThe search gave up, though a rekeying may exist."
     }
     :no_bitting(key, _, []) => "no key can be cut with these depths and this limit, so {key} can't"
     :no_bitting(key, :none_for_key, blockers) => {
@@ -90,7 +90,7 @@ fn blockers_text(blockers: [Blocker]) -> Text {
 }
 
 fn conflicts_text(conflicts: [Conflict]) -> Text {
-  var text = ""
+  var text = "keys that are already cut are in the way:"
   for conflict in conflicts.first_items(max_listed) { text.add("\n  {conflict_text(conflict)}") }
   if conflicts.size > max_listed { text.add("\n  and {conflicts.size - max_listed} more") }
   text

@@ -27,8 +27,17 @@ test "a mixture names the keys that make it" {
   expect explain(:conflicts([:mixture(:retired(lost), "f/a", ["top", "a"])])) == """
     keys that are already cut are in the way:
       retired floor (10) would open f/a, where each of its cuts matches top or a
-    Replace some of those doors' keys in the same request.
+    Replace some of those doors' keys in the same request, or ask for a rekeying with --rekey.
     """
+}
+
+test "a rekeying that's refused lists the conflicts, and says whether one may exist" {
+  conflicts: List<Conflict> = [:mixture(:retired(lost), "f/a", ["top", "a"])]
+  listed = explain(:conflicts(conflicts)).lines()[..2].join("\n")
+  expect explain(:no_rekeying(conflicts, true))
+    == "{listed}\nNo other keys can be replaced to make this safe."
+  expect explain(:no_rekeying(conflicts, false))
+    == "{listed}\nThe search gave up, though a rekeying may exist."
 }
 
 test "long lists are cut short" {

@@ -77,6 +77,11 @@ pub type Conflict =
   | same_bitting(Name, Name)
   | mixture(intruder: KeyId, door: Place, of: List<Name>)
 
+// Says whether a key that's already cut would open a door that it shouldn't.
+pub fn has_mixture(conflicts: [Conflict]) -> Bool {
+  conflicts.any(conflict => conflict is :mixture(_, _, _))
+}
+
 // A door has at most one conflict in the list, however many keys would open it.
 pub data Unsafe { conflicts: List<Conflict> }
 

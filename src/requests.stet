@@ -34,6 +34,8 @@ pub type Refusal =
   | mistake(Mistake)
   | conflicts(List<Conflict>)  // No choice of new bittings could help.
   | no_bitting(key: Name, verdict: Verdict, blockers: List<Blocker>)
+  // Only a rekeying is refused in this way. Unless it's sure, some choice of extra keys may work.
+  | no_rekeying(conflicts: List<Conflict>, is_sure: Bool)
 
 pub type Mistake =
   | door_exists(Place)
@@ -49,6 +51,10 @@ pub type Mistake =
 pub type Blocker = opens(door: Place) | admits(key: KeyId, door: Place) | duplicates(key: KeyId)
 
 pub fn Request.withdraws(self, name: Name) -> Bool { @retire.has(name) or @replace.has(name) }
+
+pub fn Request.replacing(self, extra: [Name]) -> Request {
+  Request { ..self, replace: @replace + extra }
+}
 
 // Returns the system after the request, or fails with a Refusal.
 pub fn apply(system: KeySystem, request: Request, search: Search) -> KeySystem {
@@ -138,7 +144,7 @@ pub fn apply(system: KeySystem, request: Request, search: Search) -> KeySystem {
   }
 }
 
-fn doors_after(system: KeySystem, request: Request) -> List<Place> {
+pub fn doors_after(system: KeySystem, request: Request) -> List<Place> {
   claim if succeeds { result == system.doors.keys() + request.doors }
   claim if succeeds { has_no_group(result) }
   claim if fails refusal {
@@ -161,7 +167,7 @@ fn doors_after(system: KeySystem, request: Request) -> List<Place> {
   doors
 }
 
-fn retired_after(system: KeySystem, request: Request) -> List<RetiredKey> {
+pub fn retired_after(system: KeySystem, request: Request) -> List<RetiredKey> {
   claim if succeeds {
     request.has_retired(system, result) and system.retired.is_prefix_of(result)
   }
@@ -204,7 +210,7 @@ fn check_keep(system: KeySystem, request: Request) {
   }
 }
 
-fn kept_keys(system: KeySystem, request: Request) -> Map<Name, Key> {
+pub fn kept_keys(system: KeySystem, request: Request) -> Map<Name, Key> {
   claim request.are_kept(system, result)
 
   var kept = Map<Name, Key>()
@@ -217,7 +223,7 @@ fn kept_keys(system: KeySystem, request: Request) -> Map<Name, Key> {
 }
 
 // Returns the replacements and the new keys.
-fn arriving_keys(system: KeySystem, request: Request) -> List<NewKey> {
+pub fn arriving_keys(system: KeySystem, request: Request) -> List<NewKey> {
   claim request.are_arrivals(system, result)
 
   replacements = request.replace.map(name => NewKey { name, opens: system.keys[name].opens })
@@ -286,7 +292,7 @@ fn check_place(doors: [Place], key: Name, place: Place) {
 }
 
 // Adds the arrivals that have bittings.
-fn with_arrivals(kept: Map<Name, Key>, arrivals: [NewKey]) -> Map<Name, Key> {
+pub fn with_arrivals(kept: Map<Name, Key>, arrivals: [NewKey]) -> Map<Name, Key> {
   claim is_merged(kept, arrivals, result)
 
   var keys = kept

@@ -8,6 +8,9 @@ import ./zones { DepthSet, holds, only }
 // Says for each *candidate*, a key that may be replaced, whether it is.
 pub type Choice = List<Bool>
 
+// Some candidates, by number.
+pub type Group = List<Size>
+
 pub data Cost { doors: Size, keys: Size }
 
 pub fn Cost.is_below(self, other: Cost) -> Bool {
@@ -74,12 +77,12 @@ pub fn Survey.cost(self, choice: [Bool]) -> Cost {
 
 // Returns none if the choice locks every cut key out of the doors that it shouldn't open. Otherwise
 // returns some groups of candidates, and a larger choice that does so has the whole of one.
-pub fn Survey.remedies(self, choice: [Bool]) -> List<List<Size>>? {
+pub fn Survey.remedies(self, choice: [Bool]) -> List<Group>? {
   breach = try @worst_breach(choice)
   lock = @locks[breach.door]
 
   // A key is locked out once the cylinder lacks one of its cuts.
-  var groups = List<List<Size>>()
+  var groups = List<Group>()
   for at, cut in breach.bitting {
     if lock.fixed[at].has(cut) { continue }
     groups.push_unique(lock.candidates.filter(key => not choice[key] and @bittings[key][at] == cut))

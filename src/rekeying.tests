@@ -1,0 +1,120 @@
+import ./keyway { Bitting, Keyway, parse_depths }
+import ./request_text { parse }
+
+// Each of its two positions has these depths.
+fn building(depths: Str, max_step: Size, request: Str) -> KeySystem {
+  list = parse_depths(depths) else panic("the test's depths are mistyped")
+  empty = KeySystem(Keyway { depths: [list, list], max_step })
+  apply(empty, parse(request), Search { seed: 1 })
+}
+
+fn rekeyed(system: KeySystem, request: Str, seed: Int) -> Rekeying {
+  rekey(system, parse(request), Search { seed })
+}
+
+fn Rekeying.cuts(self, name: Str) -> Bitting { @system.keys[name].bitting }
+
+fn three_keys() -> KeySystem {
+  building("1-4", 3, """
+    door a b
+    key ann cut 11 opens a
+    key bob cut 12 opens a b
+    key cy cut 21 opens a
+    """)
+}
+
+test "the key with the fewest doors is replaced too, with a shallower cut" (seed: Int) {
+  before = three_keys()
+  after = rekeyed(before, "retire ann", seed)
+  expect after.extra == ["cy"] and after.is_cheapest and after.cuts("cy") is [1, 3 | 4]
+  expect after.cuts("bob") == [1, 2] and after.system.doors["b"] == before.doors["b"]
+  expect rekeyed(before, "past old 12", seed) is Rekeying { extra: ["bob"], is_cheapest: true, .. }
+  expect rekeyed(before, "retire cy", seed)
+    == Rekeying { system: apply(before, parse("retire cy"), Search { seed }) }
+}
+
+test "a key that's kept isn't replaced" (seed: Int) {
+  after = rekeyed(three_keys(), "retire ann\nkeep cy", seed)
+  expect after.extra == ["bob"] and after.is_cheapest and after.cuts("bob") is [3 | 4, 1]
+  expect rekeyed(three_keys(), "retire ann\nkeep bob cy", seed) fails :no_rekeying(_, true)
+}
+
+test "a key that the request adds isn't replaced, even if it takes an old key's name" (seed: Int) {
+  request = "retire ann cy\nkey cy cut 31 opens a"
+  expect rekeyed(three_keys(), request, seed) is Rekeying { extra: ["bob"], is_cheapest: true, .. }
+}
+
+test "doors count before keys" (seed: Int) {
+  before = building("1-6", 5, """
+    door lobby f1 f2 f3 f4
+    key top cut 12 opens *
+    key ann cut 11 opens lobby
+    key bob cut 21 opens lobby
+    key cy cut 31 opens lobby
+    """)
+
+  expect rekeyed(before, "replace ann", seed)
+    is Rekeying { extra: ["bob", "cy"], is_cheapest: true, .. }
+  expect rekeyed(before, "replace ann\nkeep bob", seed)
+    is Rekeying { extra: ["top"], is_cheapest: true, .. }
+}
+
+test "the doors that count are those after the request" (seed: Int) {
+  request = "retire ann\ndoor c d\ngrant cy c d"
+  expect rekeyed(three_keys(), request, seed) is Rekeying { extra: ["bob"], is_cheapest: true, .. }
+}
+
+test "locking out an extra key may take another" (seed: Int) {
+  before = building("1-6", 5, """
+    door a b
+    key ann cut 11 opens a
+    key bob cut 12 opens a
+    key cy cut 21 opens a b
+    key di cut 23 opens b
+    key ed cut 31 opens b
+    """)
+
+  expect rekeyed(before, "retire ann\nkeep bob ed", seed)
+    is Rekeying { extra: ["cy", "di"], is_cheapest: true, .. }
+  expect rekeyed(before, "retire ann\nkeep bob di ed", seed) fails :no_rekeying(_, true)
+}
+
+fn crowded() -> KeySystem {
+  building("1-3", 1, """
+    door a b
+    key ann cut 12 opens a
+    key cy cut 32 opens a
+    key bob cut 11 opens a b
+    past p 21
+    past q 33
+    """)
+}
+
+test "a cheaper key is passed over if no bitting remains for it" (seed: Int) {
+  after = rekeyed(crowded(), "retire ann", seed)
+  expect after.extra == ["bob"] and after.is_cheapest and after.cuts("bob") == [2, 2]
+}
+
+test "a key that gets a grant may be the extra one" (seed: Int) {
+  before = building("1-4", 3, """
+    door a b c d e
+    key ann cut 11 opens a
+    key bob cut 22 opens b
+    key cy cut 12 opens c d e
+    """)
+
+  after = rekeyed(before, "grant ann b", seed)
+  expect after.extra == ["bob"] and after.is_cheapest and after.cuts("ann") == [1, 1]
+
+  kept = rekeyed(before, "grant ann b\nkeep bob", seed)
+  expect kept.extra == ["ann"] and kept.is_cheapest
+  expect kept.system.doors_opened_by(kept.cuts("ann")) == ["a", "b"]
+  expect rekeyed(before, "grant ann b\nkeep ann bob", seed) fails :no_rekeying(_, true)
+}
+
+test "with no effort, it tries one choice, and doesn't claim to have ruled out the others" {
+  search = Search { seed: 1, effort: 0 }
+  expect rekey(three_keys(), parse("retire ann"), search)
+    is Rekeying { extra: ["cy"], is_cheapest: false, .. }
+  expect rekey(crowded(), parse("retire ann"), search) fails :no_rekeying(_, false)
+}
