@@ -7,6 +7,7 @@ import ./src/explain as wording
 import ./src/key_system
 import ./src/keyway
 import ./src/places
+import ./src/rekeying
 import ./src/requests
 import ./src/share
 
@@ -29,6 +30,7 @@ pub type Request = requests.Request
 pub type NewKey = requests.NewKey
 pub type Grant = requests.Grant
 pub type Search = allocator.Search
+pub type Rekeying = rekeying.Rekeying
 
 // Why it can't be done.
 pub type Refusal = requests.Refusal
@@ -43,6 +45,14 @@ pub fn apply(system: KeySystem, request: Request, search: Search) -> KeySystem f
   claim same as requests.apply
 
   requests.apply(system, request, search)
+}
+
+// Acts as `apply` does, unless a key that's already cut would open a door that it shouldn't. Then
+// it also replaces the cheapest choice of other keys that works, apart from `request.keep`.
+pub fn rekey(system: KeySystem, request: Request, search: Search) -> Rekeying fails Refusal {
+  claim same as rekeying.rekey
+
+  rekeying.rekey(system, request, search)
 }
 
 // Says whether filing a key, which only makes its cuts deeper, could give it the other bitting.

@@ -38,6 +38,7 @@ data Applying {
   dry_run: Bool,  // print the changes, but don't save them
   effort: Size = default_effort,  // how long to search before giving up
   tight: Bool,  // prefer cylinders that accept few depths, even if keys can't be retired alone
+  rekey: Bool,  // replace other keys too, if a key that's already cut would open a wrong door
 }
 
 Command is cli.Cli
@@ -66,14 +67,20 @@ fn apply(path: Path, request_path: Path?, options: Applying) -> Text {
   contents = io.reader_or_stdin(request_path).read_all()
   text = contents.utf8() else fail BadArgument { message: "the request isn't UTF-8" }
   request = request_text.parse(text)
-  if options.dry_run {
-    trial = storage.load(path).preview(request, options.effort, options.tight)
-    return "note: this is a dry run, and nothing was saved\n"
-      + report.changes(trial.before, trial.after, request.replace)
+  planning = storage.Options {
+    effort: options.effort,
+    is_tight: options.tight,
+    may_rekey: options.rekey,
   }
 
-  change = storage.apply(path, request, options.effort, options.tight)
-  report.changes(change.before, change.after, request.replace)
+  if options.dry_run {
+    trial = storage.load(path).preview(request, planning)
+    return "note: this is a dry run, and nothing was saved\n"
+      + report.applied(trial.before, trial.after, request.replace)
+  }
+
+  change = storage.apply(path, request, planning)
+  report.applied(change.before, change.after, request.replace)
 }
 
 fn opened_doors(keys: KeySystem, text: Str) -> Text {

@@ -113,6 +113,88 @@ test "a lost key that could be filed into its replacement is warned of" with sce
   })
 }
 
+// Starts with a system in the file t, in which ann is a mixture of bob and cy.
+fn with_three_keys(scene: fn()) {
+  with_tool(() => {
+    expect run_command("new t --positions 2 --depths 1-4 --max-step 3 --seed 1").exit_code == 0
+    keys = "key ann cut 11 opens a\nkey bob cut 12 opens a b\nkey cy cut 21 opens a"
+    expect run_command("apply t -", input: "door a b\n{keys}").exit_code == 0
+    scene()
+  })
+}
+
+test "a rekeying lists and names its extra keys, in a dry run as in a real one" with scenarios {
+  with_three_keys(() => {
+    stdout = """
+      retired ann 11
+      retired cy 21
+      key cy cut 14 opens a
+      door a accepts 1 2,4
+      note: cy is replaced too
+      warning: a accepts 12% of the keys that can be cut
+
+      """
+
+    before = read_file("t")
+    expect run_command("apply t - --rekey --dry-run", input: "retire ann")
+      == CommandResult { stdout: "note: this is a dry run, and nothing was saved\n" + stdout }
+    expect read_file("t") == before
+    expect run_command("apply t - --rekey", input: "retire ann") == CommandResult { stdout }
+    expect run_command("opens t 21") == CommandResult {}
+    expect run_command("opens t 14") == CommandResult { stdout: "a\n" }
+  })
+}
+
+test "a rekeying says when a cheaper one may exist" with scenarios {
+  with_three_keys(() => {
+    stdout = run_command("apply t - --rekey --effort 0", input: "replace ann").stdout
+    expect stdout.lines().filter(line => line.starts_with("note"))
+      == ["note: cy is replaced too", "note: a cheaper rekeying may exist"]
+  })
+}
+
+test "a refusal for a mixture suggests --rekey, or says that it wouldn't help" with scenarios {
+  conflicts = """
+    refused, and nothing has changed: keys that are already cut are in the way:
+      retired ann (11) would open a, where each of its cuts matches bob or cy
+    """
+
+  with_three_keys(() => {
+    before = read_file("t")
+    advice = "Replace some of those doors' keys in the same request"
+    expect run_command("apply t -", input: "retire ann")
+      == failure(1, "{conflicts}\n{advice}, or ask for a rekeying with --rekey.")
+    expect run_command("apply t - --rekey", input: "retire ann\nkeep bob cy")
+      == failure(1, "{conflicts}\nNo other keys can be replaced to make this safe.")
+    expect read_file("t") == before
+  })
+}
+
+test "--rekey doesn't change the answer to any other request" with scenarios {
+  input = each(
+    "retire cy",
+    "replace cy\nkeep bob bob",
+    "retire ann\nkeep ann",
+    "retire ann\nkeep zed",
+    "retire ann\nkey twin cut 12 opens b",
+    "retire ann\npast short 1",
+    "key x cut 33 opens a\nkey y cut 44 opens a\nkey z opens b",
+  )
+
+  with_three_keys(() => {
+    plain = run_command("apply t - --dry-run", input: input)
+    expect run_command("apply t - --dry-run --rekey", input: input) == plain
+  })
+}
+
+test "a rekeying and another request at once take turns" with scenarios {
+  with_three_keys(() => {
+    write_file("lose_ann", "retire ann")
+    write_file("lose_cy", "replace cy")
+    check_concurrent("apply t lose_ann --rekey", "apply t lose_cy")
+  })
+}
+
 test "a refusal leaves the file as it was" with scenarios {
   with_tool(() => {
     before = read_file("s")

@@ -2,6 +2,7 @@
 import ./key_system { KeySystem }
 import ./keyway { bitting_text, can_be_filed, depths_text }
 import ./places { Name }
+import ./rekeying { Rekeying }
 import ./share { shares }
 
 // A door is warned of if one key in ten would open it.
@@ -12,9 +13,22 @@ pub fn whole(system: KeySystem) -> Text {
   heading + changes(KeySystem(system.keyway), system, replaced: [])
 }
 
+// Lists extra keys as it does the request's own replacements, and names each in a note.
+pub fn applied(before: KeySystem, after: Rekeying, replaced: [Name]) -> Text {
+  var notes = ""
+  for name in after.extra { notes.add("note: {name} is replaced too\n") }
+  if not after.is_cheapest { notes.add("note: a cheaper rekeying may exist\n") }
+  changes(before, after.system, replaced + after.extra, notes)
+}
+
 // `after` has to come from applying requests to `before`. A new key may take a retired one's name,
 // so the systems alone don't tell which keys were replaced.
-pub fn changes(before: KeySystem, after: KeySystem, replaced: [Name]) -> Text {
+pub fn changes(
+  before: KeySystem,
+  after: KeySystem,
+  replaced: [Name],
+  first_notes: Str = "",
+) -> Text {
   var text = ""
   for key in after.retired[before.retired.size..] {
     text.add("retired {key.name} {bitting_text(key.bitting)}\n")
@@ -30,6 +44,7 @@ pub fn changes(before: KeySystem, after: KeySystem, replaced: [Name]) -> Text {
     text.add("door {door} accepts {depths_text(after.doors[door])}\n")
   }
 
+  text.add(first_notes)
   known = before.entangled_keys()
   for name, door in after.entangled_keys() {
     // A replacement has its key's name, but nobody has been warned about it yet.

@@ -92,3 +92,26 @@ test "filing is warned of last, in the keys' order, and only for a replacement" 
   expect not printed(first, "retire x\nkey x opens a").contains("filed")
   expect not whole(after(first, "replace y x")).contains("filed")
 }
+
+fn rekeyed(system: KeySystem, text: Str) -> Text {
+  request = request_text.parse(text)
+  applied(system, rekeying.rekey(system, request, Search { seed: 1 }), request.replace)
+}
+
+test "an extra key that could be filed into its replacement is warned of" {
+  empty = KeySystem(Keyway { depths: List.filled(2, [1, 2, 3]), max_step: 1 })
+  keys = "key ann cut 12 opens a\nkey cy cut 32 opens a\nkey bob cut 11 opens a b"
+  first = after(empty, "door a b\n{keys}\npast p 21\npast q 33")
+  expect rekeyed(first, "retire ann") == """
+    retired ann 12
+    retired bob 11
+    key bob cut 22 opens a b
+    door a accepts 2,3 2
+    door b accepts 2 2
+    note: bob is replaced too
+    warning: a accepts 28% of the keys that can be cut
+    warning: b accepts 14% of the keys that can be cut
+    warning: retired bob could be filed into its replacement
+
+    """
+}

@@ -3,6 +3,7 @@ import io
 import json { Json }
 import ./allocator { Search }
 import ./key_system { KeySystem }
+import ./rekeying { Rekeying, rekey }
 import ./requests { Request }
 
 // With the seed in the file, a request gives the same bittings in a dry run and in a real one.
@@ -24,10 +25,18 @@ pub fn create(path: Path, saved: Saved) {
 
 pub fn load(path: Path) -> Saved { json.decode_saved<Saved>(io.read(path)) }
 
-pub data Change { before: KeySystem, after: KeySystem }
+pub data Options { effort: Size, is_tight: Bool, may_rekey: Bool }
 
-pub fn Saved.preview(self, request: Request, effort: Size, is_tight: Bool) -> Change {
-  after = requests.apply(@system, request, Search { seed: @seed, effort, is_tight })
+pub data Change { before: KeySystem, after: Rekeying }
+
+pub fn Saved.preview(self, request: Request, options: Options) -> Change {
+  search = Search { seed: @seed, effort: options.effort, is_tight: options.is_tight }
+  after = if options.may_rekey {
+    rekey(@system, request, search)
+  } else {
+    Rekeying { system: requests.apply(@system, request, search) }
+  }
+
   Change { before: @system, after }
 }
 
@@ -35,7 +44,7 @@ pub fn Saved.preview(self, request: Request, effort: Size, is_tight: Bool) -> Ch
 pub data Unconfirmed { reason: io.Error }
 
 // Other runs wait for their turn. If the request is refused, the file stays as it was.
-pub fn apply(path: Path, request: Request, effort: Size, is_tight: Bool) -> Change {
+pub fn apply(path: Path, request: Request, options: Options) -> Change {
   claim never uses files except [io.update]
   claim io.update.calls.size <= 1
   claim if succeeds { io.update returned _ }
@@ -43,8 +52,8 @@ pub fn apply(path: Path, request: Request, effort: Size, is_tight: Bool) -> Chan
   var made: Change? = none
   io.update(path, contents => {
     saved = json.decode_saved<Saved>(contents else fail io.error(path, :missing))
-    change = saved.preview(request, effort, is_tight)
-    encoded = json.encode(Saved { seed: saved.seed, system: change.after })
+    change = saved.preview(request, options)
+    encoded = json.encode(Saved { seed: saved.seed, system: change.after.system })
     made = change
     encoded.into_bytes()
   }) catch io.Error(reason) {

@@ -9,7 +9,7 @@ stet add "$library" locks/masterkey
 
 cat > src/main.stet <<'END'
 import json
-import locks/masterkey { KeySystem, Keyway, NewKey, Request, Search, Share }
+import locks/masterkey { KeySystem, Keyway, NewKey, Rekeying, Request, RetiredKey, Search, Share }
 
 fn main() {
   search = Search { seed: 1 }
@@ -20,6 +20,7 @@ fn main() {
   system = json.decode<KeySystem>(json.encode(planned))
   Console.print(system.doors_opened_by(system.keys["ann"].bitting).join(" "))
   replace_ann(system)
+  lock_out_a_copy(system)
   _ = masterkey.apply(system, Request { retire: ["bob"] }, search) catch refusal {
     Console.print(masterkey.explain(refusal))
   }
@@ -33,10 +34,21 @@ fn replace_ann(system: KeySystem) {
   Console.print("{masterkey.can_be_filed(lost, into: after.keys["ann"].bitting)}")
   Console.print("{masterkey.can_be_filed(lost, into: [6, 6, 6, 6, 6])}")
 }
+
+fn lock_out_a_copy(system: KeySystem) {
+  request = Request { past_keys: [RetiredKey { name: "copy", bitting: system.keys["ann"].bitting }] }
+  after: Rekeying = masterkey.rekey(system, request, Search { seed: 1 })
+  Console.print("{after.extra.join(" ")} {after.is_cheapest} {after.system.retired.size}")
+  _ = masterkey.rekey(system, Request { ..request, keep: ["ann"] }, Search { seed: 1 }) catch refusal {
+    Console.print(masterkey.explain(refusal).lines()[2])
+  }
+}
 END
 
 [ "$(stet run src/main.stet)" = "east/101
 1 of 6306 is 0%
 false
 true
+ann true 2
+No other keys can be replaced to make this safe.
 no key in use is named bob" ]
