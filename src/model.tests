@@ -1,8 +1,10 @@
 // Runs random histories through the library, beside a model that's written from the spec alone.
-import ./allocator { Search }
+import random
+import ./allocator { Search, default_effort }
 import ./key_system { KeySystem, RetiredKey }
 import ./keyway { Bitting, Depth, Keyway }
 import ./places { Name, Place }
+import ./rekeying { Rekeying, rekey }
 import ./report
 import ./request_text
 import ./requests { Blocker, Grant, NewKey, Refusal, Request }
@@ -29,6 +31,7 @@ type Step =
   | grant(Holder, Area)
   | retire(Holder)
   | replace(Holder)
+  | keep(Holder)
 
 // The bitting is empty until it's chosen.
 data Issued { areas: List<Area>, bitting: Bitting = [] }
@@ -52,10 +55,15 @@ fn request_for(steps: [Step]) -> Request {
       :grant(who, area) => request.grants.push(Grant { key: who.key(), place: area.path })
       :retire(who) => request.retire.push(who.key())
       :replace(who) => request.replace.push(who.key())
+      :keep(who) => request.keep.push(who.key())
     }
   }
 
   request
+}
+
+fn replacing(steps: [Step], extra: [Holder]) -> List<Step> {
+  steps + extra.map(who => Step.replace(who))
 }
 
 fn digits(cuts: [Depth]) -> Text { cuts.map(cut => "{cut}").join("") }
@@ -69,6 +77,7 @@ fn line_for(step: Step) -> Text {
     :grant(who, area) => "grant {who.name} {area.path}"
     :retire(who) => "retire {who.name}"
     :replace(who) => "replace {who.name}"
+    :keep(who) => "keep {who.name}"
   }
 }
 
@@ -94,8 +103,9 @@ table Step.turn(self) -> Int {
   :door(_) or :past(_)            => 0
   :retire(_)                      => 1
   :replace(_)                     => 2
-  :key(_, _) or :cut_key(_, _, _) => 3
-  :grant(_, _)                    => 4
+  :keep(_)                        => 3
+  :key(_, _) or :cut_key(_, _, _) => 4
+  :grant(_, _)                    => 5
 }
 
 fn Issued.is_for(self, door: Str) -> Bool { @areas.any(area => area.doors.words().has(door)) }
@@ -125,6 +135,7 @@ fn Model.after(self, steps: [Step]) -> Model? {
         next.retired.push(lost.bitting)
         if step is :replace(_) { next.keys[who.name] = Issued { areas: lost.areas } }
       }
+      :keep(who) => if (try next.keys.get(who.name)).bitting.is_empty() { return none }
     }
   }
 
@@ -233,10 +244,14 @@ type Workshop {
   warned: Set<Text> = Set(),
   shares: Map<Text, Text> = Map(),  // The figure that came with each door's latest pinning.
   fileable: List<Text> = [],        // The keys that the latest report said could be filed.
+  extra: List<Text> = [],           // Those that it said were replaced too.
+  is_cheapest: Bool = true,
 }
 
 fn Workshop.follow(edit self, printed: Str) {
   @fileable.clear()
+  @extra.clear()
+  @is_cheapest = true
   for line in printed.lines() {
     words = line.words().list()
     match words {
@@ -250,6 +265,8 @@ fn Workshop.follow(edit self, printed: Str) {
         @doors[door] = words[3..].join(" ")
         _ = @shares.swap_remove(door)
       }
+      ["note:", name, "is", "replaced", "too"] => @extra.push(name)
+      ["note:", "a", "cheaper", "rekeying", "may", "exist"] => @is_cheapest = false
       ["note:", name, ..] => @warned.add(name)
       ["warning:", door, "accepts", figure, ..] => {
         expect not @shares.has(door)
@@ -335,10 +352,8 @@ fn Run.apply(edit self, drawn: [Step], is_tight: Bool = false) -> Outcome {
   // Only doors are added, and not the groups above them. Other tests try that mistake.
   steps = drawn.filter(step => step is not :door(:all | :wing | :corridor))
   asked = @model.after(steps)
-  before = @system
-  earlier = @model
   request = request_for(steps)
-  @system = requests.apply(@system, request, Search { seed: @seed, is_tight }) catch refusal {
+  system = requests.apply(@system, request, Search { seed: @seed, is_tight }) catch refusal {
     expect_true(refusal, asked)
     return match refusal {
       :mistake(_) => :mistake
@@ -352,10 +367,23 @@ fn Run.apply(edit self, drawn: [Step], is_tight: Bool = false) -> Outcome {
     }
   }
 
-  @model = asked else panic("a request that makes no sense was accepted")
+  @accept(steps, Rekeying { system })
+  :done
+}
+
+// Carries out the steps in the model too, with the library's bittings, and compares the two.
+fn Run.accept(edit self, asked: [Step], after: Rekeying) {
+  before = @system
+  earlier = @model
+  extra = after.extra.map(name => Holder.from_name(name) else panic("an extra key is unknown"))
+  steps = replacing(asked, extra)
+  @system = after.system
+  @model = @model.after(steps) else panic("a request that makes no sense was accepted")
   for name in @model.waiting() { @model.keys[name].bitting = @system.keys[name].bitting }
   expect_same(@system, @model)
-  @workshop.follow(report.changes(before, @system, request.replace))
+  @workshop.follow(report.applied(before, after, request_for(asked).replace))
+  expect @workshop.is_cheapest == after.is_cheapest
+  expect @workshop.extra == @system.keys.keys().filter(name => after.extra.has(name))
   @workshop.expect_matches(@model)
   expect @workshop.fileable == @model.fileable(earlier, steps)
   for name in @workshop.fileable {
@@ -366,7 +394,6 @@ fn Run.apply(edit self, drawn: [Step], is_tight: Bool = false) -> Outcome {
   afresh.follow(report.whole(@system))
   afresh.expect_matches(@model)
   expect afresh.warned == @model.entangled()
-  :done
 }
 
 test "a step is refused just when no bitting is safe, and the cylinders match the model's" (
@@ -427,4 +454,111 @@ test "every mixture of some changes that bear on each other agrees with the mode
   }
 
   expect outcomes == Set.of(Outcome.all)
+}
+
+// Returns how many doors the keys open, and how many keys there are.
+fn Model.cost(self, extra: [Holder]) -> (Int, Int) {
+  (@doors.count(door => extra.any(who => @keys[who.name].is_for(door))), extra.size)
+}
+
+// Tries every choice of extra keys. One with a key that can't be extra makes no sense as a request.
+fn Model.choices_that_work(self, steps: [Step]) -> List<List<Holder>> {
+  choices = List.filled_by(1 << Holder.all.size, bits => {
+    Holder.all.filter(who => (bits >> Int(who)) % 2 == 1)
+  })
+
+  choices.filter(extra => @after(replacing(steps, extra)) is some(next) and next.can_be_completed())
+}
+
+type Rekeyed = not_needed | cheapest | maybe_dearer | impossible | gave_up
+
+// Asks for a rekeying. The steps' own bittings have to fit, and to differ from those in use.
+fn Run.rekey(edit self, steps: [Step], search: Search) -> Rekeyed {
+  request = request_for(steps)
+  asked = @model.after(steps) else {
+    expect rekey(@system, request, search) fails :mistake(_)
+    return :not_needed
+  }
+
+  if asked.is_safe() {
+    system = requests.apply(@system, request, search) catch refusal {
+      expect rekey(@system, request, search) fails refusal
+      return :not_needed
+    }
+
+    expect rekey(@system, request, search) == Rekeying { system }
+    return :not_needed
+  }
+
+  least = @model.choices_that_work(steps).map(extra => asked.cost(extra)).min()
+  after = rekey(@system, request, search) catch refusal {
+    :no_rekeying(conflicts, is_sure) = refusal else panic("no rekeying was sought")
+    expect requests.apply(@system, request, search) fails Refusal.conflicts(conflicts)
+    expect least is none or not is_sure
+    return if is_sure { :impossible } else { :gave_up }
+  }
+
+  @accept(steps, after)
+  if not after.is_cheapest { return :maybe_dearer }
+  expect asked.cost(Holder.all.filter(who => after.extra.has(who.key()))) == least
+  :cheapest
+}
+
+// Few drawn histories have a mixture, so this packs all the holders' keys into a few doors.
+fn crowded_run(edit rng: random.Rng) -> Run {
+  var run = Run(seed: rng.below(1000))
+  _ = run.apply([:door(:eleventh), :door(:inner)])
+  if rng.below(2) == 0 { _ = run.apply([:retire(:ann)]) }
+  for _ in 0..8 {
+    for who in Holder.all {
+      if run.model.keys.has(who.name) { continue }
+      _ = run.apply([:cut_key(who, any_area(edit rng), any_cuts(edit rng))])
+    }
+  }
+
+  run
+}
+
+fn any_of<T: Copy>(items: [T], edit rng: random.Rng) -> T { items[rng.below(items.size)] }
+
+fn any_area(edit rng: random.Rng) -> Area {
+  areas: List<Area> = [:all, :wing, :corridor, :first, :eleventh, :annex]
+  any_of(areas, edit rng)
+}
+
+fn any_cuts(edit rng: random.Rng) -> [Cut; 3] {
+  cuts = any_of(every_bitting().filter(fits_keyway), edit rng)
+  [Cut(cuts[0]), Cut(cuts[1]), Cut(cuts[2])]
+}
+
+fn any_change(edit rng: random.Rng) -> Step {
+  who = any_of(Holder.all, edit rng)
+  match rng.below(6) {
+    0 => :retire(who)
+    1 => :replace(who)
+    2 => :keep(who)
+    3 => :grant(who, any_area(edit rng))
+    4 => :key(who, any_area(edit rng))
+    else => :past(any_cuts(edit rng))
+  }
+}
+
+test "a rekeying is the cheapest, or is impossible, just as the model finds" {
+  set_time_limit(120s)
+  var rng = random.new(1), outcomes = Set<Rekeyed>()
+  for _ in 0..100 {
+    start = crowded_run(edit rng)
+    for _ in 0..20 {
+      steps = List.filled_by(1 + rng.below(3), _ => any_change(edit rng))
+      is_tight = rng.below(2) == 0
+      for effort in [0, default_effort] {
+        var run = copy start
+        outcome = run.rekey(steps, Search { seed: start.seed, effort, is_tight })
+        expect effort == 0 or outcome is not :maybe_dearer | :gave_up
+        outcomes.add(outcome)
+      }
+    }
+  }
+
+  expect outcomes == Set.of(Rekeyed.all)
 }
