@@ -95,6 +95,21 @@ test "a cheaper key is passed over if no bitting remains for it" (seed: Int) {
   expect after.extra == ["bob"] and after.is_cheapest and after.cuts("bob") == [2, 2]
 }
 
+test "a key may be replaced just to free a bitting for another" (seed: Int) {
+  before = building("1-3", 2, """
+    door a b c
+    key ann cut 31 opens c
+    key bob cut 12 opens b
+    key top cut 23 opens *
+    past p 32
+    past q 11
+    """)
+
+  expect rekeyed(before, "replace top", seed) fails :no_bitting("top", :none_for_key, _)
+  expect rekeyed(before, "past copy 23\nkeep bob", seed)
+    is Rekeying { extra: ["ann", "top"], is_cheapest: true, .. }
+}
+
 test "a key that gets a grant may be the extra one" (seed: Int) {
   before = building("1-4", 3, """
     door a b c d e
