@@ -1,8 +1,8 @@
-// What a request has to lead to. The claims on `apply` are written in these terms.
+// What a request has to lead to. The claims on `apply` and `rekey` are written in these terms.
 part of requests
 
 // This leaves only the new bittings and the order of the lists to be chosen.
-spec fn Request.is_carried_out(self, before: KeySystem, after: KeySystem) -> Bool {
+pub spec fn Request.is_carried_out(self, before: KeySystem, after: KeySystem) -> Bool {
   after.keyway == before.keyway
     and @has_doors(before, after)
     and @has_retired(before, after.retired)
@@ -10,7 +10,7 @@ spec fn Request.is_carried_out(self, before: KeySystem, after: KeySystem) -> Boo
 }
 
 // Every KeySystem is safe, so this says that no safe system would do.
-spec fn Request.is_impossible(self, before: KeySystem) -> Bool {
+pub spec fn Request.is_impossible(self, before: KeySystem) -> Bool {
   every after: KeySystem { not @is_carried_out(before, after) }
 }
 
@@ -112,6 +112,18 @@ spec fn could_file(before: KeySystem, after: KeySystem, name: Name) -> Bool {
   before.keys.get(name) is some(lost)
     and after.keys.get(name) is some(key)
     and is_fileable(lost.bitting, key.bitting)
+}
+
+// Each of the keys was in use, and the request doesn't retire, replace or keep it.
+pub spec fn Request.allows_extra(self, before: KeySystem, extra: [Name]) -> Bool {
+  every name in extra {
+    before.keys.has(name) and not @withdraws(name) and not @keep.has(name)
+  }
+}
+
+// This is the other request, with `replace` of the extra keys added.
+pub spec fn Request.extends(self, other: Request, extra: [Name]) -> Bool {
+  @replace == other.replace + extra and self == Request { ..other, replace: @replace }
 }
 
 // What each mistake means.

@@ -4,7 +4,8 @@
 // locked out, and then `apply` says whether bittings remain. If none do, a larger choice may still
 // work, since each key that goes can narrow a cylinder.
 import ./allocator { Search }
-import ./key_system { Key, KeySystem, has_mixture }
+import ./key_system { Key, KeySystem, has_mixture, is_meant_for }
+import ./keyway { turns }
 import ./places { Name, Place }
 import ./requests {
   Blocker, Refusal, Request, apply, arriving_keys, doors_after, kept_keys, retired_after,
@@ -25,6 +26,35 @@ pub data Rekeying {
 // Acts as `apply` does, unless a key that's already cut would open a door that it shouldn't. Then
 // it also replaces the cheapest choice of other keys that works.
 pub fn rekey(system: KeySystem, request: Request, search: Search) -> Rekeying {
+  // The request is carried out in full, with `replace` of the extra keys, and nothing else changes.
+  claim if succeeds { is_rekeyed(system, request, result.extra, result.system) }
+
+  // No key stops working unless it's withdrawn or is named as an extra key, and never if it's kept.
+  claim if succeeds {
+    every name, key in system.keys {
+      if request.keep.has(name) or not (request.withdraws(name) or result.extra.has(name)) {
+        result.system.keys.get(name) is some(now) and now.bitting == key.bitting
+      }
+    }
+  }
+
+  // An extra key's old bitting opens nothing, and its replacement opens all of its places.
+  claim if succeeds {
+    every name, key in system.keys {
+      if result.extra.has(name) {
+        result.system.keys.get(name) is some(now) and every door, cylinder in result.system.doors {
+          not turns(key.bitting, cylinder)
+            and (turns(now.bitting, cylinder) or not is_meant_for(key.opens, door))
+        }
+      }
+    }
+  }
+
+  // A request that can be carried out as it is gets no extra keys.
+  claim if apply(system, request, search) returns plain {
+    succeeds and result == Rekeying { system: plain }
+  }
+
   after = apply(system, request, search) catch refusal {
     :conflicts(conflicts) = refusal else fail refusal
     if not has_mixture(conflicts) { fail refusal }
@@ -38,6 +68,12 @@ pub fn rekey(system: KeySystem, request: Request, search: Search) -> Rekeying {
   Rekeying { system: after }
 }
 
+spec fn is_rekeyed(before: KeySystem, request: Request, extra: [Name], after: KeySystem) -> Bool {
+  request.allows_extra(before, extra) and any wider: Request {
+    wider.extends(request, extra) and wider.is_carried_out(before, after)
+  }
+}
+
 data Job {
   system: KeySystem,
   request: Request,
@@ -49,6 +85,12 @@ data Job {
 
 // The request has to be one that `apply` refuses for a mixture.
 fn Job.new(system: KeySystem, request: Request, search: Search) -> Job {
+  claim if succeeds {
+    identical(result.system, system)
+      and result.request == request
+      and request.allows_extra(system, result.names)
+  }
+
   doors = doors_after(system, request)
   retired = retired_after(system, request)
   cut_already = with_arrivals(kept_keys(system, request), arriving_keys(system, request))
@@ -67,6 +109,8 @@ fn Job.new(system: KeySystem, request: Request, search: Search) -> Job {
 }
 
 fn Job.names_in(self, choice: [Bool]) -> List<Name> {
+  claim every name in result { @names.has(name) }
+
   var chosen = List<Name>()
   for key, name in @names {
     if choice[key] { chosen.push(name) }
@@ -143,7 +187,16 @@ data Hunt {
   comparisons: Int = 0,
 }
 
+spec fn is_sound(best: Found?, job: Job) -> Bool {
+  if best is some(found) and job.request.allows_extra(job.system, job.names) {
+    is_rekeyed(job.system, job.request, found.extra, found.system)
+      and every name in job.request.keep { not job.request.withdraws(name) }
+  }
+}
+
 fn find_cheapest(job: Job) -> Hunt {
+  claim is_sound(result.best, job)
+
   var hunt = Hunt {}
   nobody = List.filled(job.names.size, false)
   hunt.descend(job, Branch { chosen: nobody, cost: job.survey.cost(nobody) })
@@ -176,6 +229,8 @@ fn Hunt.is_finished(self) -> Bool {
 // Adds the most promising keys until a choice works, and leaves the rest of the branch for later.
 // However little effort is left, it doesn't stop short of the first choice to try.
 fn Hunt.descend(edit self, job: Job, take start: Branch) {
+  claim if is_sound(old @best, job) { is_sound(@best, job) }
+
   var branch = start
   while @would_improve(branch.cost) {
     @comparisons += job.comparisons_to_split(branch)
@@ -198,6 +253,8 @@ fn Hunt.descend(edit self, job: Job, take start: Branch) {
 
 // Each of the branch's choices that's still worth trying has one of these. The likeliest is first.
 fn Hunt.groups_to_add(edit self, job: Job, edit branch: Branch) -> List<Group> {
+  claim if is_sound(old @best, job) { is_sound(@best, job) }
+
   if job.survey.remedies(branch.chosen) is some(remedies) {
     return remedies.sorted_by(group => {
       cost = job.survey.cost(with_group(branch.chosen, group))
@@ -216,6 +273,8 @@ fn Hunt.groups_to_add(edit self, job: Job, edit branch: Branch) -> List<Group> {
 
 // Tries the request with a choice of extra keys. Returns what blocked it, or none if it works.
 fn Hunt.attempt(edit self, job: Job, choice: Choice, max_effort: Size) -> List<Blocker>? {
+  claim if is_sound(old @best, job) { is_sound(@best, job) }
+
   extra = job.names_in(choice)
   cost = job.survey.cost(choice)
   effort = min(max_effort, @effort_left(job).ceil_div(passes))

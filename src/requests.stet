@@ -53,6 +53,8 @@ pub type Blocker = opens(door: Place) | admits(key: KeyId, door: Place) | duplic
 pub fn Request.withdraws(self, name: Name) -> Bool { @retire.has(name) or @replace.has(name) }
 
 pub fn Request.replacing(self, extra: [Name]) -> Request {
+  claim result.extends(self, extra)
+
   Request { ..self, replace: @replace + extra }
 }
 
@@ -84,6 +86,14 @@ pub fn apply(system: KeySystem, request: Request, search: Search) -> KeySystem {
 
   // The keys that it retires go after the earlier ones, which is where a report looks for them.
   claim if succeeds { system.retired.is_prefix_of(result.retired) }
+
+  // Each key that it keeps was in use, and stays so.
+  claim if succeeds {
+    every name in request.keep { system.keys.has(name) and not request.withdraws(name) }
+  }
+
+  // It never seeks a rekeying.
+  claim if fails refusal { refusal is not :no_rekeying(_, _) }
 
   // A request is only blamed for a mistake that it has.
   claim if fails Refusal.mistake(mistake) { request.has_mistake(system, mistake) }
