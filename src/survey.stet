@@ -1,7 +1,9 @@
 // A rekeying's view of a building: which cut keys would open a wrong door, which others have to go
 // to lock them out, and what that costs. It knows nothing of the bittings that will replace them.
-import ./key_system { Key, RetiredKey, cylinder_for, is_meant_for }
-import ./keyway { Bitting, Cylinder, turns }
+part proofs/locking_out
+
+import ./key_system { Key, KeySystem, RetiredKey, cylinder_for, is_meant_for }
+import ./keyway { Bitting, Cylinder, Depth, turns }
 import ./places { Place }
 import ./zones { DepthSet, holds, only }
 
@@ -33,6 +35,21 @@ pub fn Survey.new(
   fixed: [Key],
   retired: [RetiredKey],
 ) -> Survey {
+  claim result.locks.size == doors.size and every number, lock in result.locks {
+    are_numbers_for(lock.candidates, doors[number], candidates)
+  }
+
+  // It never takes a choice for unsafe if some system has made it.
+  claim every other: KeySystem {
+    every choice: Choice {
+      if other.keyway.positions() == positions
+          and (every door in doors { other.doors.has(door) })
+          and follows_choice(other, choice, candidates, fixed, retired) {
+        result.is_safe(choice)
+      }
+    }
+  }
+
   issued = candidates + fixed
   locks = doors.map(door => Lock {
     candidates: numbers_for(door, candidates),
@@ -40,10 +57,14 @@ pub fn Survey.new(
     intruders: intruders_at(door, issued, retired, positions),
   })
 
-  Survey { bittings: candidates.map(key => key.bitting), locks }
+  survey = Survey { bittings: candidates.map(key => key.bitting), locks }
+  proof followed_choices_are_safe(survey, positions, doors, candidates, fixed, retired)
+  survey
 }
 
 fn numbers_for(door: Str, keys: [Key]) -> List<Size> {
+  claim are_numbers_for(result, door, keys)
+
   var numbers = List<Size>()
   for number, key in keys {
     if is_meant_for(key.opens, door) { numbers.push(number) }
@@ -53,6 +74,8 @@ fn numbers_for(door: Str, keys: [Key]) -> List<Size> {
 }
 
 fn intruders_at(door: Str, issued: [Key], retired: [RetiredKey], positions: Size) -> List<Bitting> {
+  claim every bitting in result { is_stranger(bitting, door, issued, retired) }
+
   cylinder = cylinder_for(door, issued, positions)
   var intruders = List<Bitting>()
   for key in retired {
@@ -71,21 +94,43 @@ fn intruders_at(door: Str, issued: [Key], retired: [RetiredKey], positions: Size
 pub fn Survey.cost(self, choice: [Bool]) -> Cost {
   Cost {
     doors: @locks.count(lock => lock.candidates.any(key => choice[key])),
-    keys: choice.count(is_chosen => is_chosen),
+    keys: choice.count(is_in => is_in),
   }
 }
 
 // Returns none if the choice locks every cut key out of the doors that it shouldn't open. Otherwise
 // returns some groups of candidates, and a larger choice that does so has the whole of one.
 pub fn Survey.remedies(self, choice: [Bool]) -> List<Group>? {
+  claim if result is some(groups) {
+    every larger: Choice {
+      if is_part_of(choice, larger) and @is_safe(larger) {
+        any group in groups { has_group(larger, group) }
+      }
+    }
+  }
+
   breach = try @worst_breach(choice)
   lock = @locks[breach.door]
 
   // A key is locked out once the cylinder lacks one of its cuts.
   var groups = List<Group>()
   for at, cut in breach.bitting {
+    invariant every done, its in breach.bitting[..at] {
+      lock.fixed[done].has(its) or any group in groups {
+        every key in group {
+          lock.candidates.has(key) and key < @bittings.size and @bittings[key].get(done) == its
+        }
+      }
+    }
+
     if lock.fixed[at].has(cut) { continue }
     groups.push_unique(lock.candidates.filter(key => not choice[key] and @bittings[key][at] == cut))
+  }
+
+  prove every larger: Choice {
+    if is_part_of(choice, larger) and @is_safe(larger) { @keeps_out(lock, larger, breach.bitting) }
+  } by {
+    prove @is_barred(lock, larger, breach.bitting)
   }
 
   groups
@@ -96,6 +141,10 @@ data Breach { door: Size, bitting: Bitting, removable_cuts: Size }
 
 // Returns the breach with the fewest remedies, so that a hopeless one ends the search at once.
 fn Survey.worst_breach(self, choice: [Bool]) -> Breach? {
+  claim if result is some(breach) {
+    @locks.get(breach.door) is some(lock) and @is_barred(lock, choice, breach.bitting)
+  }
+
   var worst: Breach? = none
   for door, lock in @locks {
     // Replacing an intruder doesn't help, since its old bitting still has to be locked out.
