@@ -22,7 +22,7 @@ spec fn Request.has_doors(self, before: KeySystem, after: KeySystem) -> Bool {
 }
 
 // The retired keys are the old ones, the past ones, and those that are retired or replaced now.
-spec fn Request.has_retired(self, before: KeySystem, retired: [RetiredKey]) -> Bool {
+pub spec fn Request.has_retired(self, before: KeySystem, retired: [RetiredKey]) -> Bool {
   (every key in before.retired { retired.has(key) })
     and (every key in @past_keys { retired.has(key) })
     and (every name, key in before.keys {
@@ -87,12 +87,12 @@ spec fn Request.issues(self, before: KeySystem, name: Name) -> Bool {
     or any asked in @keys { asked.name == name }
 }
 
-spec fn Request.keeps(self, name: Name, before: Key, after: Key) -> Bool {
+pub spec fn Request.keeps(self, name: Name, before: Key, after: Key) -> Bool {
   after.bitting == before.bitting and @has_places(name, before.opens, after.opens)
 }
 
 // `after` has the places in `before`, those that are granted to the key, and no others.
-spec fn Request.has_places(self, name: Name, before: [Place], after: [Place]) -> Bool {
+pub spec fn Request.has_places(self, name: Name, before: [Place], after: [Place]) -> Bool {
   (every place in before { after.has(place) })
     and (every grant in @grants { grant.key != name or after.has(grant.place) })
     and every place in after { before.has(place) or @grants.has(Grant { key: name, place }) }

@@ -3,15 +3,20 @@
 // It's a search by branch and bound. The survey says which keys to add until every cut key is
 // locked out, and then `apply` says whether bittings remain. If none do, a larger choice may still
 // work, since each key that goes can narrow a cylinder.
+part proofs/choosing, proofs/hunting
+
 import ./allocator { Search }
-import ./key_system { Key, KeySystem, has_mixture, is_meant_for }
+import ./key_system { Key, KeySystem, RetiredKey, are_same_places, has_mixture, is_meant_for }
 import ./keyway { turns }
-import ./places { Name, Place }
+import ./places { Name, Place, covers }
 import ./requests {
   Blocker, Refusal, Request, apply, arriving_keys, doors_after, kept_keys, retired_after,
   with_arrivals,
 }
-import ./survey { Choice, Cost, Group, Survey }
+import ./survey {
+  Choice, Cost, Group, Survey, counts_compare, follows_choice, has_group, is_chosen, is_in_use,
+  is_locked_out, is_part_of, keys_chosen,
+}
 
 // A search for bittings may spend its effort this many times: twice on layouts, and then on trying
 // every combination.
@@ -50,6 +55,18 @@ pub fn rekey(system: KeySystem, request: Request, search: Search) -> Rekeying {
     }
   }
 
+  // If it says that its choice is the cheapest, then none that works costs less.
+  claim if succeeds and result.is_cheapest {
+    every extra: List<Name> {
+      if works(system, request, extra) { not costs_less(system, request, extra, result.extra) }
+    }
+  }
+
+  // If it says that no other keys can be replaced, then no choice of them works.
+  claim if fails Refusal.no_rekeying(_, is_certain) {
+    not is_certain or every extra: List<Name> { not works(system, request, extra) }
+  }
+
   // A request that can be carried out as it is gets no extra keys.
   claim if apply(system, request, search) returns plain {
     succeeds and result == Rekeying { system: plain }
@@ -59,9 +76,15 @@ pub fn rekey(system: KeySystem, request: Request, search: Search) -> Rekeying {
     :conflicts(conflicts) = refusal else fail refusal
     if not has_mixture(conflicts) { fail refusal }
 
-    hunt = find_cheapest(Job(system, request, search))
+    job = Job(system, request, search)
+    hunt = find_cheapest(job)
     is_sure = hunt.is_finished()
+    if is_sure {
+      proof nothing_is_cheaper(job, hunt.best)
+    }
+
     best = hunt.best else fail Refusal.no_rekeying(conflicts, is_sure)
+    proof only_extra_keys_change(system, request, best.extra, best.system)
     return Rekeying { system: best.system, extra: best.extra, is_cheapest: is_sure }
   }
 
@@ -72,6 +95,34 @@ spec fn is_rekeyed(before: KeySystem, request: Request, extra: [Name], after: Ke
   request.allows_extra(before, extra) and any wider: Request {
     wider.extends(request, extra) and wider.is_carried_out(before, after)
   }
+}
+
+// Every KeySystem is safe, so this says that the extra keys could be replaced safely.
+spec fn works(before: KeySystem, request: Request, extra: [Name]) -> Bool {
+  opaque
+  any after: KeySystem { is_rekeyed(before, request, extra, after) }
+}
+
+spec fn costs_less(before: KeySystem, request: Request, extra: [Name], other: [Name]) -> Bool {
+  doors = doors_opened(before, request, extra)
+  other_doors = doors_opened(before, request, other)
+  doors < other_doors or (doors == other_doors and extra.size < other.size)
+}
+
+// How many doors the extra keys open after the request.
+spec fn doors_opened(before: KeySystem, request: Request, extra: [Name]) -> Int {
+  opaque
+  doors_of(before, request)
+    .count(door => any name in extra { will_open(before, request, name, door) })
+}
+
+spec fn doors_of(before: KeySystem, request: Request) -> [Place] {
+  before.doors.entry_list().map(entry => entry.key) + request.doors
+}
+
+spec fn will_open(before: KeySystem, request: Request, name: Name, door: Place) -> Bool {
+  (before.keys.get(name) is some(key) and is_meant_for(key.opens, door))
+    or any grant in request.grants { grant.key == name and covers(grant.place, door) }
 }
 
 data Job {
@@ -86,16 +137,29 @@ data Job {
 // The request has to be one that `apply` refuses for a mixture.
 fn Job.new(system: KeySystem, request: Request, search: Search) -> Job {
   claim if succeeds {
-    identical(result.system, system)
-      and result.request == request
-      and request.allows_extra(system, result.names)
+    identical(result.system, system) and result.request == request and result.is_true()
   }
+
+  claim if fails refusal { refusal is :mistake(_) }
 
   doors = doors_after(system, request)
   retired = retired_after(system, request)
   cut_already = with_arrivals(kept_keys(system, request), arriving_keys(system, request))
+  prove every name, key in cut_already { is_cut_already(system, request, name, key) }
   var names = List<Name>(), candidates = List<Key>(), fixed = List<Key>()
   for name, key in cut_already {
+    invariant names.all_distinct(each => each) and every each in names { not _rest.has(each) }
+    invariant names.size == candidates.size
+      and every number, each in names { cut_already.get(each) == candidates[number] }
+    invariant request.allows_extra(system, names)
+    invariant every each, _ in system.keys {
+      request.withdraws(each) or request.keep.has(each) or names.has(each) or _rest.has(each)
+    }
+
+    invariant every its in fixed {
+      any each, same in cut_already { same == its and not names.has(each) and not _rest.has(each) }
+    }
+
     if system.keys.has(name) and not request.withdraws(name) and not request.keep.has(name) {
       names.push(name)
       candidates.push(key)
@@ -105,14 +169,34 @@ fn Job.new(system: KeySystem, request: Request, search: Search) -> Job {
   }
 
   survey = Survey(system.keyway.positions(), doors, candidates, fixed, retired)
-  Job { system, request, search, doors, names, survey }
+  job = Job { system, request, search, doors, names, survey }
+  proof candidates_are_numbered(job, cut_already, candidates, fixed)
+  prove every choice: Choice {
+    every extra: List<Name> {
+      every other: KeySystem {
+        if job.spells(choice, extra) and is_rekeyed(system, request, extra, other) {
+          job.survey.is_safe(choice)
+        }
+      }
+    }
+  } by {
+    rekeying_follows_choice(job, choice, extra, other, cut_already, candidates, fixed, retired)
+    prove other.keyway == system.keyway and every door in job.doors { other.doors.has(door) }
+  }
+
+  job
 }
 
 fn Job.names_in(self, choice: [Bool]) -> List<Name> {
-  claim every name in result { @names.has(name) }
+  require choice.size == @names.size
+  proved require @names.all_distinct(name => name)
+  claim @spells(choice, result) and result.size == keys_chosen(choice)
 
   var chosen = List<Name>()
   for key, name in @names {
+    invariant chosen.size == keys_chosen(choice[..key])
+    invariant every number, each in @names { chosen.has(each) == (number < key and choice[number]) }
+
     if choice[key] { chosen.push(name) }
   }
 
@@ -122,6 +206,8 @@ fn Job.names_in(self, choice: [Bool]) -> List<Name> {
 // Returns the keys that aren't chosen. Those of the door that was most in the way come first, and
 // among them, those that add the fewest doors.
 fn Job.suspects(self, choice: [Bool], blockers: [Blocker]) -> List<Size> {
+  claim every key, is_in in choice { is_in or result.has(key) }
+
   var mentions = Map<Place, Int>()
   for blocker in blockers {
     if blocker is :opens(door) | :admits(_, door) { mentions.increment(door) }
@@ -163,12 +249,21 @@ data Branch {
 }
 
 fn Branch.allows(self, group: Group) -> Bool {
+  claim result or every choice: Choice {
+    if is_part_of(@chosen, choice) and has_group(choice, group) {
+      any keys in @excluded { has_group(choice, keys) }
+    }
+  }
+
   not @excluded.any(keys => keys.all(key => @chosen[key] or group.has(key)))
 }
 
 fn is_cheaper(first: Branch, second: Branch) -> Bool { first.cost.is_below(second.cost) }
 
 fn with_group(choice: [Bool], group: Group) -> Choice {
+  claim result.size == choice.size
+  claim every key, is_in in result { is_in == (choice[key] or group.has(key)) }
+
   var larger = copy choice
   for key in group { larger[key] = true }
   larger
@@ -187,25 +282,22 @@ data Hunt {
   comparisons: Int = 0,
 }
 
-spec fn is_sound(best: Found?, job: Job) -> Bool {
-  if best is some(found) and job.request.allows_extra(job.system, job.names) {
-    is_rekeyed(job.system, job.request, found.extra, found.system)
-      and every name in job.request.keep { not job.request.withdraws(name) }
-  }
-}
-
 fn find_cheapest(job: Job) -> Hunt {
+  proved require job.is_true()
   claim is_sound(result.best, job)
+  claim every choice: Choice { not result.misses(job, choice) }
 
   var hunt = Hunt {}
   nobody = List.filled(job.names.size, false)
   hunt.descend(job, Branch { chosen: nobody, cost: job.survey.cost(nobody) })
   while hunt.effort_left(job) > 0 {
+    invariant every choice: Choice { not hunt.misses(job, choice) }
+
     // The doubts take turns, with more effort each time, once the branches have had their half.
     is_time_for_doubts = hunt.open.is_empty() or hunt.effort_left(job) <= job.search.effort / 2
     if is_time_for_doubts and not hunt.doubts.is_empty() {
       doubt = hunt.doubts.remove(0)
-      if hunt.would_improve(doubt.cost) { _ = hunt.attempt(job, doubt.choice, 4 * doubt.effort) }
+      _ = hunt.attempt(job, doubt.choice, 4 * doubt.effort)
     } else {
       branch = hunt.open.pop(is_cheaper) else break
       hunt.descend(job, branch)
@@ -226,26 +318,57 @@ fn Hunt.is_finished(self) -> Bool {
     and not @doubts.any(doubt => @would_improve(doubt.cost))
 }
 
+fn Hunt.postpone(edit self, job: ProofOnly<Job>, take branch: Branch) {
+  claim identical(@best, old @best)
+  claim every choice: Choice {
+    if @misses(job, choice) {
+      (old self).misses(job, choice) and not (old branch).holds(job, choice)
+    }
+  }
+
+  @open.push(branch, is_cheaper)
+}
+
 // Adds the most promising keys until a choice works, and leaves the rest of the branch for later.
 // However little effort is left, it doesn't stop short of the first choice to try.
 fn Hunt.descend(edit self, job: Job, take start: Branch) {
-  claim if is_sound(old @best, job) { is_sound(@best, job) }
+  proved require job.is_true(), is_sound(@best, job)
+  claim is_sound(@best, job)
+  claim every choice: Choice {
+    if @misses(job, choice) {
+      (old self).misses(job, choice) and not (old start).holds(job, choice)
+    }
+  }
 
   var branch = start
   while @would_improve(branch.cost) {
+    invariant every choice: Choice {
+      if @misses(job, choice) and not branch.holds(job, choice) {
+        (old self).misses(job, choice) and not (old start).holds(job, choice)
+      }
+    }
+
     @comparisons += job.comparisons_to_split(branch)
     groups = @groups_to_add(job, edit branch)
     allowed = groups.filter(group => branch.allows(group))
+    prove every choice: Choice {
+      if @misses(job, choice)
+          and branch.holds(job, choice)
+          and any group in groups { has_group(choice, group) } {
+        any group in allowed { has_group(choice, group) }
+      }
+    }
+
     first = allowed.first() else return
     if allowed.size > 1 {
-      @open.push(Branch { ..branch, excluded: branch.excluded + [first] }, is_cheaper)
+      @postpone(proof_only(job), Branch { ..branch, excluded: branch.excluded + [first] })
     }
 
     was_tried = branch.suspects is not none
     chosen = with_group(branch.chosen, first)
     branch = Branch { chosen, cost: job.survey.cost(chosen), excluded: branch.excluded }
     if was_tried and @effort_left(job) == 0 {
-      @open.push(branch, is_cheaper)
+      @postpone(proof_only(job), branch)
       return
     }
   }
@@ -253,7 +376,17 @@ fn Hunt.descend(edit self, job: Job, take start: Branch) {
 
 // Each of the branch's choices that's still worth trying has one of these. The likeliest is first.
 fn Hunt.groups_to_add(edit self, job: Job, edit branch: Branch) -> List<Group> {
-  claim if is_sound(old @best, job) { is_sound(@best, job) }
+  proved require job.is_true(), is_sound(@best, job)
+  claim is_sound(@best, job)
+  claim every choice: Choice {
+    if @misses(job, choice) { (old self).misses(job, choice) }
+  }
+
+  claim every choice: Choice {
+    if @misses(job, choice) and (old branch).holds(job, choice) {
+      branch.holds(job, choice) and any group in result { has_group(choice, group) }
+    }
+  }
 
   if job.survey.remedies(branch.chosen) is some(remedies) {
     return remedies.sorted_by(group => {
@@ -271,15 +404,28 @@ fn Hunt.groups_to_add(edit self, job: Job, edit branch: Branch) -> List<Group> {
   suspects.map(key => [key])
 }
 
-// Tries the request with a choice of extra keys. Returns what blocked it, or none if it works.
+// Tries the request with a choice of extra keys. Returns what blocked it, or none if the best
+// choice is now at least as cheap.
 fn Hunt.attempt(edit self, job: Job, choice: Choice, max_effort: Size) -> List<Blocker>? {
-  claim if is_sound(old @best, job) { is_sound(@best, job) }
+  proved require job.is_true(), is_sound(@best, job)
+  claim is_sound(@best, job)
+  claim every other: Choice {
+    if @misses(job, other) {
+      (old self).misses(job, other)
+        and other != choice
+        and (result is not none or not is_part_of(choice, other))
+    }
+  }
+
+  cost = job.survey.cost(choice)
+  if not @would_improve(cost) { return none }
 
   extra = job.names_in(choice)
-  cost = job.survey.cost(choice)
   effort = min(max_effort, @effort_left(job).ceil_div(passes))
   @comparisons += job.comparisons_to_apply()
   request = job.request.replacing(extra)
+  proof costs_agree(job, choice, extra)
+  proof impossible_in_any_order(job, choice, extra, request)
   system = apply(job.system, request, Search { ..job.search, effort }) catch refusal {
     :no_bitting(_, verdict, blockers) = refusal else panic("the survey missed a conflict")
     if verdict is not :none_for_key { @comparisons += passes * effort * 1_000_000 }

@@ -1,6 +1,6 @@
 // A rekeying's view of a building: which cut keys would open a wrong door, which others have to go
 // to lock them out, and what that costs. It knows nothing of the bittings that will replace them.
-part proofs/locking_out
+part proofs/costs, proofs/locking_out
 
 import ./key_system { Key, KeySystem, RetiredKey, cylinder_for, is_meant_for }
 import ./keyway { Bitting, Cylinder, Depth, turns }
@@ -92,6 +92,13 @@ fn intruders_at(door: Str, issued: [Key], retired: [RetiredKey], positions: Size
 }
 
 pub fn Survey.cost(self, choice: [Bool]) -> Cost {
+  claim result.doors == @doors_opened(choice) and result.keys == keys_chosen(choice)
+  claim every larger: Choice {
+    if is_part_of(choice, larger) { not @costs_less(larger, result) }
+  } by {
+    larger_costs_more(self, choice, larger)
+  }
+
   Cost {
     doors: @locks.count(lock => lock.candidates.any(key => choice[key])),
     keys: choice.count(is_in => is_in),
