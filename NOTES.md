@@ -63,3 +63,5 @@
 - Extra keys are listed after the request's own replacements, in the order that `show` had them.
 - `keep` is for one request. Keeping a key that wasn't in use, or that the request retires or
   replaces, is a mistake, with or without `--rekey`. Keeping one twice is harmless.
+- A rekeying's `--effort` is shared among all the choices that it tries, so it may give up on one
+  that would succeed if it were asked for by `replace`.
