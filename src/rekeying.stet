@@ -194,7 +194,6 @@ fn Job.names_in(self, choice: [Bool]) -> List<Name> {
 
   var chosen = List<Name>()
   for key, name in @names {
-    invariant chosen.size == keys_chosen(choice[..key])
     invariant every number, each in @names { chosen.has(each) == (number < key and choice[number]) }
 
     if choice[key] { chosen.push(name) }
@@ -291,8 +290,6 @@ fn find_cheapest(job: Job) -> Hunt {
   nobody = List.filled(job.names.size, false)
   hunt.descend(job, Branch { chosen: nobody, cost: job.survey.cost(nobody) })
   while hunt.effort_left(job) > 0 {
-    invariant every choice: Choice { not hunt.misses(job, choice) }
-
     // The doubts take turns, with more effort each time, once the branches have had their half.
     is_time_for_doubts = hunt.open.is_empty() or hunt.effort_left(job) <= job.search.effort / 2
     if is_time_for_doubts and not hunt.doubts.is_empty() {

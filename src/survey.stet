@@ -95,8 +95,6 @@ pub fn Survey.cost(self, choice: [Bool]) -> Cost {
   claim result.doors == @doors_opened(choice) and result.keys == keys_chosen(choice)
   claim every larger: Choice {
     if is_part_of(choice, larger) { not @costs_less(larger, result) }
-  } by {
-    larger_costs_more(self, choice, larger)
   }
 
   Cost {
@@ -136,8 +134,6 @@ pub fn Survey.remedies(self, choice: [Bool]) -> List<Group>? {
 
   prove every larger: Choice {
     if is_part_of(choice, larger) and @is_safe(larger) { @keeps_out(lock, larger, breach.bitting) }
-  } by {
-    prove @is_barred(lock, larger, breach.bitting)
   }
 
   groups

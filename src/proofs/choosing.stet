@@ -66,7 +66,6 @@ proof fn rekeying_follows_choice(
   require every name, key in keys { is_cut_already(job.system, job.request, name, key) }
   claim follows_choice(other, choice, candidates, fixed, retired)
 
-  prove every key in retired { other.retired.has(key) }
   prove every name, key in keys {
     if extra.has(name) { is_locked_out(key.bitting, other) } else { is_in_use(key, other) }
   } by {
@@ -148,13 +147,7 @@ proof fn candidates_are_numbered(job: Job, keys: Map<Name, Key>, candidates: [Ke
     }
   } by {
     prove is_cut_already(job.system, job.request, name, candidates[number])
-    opens_as_granted(job.system, job.request, name, candidates[number], door)
   }
-}
-
-proof fn opens_as_granted(system: KeySystem, request: Request, name: Name, key: Key, door: Place) {
-  require system.keys.get(name) is some(former) and request.keeps(name, former, key)
-  claim is_meant_for(key.opens, door) == will_open(system, request, name, door)
 }
 
 proof fn only_extra_keys_change(

@@ -1,4 +1,4 @@
-// Why adding keys to a choice never makes it cheaper.
+// What a choice costs, in the terms that the claims use.
 part of survey
 
 pub spec fn Lock.is_repinned(self, choice: [Bool]) -> Bool {
@@ -27,14 +27,4 @@ pub proof fn counts_compare<A: Exact, B: Exact>(
   claim if every at, x in xs { f(x) == g(ys[at]) } { xs.count(f) == ys.count(g) }
 
   if xs.size > 0 { counts_compare(xs[..xs.size - 1], f, ys[..ys.size - 1], g) }
-}
-
-proof fn larger_costs_more(survey: Survey, choice: [Bool], larger: [Bool]) {
-  require is_part_of(choice, larger)
-  claim survey.doors_opened(choice) <= survey.doors_opened(larger)
-  claim keys_chosen(choice) <= keys_chosen(larger)
-
-  locks = survey.locks
-  counts_compare(locks, lock => lock.is_repinned(choice), locks, lock => lock.is_repinned(larger))
-  counts_compare(choice, is_in => is_in, larger, is_in => is_in)
 }

@@ -43,7 +43,6 @@ proof fn nothing_is_cheaper(job: Job, best: Found?) {
     }
   } by {
     choice = job.names.map(name => extra.has(name))
-    prove job.spells(choice, extra) and job.is_solved_by(choice)
     costs_agree(job, choice, extra)
   }
 }

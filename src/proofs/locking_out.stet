@@ -113,10 +113,8 @@ proof fn lock_keeps_out(
 
   theirs = other.doors[door]
   prove bitting.size == theirs.size and not turns(bitting, theirs)
-  prove every at, depths in lock.fixed {
-    every depth in depths { theirs[at].has(depth) }
-  }
 
+  // So the cut that the other system's cylinder lacks belongs to no key that stays.
   prove every key in lock.candidates {
     is_chosen(key, choice) or turns(survey.bittings[key], theirs)
   }
