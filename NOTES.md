@@ -1,9 +1,14 @@
 # Notes
 
 ## Open questions about the spec
-- **Should `--rekey` also act when a request only lacks a bitting?** Replacing other keys might free
-  one. We say no, since no key that's already cut would open a wrong door. Nor does it act on two
-  keys with the same bitting, or on a bitting that doesn't fit, whatever else is in the request.
+- **Should a rename be able to move a door into or out of a master's group?** Renaming `east/101` to
+  `west/101` pins nothing, so the key for `east` would open a door that it's no longer meant for, and
+  the key for `west` wouldn't open one that it is. That breaks rules 1, 2 and 5, so we refuse, though
+  the ticket doesn't list this refusal. It goes ahead once each such key has been granted OLD.
+- **Should a rename be able to leave a key's place with no door?** That happens if it moves the last
+  door out of a group that a key lists. No command would read that file, so we refuse this too.
+- **Should `store/1` be renamable to `store`, if it's the only door there?** As the ticket reads, no,
+  since `store` is already a group. So undoing `store` to `store/1` takes two renames.
 
 ## Rules that must always hold
 1. Every key opens all the doors that it's meant for.
@@ -25,6 +30,8 @@
 11. Neither `--tight` nor the wish for a shallower cut is ever a reason to refuse a request.
 12. Unless I'm told that a cheaper rekeying may exist, none does.
 13. I'm told that no other keys can be replaced only when that's true.
+14. Either every door in OLD is renamed, or none is, and no other door's name changes.
+15. A rename adds no door and loses none, and leaves nothing to cut or pin.
 
 ## Other rules that a user would notice
 - Depths are numbered from 0 to 63. The command allows up to 255 positions.
@@ -58,6 +65,8 @@
   would open any door that's added below them.
 - `--rekey` acts only on a request that's refused because a key that's already cut would open a wrong
   door. Its extra keys were in use before the request, which doesn't retire, replace or keep them.
+  It doesn't act when a request only lacks a bitting. Nor does it act on two keys with the same
+  bitting, or on a bitting that doesn't fit, whatever else is in the request.
 - The cheapest rekeying is the one whose extra keys open the fewest doors after the request, counting
   each door once, even one that's repinned anyway. Then it's the one with the fewest keys.
 - Extra keys are listed after the request's own replacements, in the order that `show` had them.
@@ -65,3 +74,7 @@
   replaces, is a mistake, with or without `--rekey`. Keeping one twice is harmless.
 - A rekeying's `--effort` is shared among all the choices that it tries, so it may give up on one
   that would succeed if it were asked for by `replace`.
+- `rename` changes OLD's whole parts to NEW, in each door and each key's place that begins with them.
+  Keys keep their names, everything keeps its order, and the old name is free again.
+- A rename's refusal gives one reason: that OLD holds no door, or else that NEW is already a door or
+  a group, or else that a door would be a group too, or else the first key that's in the way.
