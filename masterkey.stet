@@ -8,6 +8,7 @@ import ./src/key_system
 import ./src/keyway
 import ./src/places
 import ./src/rekeying
+import ./src/renaming
 import ./src/requests
 import ./src/share
 
@@ -24,6 +25,7 @@ pub type RetiredKey = key_system.RetiredKey
 pub type Share = share.Share
 pub type Name = places.Name
 pub type Place = places.Place
+pub type PlacePath = places.PlacePath
 
 // What to change.
 pub type Request = requests.Request
@@ -38,6 +40,7 @@ pub type Mistake = requests.Mistake
 pub type Conflict = key_system.Conflict
 pub type Verdict = allocator.Verdict
 pub type Blocker = requests.Blocker
+pub type Hindrance = renaming.Hindrance
 pub type KeyId = key_system.KeyId
 
 // Returns the system after all of the request's changes, or refuses it whole.
@@ -53,6 +56,13 @@ pub fn rekey(system: KeySystem, request: Request, search: Search) -> Rekeying fa
   claim same as rekeying.rekey
 
   rekeying.rekey(system, request, search)
+}
+
+// Returns the system with a door or a group renamed, or refuses. There's nothing to cut or pin.
+pub fn rename(system: KeySystem, from: PlacePath, to: PlacePath) -> KeySystem fails Refusal {
+  claim same as renaming.rename
+
+  renaming.rename(system, from, to)
 }
 
 // Says whether filing a key, which only makes its cuts deeper, could give it the other bitting.

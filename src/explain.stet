@@ -1,6 +1,7 @@
 // Puts a refusal in a locksmith's words.
 import ./key_system { Conflict, KeyId, has_mixture }
 import ./keyway { bitting_text }
+import ./renaming { Hindrance }
 import ./requests { Blocker, Mistake, Refusal }
 
 // A large building can have thousands of reasons. The Refusal itself has them all.
@@ -29,6 +30,7 @@ pub fn explain(refusal: Refusal) -> Text {
     :no_bitting(key, :gave_up, blockers) => {
       "the search gave up, though a safe set of bittings may exist. " + furthest_text(key, blockers)
     }
+    :no_rename(hindrance) => hindrance_text(hindrance)
   }
 }
 
@@ -43,6 +45,25 @@ fn mistake_text(mistake: Mistake) -> Text {
     :unknown_place(key, place) => "{key} is to open {place}, but there's no door there"
     :opens_nothing(key) => "{key} has to open at least one door"
   }
+}
+
+fn hindrance_text(hindrance: Hindrance) -> Text {
+  match hindrance {
+    :no_door(place) => "there's no door or group named {place}"
+    :name_taken(place) => "there's already a door or a group named {place}"
+    :door_is_group(door) => mistake_text(:door_is_group(door))
+    :empties_place(key, place) => "{key} opens {place}, which would be left with no door"
+    :loses_door(key, door) => {
+      "{door} would leave the places of {key}, which would still open it." + grant_advice(key)
+    }
+    :gains_door(key, door) => {
+      "{door} would join the places of {key}, which doesn't open it." + grant_advice(key)
+    }
+  }
+}
+
+fn grant_advice(key: Str) -> Text {
+  "\nA rename pins nothing. If {key} is to open what you're renaming, grant it that first."
 }
 
 fn conflict_text(conflict: Conflict) -> Text {

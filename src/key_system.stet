@@ -182,6 +182,13 @@ internal fn KeySystem.pinned(
   KeySystem { keyway, keys, retired, doors: cylinders }
 }
 
+// Gives the doors these names, in order, and the keys these places. Nothing is cut or pinned.
+internal fn KeySystem.relabeled(self, doors: [Place], take keys: Map<Name, Key>) -> KeySystem {
+  var cylinders = Map<Place, Cylinder>()
+  for index, door in doors { cylinders[door] = @doors.value_at(index) }
+  KeySystem { keyway: @keyway, keys, retired: @retired, doors: cylinders }
+}
+
 spec fn are_good_bittings(keyway: Keyway, keys: Map<Name, Key>, retired: [RetiredKey]) -> Bool {
   (every _, key in keys { keyway.can_cut(key.bitting) })
     and are_all_different(keys)

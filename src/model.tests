@@ -359,6 +359,7 @@ fn Run.apply(edit self, drawn: [Step], is_tight: Bool = false) -> Outcome {
       :mistake(_) => :mistake
       :conflicts(_) => :conflicts
       :no_rekeying(_, _) => panic("no rekeying was asked for")
+      :no_rename(_) => panic("no rename was asked for")
       :no_bitting(_, verdict, _) => if verdict is :none_for_key {
         :none_for_key
       } else {

@@ -7,6 +7,9 @@ pub type Name = Text where is_word(it), "a name has to be one word"
 // A door, a group or the whole building.
 pub type Place = Text where is_place(it), "a place has to be *, or a path such as east/2/201"
 
+// A door or a group.
+pub type PlacePath = Place where it != everywhere, "* isn't a door or a group"
+
 pub const everywhere = "*"
 
 // In a request, a word that starts with # begins a comment.
@@ -46,6 +49,21 @@ proof fn parts_of_a_path_inside(door: [u8], group: [u8]) {
     parts_rejoin(group, group.parts('/'), ['/'])
     prove door.parts('/') == group.parts('/') + rest
   }
+}
+
+// Returns what a place is called once `from` has been renamed to `to`.
+pub fn renamed(place: Place, from: PlacePath, to: PlacePath) -> Place {
+  if covers(from, place) { Place(to + place[from.size..]) } else { place }
+}
+
+test renamed {
+  "east", "east", "north"         => "north"
+  "east/east/#1", "east", "a/süd" => "a/süd/east/#1"
+  "east/2", "east", "east/old"    => "east/old/2"
+  "eastern/2", "east", "north"    => "eastern/2"
+  "a/east", "east", "north"       => "a/east"
+  "east", "east/2", "north"       => "east"
+  "*", "east", "north"            => "*"
 }
 
 // Returns every group that holds one of these doors.

@@ -12,6 +12,7 @@ import ./key_system {
 }
 import ./keyway { Bitting, Depth, is_fileable, turns }
 import ./places { Name, Place, covers, everywhere, groups_of, is_inside }
+import ./renaming { Hindrance }
 
 // All of a request's changes are made together, so their order doesn't matter.
 pub data Request {
@@ -36,6 +37,7 @@ pub type Refusal =
   | no_bitting(key: Name, verdict: Verdict, blockers: List<Blocker>)
   // Only a rekeying is refused in this way. Unless it's sure, some choice of extra keys may work.
   | no_rekeying(conflicts: List<Conflict>, is_sure: Bool)
+  | no_rename(Hindrance)  // Only a rename is refused in this way.
 
 pub type Mistake =
   | door_exists(Place)
@@ -92,8 +94,8 @@ pub fn apply(system: KeySystem, request: Request, search: Search) -> KeySystem {
     every name in request.keep { system.keys.has(name) and not request.withdraws(name) }
   }
 
-  // It never seeks a rekeying.
-  claim if fails refusal { refusal is not :no_rekeying(_, _) }
+  // It never seeks a rekeying, or renames.
+  claim if fails refusal { refusal is not :no_rekeying(_, _) | :no_rename(_) }
 
   // A request is only blamed for a mistake that it has.
   claim if fails Refusal.mistake(mistake) { request.has_mistake(system, mistake) }

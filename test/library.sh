@@ -21,6 +21,7 @@ fn main() {
   Console.print(system.doors_opened_by(system.keys["ann"].bitting).join(" "))
   replace_ann(system)
   lock_out_a_copy(system)
+  rename_the_wing(system)
   _ = masterkey.apply(system, Request { retire: ["bob"] }, search) catch refusal {
     Console.print(masterkey.explain(refusal))
   }
@@ -43,6 +44,14 @@ fn lock_out_a_copy(system: KeySystem) {
     Console.print(masterkey.explain(refusal).lines()[2])
   }
 }
+
+fn rename_the_wing(system: KeySystem) {
+  after = masterkey.rename(system, "east", "north")
+  Console.print(after.doors_opened_by(system.keys["ann"].bitting).join(" "))
+  _ = masterkey.rename(after, "east", "west") catch refusal {
+    Console.print(masterkey.explain(refusal))
+  }
+}
 END
 
 [ "$(stet run src/main.stet)" = "east/101
@@ -51,4 +60,6 @@ false
 true
 ann true 2
 No other keys can be replaced to make this safe.
+north/101
+there's no door or group named east
 no key in use is named bob" ]
