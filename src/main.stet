@@ -7,19 +7,22 @@ import ./allocator { default_effort }
 import ./explain { explain }
 import ./key_system { KeySystem }
 import ./keyway { Keyway, parse_bitting, parse_depths }
+import ./places { PlacePath }
 import ./report
 import ./request_text { BadLine }
 import ./requests { Refusal }
 import ./storage { Saved, Unconfirmed }
 
-// A file is only written as a new system, or by a whole request.
-claim never uses files except [files.read, storage.create, storage.apply]
+// A file is only written as a new system, or by a whole request or rename.
+claim never uses files except [files.read, storage.create, storage.apply, storage.rename]
 
 // Assigns key cuts across a master key system, so that no key opens a door that it shouldn't.
 type Command =
   | new(file: cli.File, Hardware)  // start a system with no doors or keys
   // make all of a request's changes, or none
   | apply(file: cli.File, request: cli.FileOrDash, Applying)
+  // rename a door or a group, with nothing to cut or pin
+  | rename(file: cli.File, Names)
   | show(file: cli.File)                  // list every key and cylinder
   | opens(file: cli.File, bitting: Text)  // list the doors that a bitting opens
 
@@ -41,9 +44,15 @@ data Applying {
   rekey: Bool,  // replace other keys too, if a key that's already cut would open a wrong door
 }
 
+data Names {
+  from: Text,  // a door or a group, such as east/101 or east
+  to: Text,    // the path that it's to have
+}
+
 Command is cli.Cli
 Hardware is cli.Cli { depths as "--depths LIST" }
 Applying is cli.Cli
+Names is cli.Cli { from as "OLD", to as "NEW" }
 
 type BadArgument { message: Text }
 
@@ -83,6 +92,19 @@ fn apply(path: Path, request_path: Path?, options: Applying) -> Text {
   report.applied(change.before, change.after, request.replace)
 }
 
+fn rename(path: Path, names: Names) -> Text {
+  // It has nothing to print until it has saved.
+  claim never uses files except [storage.rename]
+  claim if succeeds { storage.rename returned _ }
+
+  change = storage.rename(path, read_path(names.from), read_path(names.to))
+  report.renamed(change.before, change.after)
+}
+
+fn read_path(text: Str) -> PlacePath {
+  PlacePath.of(text) else fail BadArgument { message: "{text} isn't a path, such as east/2/201" }
+}
+
 fn opened_doors(keys: KeySystem, text: Str) -> Text {
   positions = keys.keyway.positions()
   if parse_bitting(text) is some(bitting) and bitting.size == positions {
@@ -94,7 +116,7 @@ fn opened_doors(keys: KeySystem, text: Str) -> Text {
 
 fn Command.saves(self) -> Bool {
   match self {
-    :new(_, _) => true
+    :new(_, _) | :rename(_, _) => true
     :apply(_, _, options) => not options.dry_run
     :show(_) | :opens(_, _) => false
   }
@@ -109,6 +131,7 @@ fn run(command: Command) -> Text {
       ""
     }
     :apply(file, request, options) => apply(file.path(), request.path(), options)
+    :rename(file, names) => rename(file.path(), names)
     :show(file) => report.whole(storage.load(file.path()).system)
     :opens(file, bitting) => opened_doors(storage.load(file.path()).system, bitting)
   }

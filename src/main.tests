@@ -195,6 +195,114 @@ test "a rekeying and another request at once take turns" with scenarios {
   })
 }
 
+// Starts with a system to rename in the file t.
+fn with_office(scene: fn()) {
+  office = """
+    door east/101 east/102 eastern/1 store
+    key top cut 1111 opens *
+    key em cut 2211 opens east
+    key ann cut 2233 opens east/101
+    key bob cut 4455 opens east/102 eastern/1
+    key store cut 6677 opens store
+    past old 8888
+    """
+
+  with_tool(() => {
+    expect run_command("new t --positions 4 --depths 0-9 --max-step 7 --seed 1").exit_code == 0
+    expect run_command("apply t -", input: office).exit_code == 0
+    scene()
+  })
+}
+
+test "a door is renamed in its key, its own line and the notes" with scenarios {
+  with_office(() => {
+    before = run_command("show t").stdout
+    expect before.count("east/101") == 3
+    expect run_command("rename t east/101 east/111")
+      == CommandResult { stdout: "renamed east/101 to east/111\n" }
+    expect run_command("show t").stdout == before.replace("east/101", "east/111")
+    expect run_command("opens t 2233") == CommandResult { stdout: "east/111\n" }
+  })
+}
+
+test "a renamed group's master opens the doors that are added to it later" with scenarios {
+  with_office(() => {
+    stdout = "renamed east/101 to north/101\nrenamed east/102 to north/102\n"
+    expect run_command("rename t east north") == CommandResult { stdout }
+    shown = run_command("show t").stdout
+    expect shown.contains("key em cut 2211 opens north\n")
+    expect shown.contains("key bob cut 4455 opens north/102 eastern/1\n")
+    expect run_command("apply t -", input: "door north/103")
+      == CommandResult { stdout: "door north/103 accepts 1,2 1,2 1 1\n" }
+  })
+}
+
+test "a key keeps its name in a rename, and the door's old name is free" with scenarios {
+  with_office(() => {
+    expect run_command("rename t store basement/store")
+      == CommandResult { stdout: "renamed store to basement/store\n" }
+    expect run_command("show t").stdout.contains("key store cut 6677 opens basement/store\n")
+    expect run_command("apply t -", input: "door store")
+      == CommandResult { stdout: "door store accepts 1 1 1 1\n" }
+  })
+}
+
+test "a door or a group can be renamed to a path inside itself" with scenarios {
+  with_office(() => {
+    before = read_file("t") else panic("it was just saved")
+    expect run_command("rename t store store/1")
+      == CommandResult { stdout: "renamed store to store/1\n" }
+
+    write_file("t", before)
+    expect run_command("rename t east east/old").exit_code == 0
+    expect run_command("show t").stdout
+      .contains("key em cut 2211 opens east/old\nkey ann cut 2233 opens east/old/101\n")
+  })
+}
+
+table RefusedRename | names: Str            | reason: Str {
+  part_of_name      | "eas north"           | "there's no door or group named eas"
+  to_door           | "east/101 east/102"   | "there's already a door or a group named east/102"
+  into_door         | "east/101 east/102/a" | "east/102 can't be both a door and a group of doors"
+  to_group          | "east eastern"        | "there's already a door or a group named eastern"
+  to_itself         | "store store"         | "there's already a door or a group named store"
+  out_of_group      | "east/101 hall"       | "east/101 would leave the places of em"
+  into_group        | "store east/store"    | "store would join the places of em"
+}
+
+test "a rename that's refused names the place, and changes nothing" with scenarios {
+  refused = each(RefusedRename.all)
+  with_office(() => {
+    before = read_file("t")
+    result = run_command("rename t {refused.names}")
+    expect result.exit_code == 1 and result.stdout == "" and result.stderr.contains(refused.reason)
+    expect read_file("t") == before
+  })
+}
+
+test "a rename can't leave a key's place with no door" with scenarios {
+  with_office(() => {
+    expect run_command("apply t -", input: "grant bob eastern").exit_code == 0
+    before = read_file("t")
+    reason = "bob opens eastern, which would be left with no door"
+    expect run_command("rename t eastern/1 hall")
+      == failure(1, "refused, and nothing has changed: {reason}")
+    expect read_file("t") == before
+  })
+}
+
+test "a rename takes only paths" with scenarios {
+  bad = each("*", "a//b", "east/", "/east", "east/*", "#1")
+  with_office(() => {
+    before = read_file("t")
+    for names in ["{bad} site", "east {bad}", "store {bad}", "eas {bad}"] {
+      expect run_command("rename t {names}") == failure(2, "{bad} isn't a path, such as east/2/201")
+    }
+
+    expect read_file("t") == before
+  })
+}
+
 test "a refusal leaves the file as it was" with scenarios {
   with_tool(() => {
     before = read_file("s")
@@ -265,7 +373,8 @@ fn expect_rejected(original: Str, edited: Str) {
   expect saved.count(original) == 1
   damaged = saved.replace(original, edited)
   write_file("s", damaged)
-  for command in ["show s", "opens s 000", "apply s add_c", "apply s add_c --dry-run"] {
+  commands = ["show s", "opens s 000", "apply s add_c", "apply s add_c --dry-run", "rename s f h"]
+  for command in commands {
     result = run_command(command)
     expect result.exit_code == 2 and result.stdout == ""
     expect result.stderr.contains("damaged or unsafe: \"system\": breaks a rule")
@@ -349,6 +458,7 @@ test "bad input exits with 2" with scenarios {
       == failure(2, "0-99 isn't a list of depths from 0 to 63, such as 0-9 or 1,3,5,7")
     expect run_command("new t {hardware} 0-3 --depths 0-3").exit_code == 2
     expect run_command("apply t add_c") == failure(2, "\"t\": no such file or folder")
+    expect run_command("rename t f g") == failure(2, "\"t\": no such file or folder")
     expect run_command("apply s -", input: "door") == failure(2, "line 1: expected: door PATH...")
     expect run_command("opens s 11") == failure(2, "11 isn't a bitting with 3 cuts")
   })
@@ -380,7 +490,8 @@ test "a dry run whose output is lost doesn't say that the work was done" with sc
 }
 
 test "when output is lost, it says that the work was done just if the file has it" with scenarios {
-  command = each("apply s lose_a", "apply s lose_a --dry-run", "show s", "opens s 111")
+  command =
+    each("apply s lose_a", "apply s lose_a --dry-run", "show s", "opens s 111", "rename s f g")
   with_tool(() => {
     before = read_file("s")
     process = start_command(command)
@@ -394,6 +505,7 @@ table Concurrent | arguments: Str {
   add_c          | "apply s add_c"
   add_d          | "apply s add_d"
   lose_a         | "apply s lose_a"
+  rename         | "rename s f g"
   show           | "show s"
 }
 
@@ -404,18 +516,24 @@ test "two commands at once act as if one ran after the other" with scenarios {
 }
 
 test "whatever fails, the system is the old one or the new one" with scenarios {
-  with_tool(() => check_all_or_nothing("apply s add_c", reads: ["show s"]))
+  command = each("apply s add_c", "rename s f g")
+  with_tool(() => check_all_or_nothing(command, reads: ["show s"]))
 }
 
 test "whichever disk operation fails, a change isn't saved without a word" with scenarios {
+  (command, stdout) = each(
+    ("apply s -", "retired a 111\ndoor f/a accepts 0 0 0\n"),
+    ("rename s f/a f/c", "renamed f/a to f/c\n"),
+  )
+
   with_tool(() => {
     before = read_file("s")
-    result = simulate(only: [:error], () => run_command("apply s -", input: "retire a"))
+    result = simulate(only: [:error], () => run_command(command, input: "retire a"))
     is_saved = read_file("s") != before
 
     // Later requests only print what they change, so this is the one chance to hear of the door.
     match result.exit_code {
-      0 => expect is_saved and result.stdout == "retired a 111\ndoor f/a accepts 0 0 0\n"
+      0 => expect is_saved and result.stdout == stdout
       2 => expect not is_saved and result.stdout == ""
       // The message is missing if standard error failed too.
       else => expect result.exit_code == 3

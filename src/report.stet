@@ -21,6 +21,17 @@ pub fn applied(before: KeySystem, after: Rekeying, replaced: [Name]) -> Text {
   changes(before, after.system, replaced + after.extra, notes)
 }
 
+// `after` has to come from a rename of `before`, which keeps the doors in their order.
+pub fn renamed(before: KeySystem, after: KeySystem) -> Text {
+  var text = ""
+  for index, door in before.doors.keys() {
+    new_name = after.doors.key_at(index)
+    if new_name != door { text.add("renamed {door} to {new_name}\n") }
+  }
+
+  text
+}
+
 // `after` has to come from applying requests to `before`. A new key may take a retired one's name,
 // so the systems alone don't tell which keys were replaced.
 pub fn changes(

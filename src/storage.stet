@@ -3,7 +3,9 @@ import io
 import json { Json }
 import ./allocator { Search }
 import ./key_system { KeySystem }
+import ./places { PlacePath }
 import ./rekeying { Rekeying, rekey }
+import ./renaming
 import ./requests { Request }
 
 // With the seed in the file, a request gives the same bittings in a dry run and in a real one.
@@ -43,18 +45,39 @@ pub fn Saved.preview(self, request: Request, options: Options) -> Change {
 // A save can fail after the new file has taken the old one's place.
 pub data Unconfirmed { reason: io.Error }
 
-// Other runs wait for their turn. If the request is refused, the file stays as it was.
 pub fn apply(path: Path, request: Request, options: Options) -> Change {
   claim never uses files except [io.update]
   claim io.update.calls.size <= 1
   claim if succeeds { io.update returned _ }
 
-  var made: Change? = none
+  update(path, saved => {
+    change = saved.preview(request, options)
+    (change.after.system, change)
+  })
+}
+
+pub data Renamed { before: KeySystem, after: KeySystem }
+
+pub fn rename(path: Path, from: PlacePath, to: PlacePath) -> Renamed {
+  claim never uses files except [io.update]
+  claim io.update.calls.size <= 1
+  claim if succeeds { io.update returned _ }
+
+  update(path, saved => {
+    after = renaming.rename(saved.system, from, to)
+    (after, Renamed { before: saved.system, after })
+  })
+}
+
+// `change` returns the system to save, and an answer for the caller. If it fails, the file stays as
+// it was. Other runs wait for their turn.
+fn update<T: Owned, E>(path: Path, change: fn(Saved) -> (KeySystem, T) fails E) -> T {
+  var made: T? = none
   io.update(path, contents => {
     saved = json.decode_saved<Saved>(contents else fail io.error(path, :missing))
-    change = saved.preview(request, options)
-    encoded = json.encode(Saved { seed: saved.seed, system: change.after.system })
-    made = change
+    (system, answer) = change(saved)
+    encoded = json.encode(Saved { seed: saved.seed, system })
+    made = answer
     encoded.into_bytes()
   }) catch io.Error(reason) {
     if made is none { fail reason }

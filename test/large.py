@@ -1,9 +1,11 @@
 #!/usr/bin/env python3
-# Plans and rekeys 5,000 doors with the built program, and checks what it prints against the spec.
-# Then checks a warning's figure on the largest keyway.
+# Plans, renames and rekeys 5,000 doors with the built program, and checks what it prints against
+# the spec. Then checks a warning's figure on the largest keyway.
 import itertools
 import os
+import re
 import subprocess
+import time
 
 
 def run(*arguments, request=""):
@@ -49,6 +51,16 @@ doors = [f"{floor}/{n}" for floor in floors for n in range(100)]
 places = {}
 add(doors, ["*"] + wings + floors, places)
 before = check(places, doors)
+
+# The keys are named for their places, and keep those names.
+shown = run("show", "campus")
+start = time.monotonic()
+renamed = run("rename", "campus", "w0", "north").splitlines()
+assert time.monotonic() - start < 10
+assert renamed == [f"renamed {door} to north{door[2:]}" for door in doors[:1000]]
+assert run("show", "campus") == re.sub(r"\b(opens|door|to) w0\b", r"\1 north", shown)
+run("rename", "campus", "north", "w0")
+assert run("show", "campus") == shown
 
 lost = ["*", "w1", "w2/3", "w4/9/99"]
 for name in lost:
