@@ -40,6 +40,14 @@ test "a rekeying that's refused lists the conflicts, and says whether one may ex
     == "{listed}\nThe search gave up, though a rekeying may exist."
 }
 
+test "a rename that would change a key's doors says what to do first" {
+  advice = "A rename pins nothing. If em is to open what you're renaming, grant it that first."
+  expect explain(:no_rename(:loses_door("em", "east/1")))
+    == "east/1 would leave the places of em, which would still open it.\n{advice}"
+  expect explain(:no_rename(:gains_door("em", "store")))
+    == "store would join the places of em, which doesn't open it.\n{advice}"
+}
+
 test "long lists are cut short" {
   doors = List.filled_by(9, n => "d{n}")
   expect alternatives(doors[..3]) == "d0, d1 or d2"
