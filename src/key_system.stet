@@ -182,10 +182,42 @@ internal fn KeySystem.pinned(
   KeySystem { keyway, keys, retired, doors: cylinders }
 }
 
+// A key is meant for the same doors under their new names as it was under the old.
+pub spec fn has_same_doors(
+  opens: [Place],
+  doors: [Place],
+  new_opens: [Place],
+  new_doors: [Place],
+) -> Bool {
+  new_doors.size == doors.size and every index, door in doors {
+    is_meant_for(opens, door) == is_meant_for(new_opens, new_doors[index])
+  }
+}
+
 // Gives the doors these names, in order, and the keys these places. Nothing is cut or pinned.
 internal fn KeySystem.relabeled(self, doors: [Place], take keys: Map<Name, Key>) -> KeySystem {
+  proved require doors.size == @doors.size and doors.all_distinct(door => door)
+  proved require has_no_group(doors)
+  proved require every name, _ in @keys { keys.has(name) }
+  proved require every name, key in keys {
+    @keys.get(name) is some(own)
+      and own.bitting == key.bitting
+      and are_known_places(key.opens, doors)
+      and has_same_doors(own.opens, @doors.keys(), key.opens, doors)
+  }
+
+  claim result.keyway == @keyway and result.retired == @retired and identical(result.keys, old keys)
+  claim result.doors.keys() == doors and result.doors.values() == @doors.values()
+
   var cylinders = Map<Place, Cylinder>()
-  for index, door in doors { cylinders[door] = @doors.value_at(index) }
+  for index, door in doors {
+    invariant cylinders.size == index and every done in 0..index {
+      cylinders.key_at(done) == doors[done] and cylinders.value_at(done) == @doors.value_at(done)
+    }
+
+    cylinders[door] = @doors.value_at(index)
+  }
+
   KeySystem { keyway: @keyway, keys, retired: @retired, doors: cylinders }
 }
 

@@ -53,7 +53,39 @@ proof fn parts_of_a_path_inside(door: [u8], group: [u8]) {
 
 // Returns what a place is called once `from` has been renamed to `to`.
 pub fn renamed(place: Place, from: PlacePath, to: PlacePath) -> Place {
-  if covers(from, place) { Place(to + place[from.size..]) } else { place }
+  claim is_renamed(place, result, from, to)
+
+  if not covers(from, place) { return place }
+  proof parts_of_a_new_path(place, from, to)
+  Place(to + place[from.size..])
+}
+
+// A path that begins with all of `from`'s parts has those changed to `to`'s.
+pub spec fn parts_after(place: Place, from: PlacePath, to: PlacePath) -> [[u8]] {
+  if from.parts('/').is_prefix_of(place.parts('/')) {
+    to.parts('/') + place.parts('/')[from.parts('/').size..]
+  } else {
+    place.parts('/')
+  }
+}
+
+pub spec fn is_renamed(before: Place, after: Place, from: PlacePath, to: PlacePath) -> Bool {
+  after.parts('/') == parts_after(before, from, to) and (covers(from, before) or after == before)
+}
+
+proof fn parts_of_a_new_path(place: Place, from: PlacePath, to: PlacePath) {
+  require covers(from, place)
+  claim from.size <= place.size
+  claim (to.bytes + place.bytes[from.size..]).parts('/') == parts_after(place, from, to)
+
+  parts_of_a_path_inside(place, from)
+  if place != from {
+    rest = place.bytes[from.size + 1..]
+    prove place.bytes == from.bytes + ['/'] + rest
+    prove to.bytes + place.bytes[from.size..] == to.bytes + ['/'] + rest
+    parts_join(from, '/', rest)
+    parts_join(to, '/', rest)
+  }
 }
 
 test renamed {
