@@ -46,7 +46,8 @@ fn lock_out_a_copy(system: KeySystem) {
 }
 
 fn rename_the_wing(system: KeySystem) {
-  after = masterkey.rename(system, "east", "north")
+  paths = ["*", "a//b", "north"].filter_map(text => masterkey.PlacePath.of(text))
+  after = masterkey.rename(system, "east", paths[0])
   Console.print(after.doors_opened_by(system.keys["ann"].bitting).join(" "))
   _ = masterkey.rename(after, "east", "west") catch refusal {
     Console.print(masterkey.explain(refusal))
