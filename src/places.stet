@@ -78,13 +78,9 @@ proof fn parts_of_a_new_path(place: Place, from: PlacePath, to: PlacePath) {
   claim from.size <= place.size
   claim (to.bytes + place.bytes[from.size..]).parts('/') == parts_after(place, from, to)
 
-  parts_of_a_path_inside(place, from)
   if place != from {
     rest = place.bytes[from.size + 1..]
     prove place.bytes == from.bytes + ['/'] + rest
-    prove to.bytes + place.bytes[from.size..] == to.bytes + ['/'] + rest
-    parts_join(from, '/', rest)
-    parts_join(to, '/', rest)
   }
 }
 

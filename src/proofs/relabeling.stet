@@ -8,16 +8,11 @@ proof fn doors_stay_apart(doors: [Place], new_doors: [Place], from: PlacePath, t
   require every door in doors { covers(from, door) or not is_inside(to, door) }
   claim new_doors.all_distinct(door => door) and has_no_group(new_doors)
 
-  prove every index, door in doors { new_doors[index] != "*" } by {
-    building_stays(door, new_doors[index], from, to)
-  }
-
   prove every first in 0..doors.size {
     every second in 0..doors.size {
       if first != second { not covers(new_doors[first], new_doors[second]) }
     }
   } by {
-    prove not covers(doors[first], doors[second])
     paths_stay_apart(doors[first], doors[second], from, to)
   }
 }
@@ -26,14 +21,6 @@ proof fn paths_stay_apart(first: Place, second: Place, from: PlacePath, to: Plac
   require not covers(first, second), not covers(to, first), not covers(to, second)
   require covers(from, first) or not is_inside(to, first)
   claim not would_cover(first, second, from, to)
-}
-
-proof fn building_stays(before: Place, after: Place, from: PlacePath, to: PlacePath) {
-  require is_renamed(before, after, from, to)
-  claim (after == "*") == (before == "*")
-
-  parts_one("*", '/')
-  prove not covers(from, "*") and not covers(to, "*")
 }
 
 proof fn new_names_cover(
@@ -49,8 +36,6 @@ proof fn new_names_cover(
     every index, door in doors {
       covers(new_opens[at], new_doors[index]) == would_cover(place, door, from, to)
     }
-  } by {
-    building_stays(place, new_opens[at], from, to)
   }
 }
 
@@ -97,8 +82,6 @@ proof fn findings_are_true(
     ) {
       hinders(hindrance, system, from, to)
     }
-  } by {
-    cases hindrance
   }
 
   new_names_cover(system.keys[name].opens, system.doors.keys(), new_opens, new_doors, from, to)
