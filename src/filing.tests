@@ -1,0 +1,67 @@
+// Tries what's printed, and which bittings are chosen, when a key could be filed.
+import ./allocator { Search }
+import ./key_system { KeySystem }
+import ./keyway { Depth, Keyway }
+import ./rekeying { Rekeying }
+import ./report
+import ./request_text { parse }
+import ./requests
+
+fn after(system: KeySystem, request: Str, seed: Int = 1) -> KeySystem {
+  requests.apply(system, parse(request), Search { seed })
+}
+
+fn planned(positions: Size, request: Str, seed: Int = 1) -> KeySystem {
+  depths = List.filled(positions, List.filled_by(10, depth => Depth(depth)))
+  after(KeySystem(Keyway { depths, max_step: 7 }), request, seed)
+}
+
+fn printed(system: KeySystem, request: Str, seed: Int = 1) -> Text {
+  report.applied(system, Rekeying { system: after(system, request, seed) }, parse(request).replace)
+}
+
+fn warnings(text: Str) -> List<Text> {
+  text.lines().filter_map(line => line.strip_prefix("warning: ")).map(line => line + "")
+}
+
+fn deep_top() -> KeySystem {
+  planned(6, """
+    door east/101 east/102 west/201
+    key top cut 997898 opens *
+    key em cut 421498 opens east
+    key ann cut 421206 opens east/101
+    """)
+}
+
+test "a lost key that could be filed to open its old doors is warned of" {
+  expect warnings(printed(deep_top(), "retire em"))
+    == ["retired em could be filed to open east/101 and 1 more"]
+  expect warnings(printed(deep_top(), "replace ann"))
+    == ["retired ann could be filed to open east/101"]
+}
+
+test "a new key may be what lets a retired one be filed to open its door" {
+  system = planned(4, """
+    door east/101 east/102
+    key top cut 1111 opens *
+    key em cut 2211 opens east
+    key ann cut 2233 opens east/101
+    """)
+
+  expect warnings(printed(system, "retire ann")).is_empty()
+  expect printed(system, "retire ann\nkey ann cut 2954 opens east/101") == """
+    retired ann 2233
+    key ann cut 2954 opens east/101
+    door east/101 accepts 1,2 1,2,9 1,5 1,4
+    warning: retired ann could be filed to open east/101
+
+    """
+}
+
+test "a replacement is shallower where the door's other keys are too" {
+  system = planned(4, "door a b\nkey top cut 1888 opens *\nkey ann cut 2233 opens a")
+  for seed in 1..=50 {
+    expect after(system, "replace ann", seed).keys["ann"].bitting[0] <= 1
+    expect not printed(system, "replace ann", seed).contains("retired ann could")
+  }
+}
