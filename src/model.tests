@@ -243,14 +243,16 @@ type Workshop {
   retired: List<Text> = [],
   warned: Set<Text> = Set(),
   shares: Map<Text, Text> = Map(),  // The figure that came with each door's latest pinning.
-  fileable: List<Text> = [],        // The keys that the latest report said could be filed.
-  extra: List<Text> = [],           // Those that it said were replaced too.
+  fileable: List<Text> = [],  // The keys that the latest report said could be filed.
+  extra: List<Text> = [],  // Those that it said were replaced too.
+  reopeners: List<Text> = [],  // What it said of retired keys that could be filed to open doors.
   is_cheapest: Bool = true,
 }
 
 fn Workshop.follow(edit self, printed: Str) {
   @fileable.clear()
   @extra.clear()
+  @reopeners.clear()
   @is_cheapest = true
   for line in printed.lines() {
     words = line.words().list()
@@ -272,7 +274,10 @@ fn Workshop.follow(edit self, printed: Str) {
         expect not @shares.has(door)
         @shares[door] = figure
       }
-      ["warning:", "retired", name, "could", "be", "filed", ..] => @fileable.push(name)
+      ["warning:", "retired", name, "could", "be", "filed", "into", ..] => @fileable.push(name)
+      ["warning:", "retired", name, "could", "be", "filed", "to", "open", ..] => {
+        @reopeners.push("{name}: {words[8..].join(" ")}")
+      }
       ["depths" | "max-step", ..] => {}
       else => panic("a line of no known kind was printed")
     }
@@ -332,6 +337,39 @@ fn Model.could_be_shallower(self, name: Str, lost: Bitting) -> Bool {
   every_bitting().any(cuts => has_shallower_cut(cuts, lost) and @with_bitting(name, cuts).is_safe())
 }
 
+// Returns the doors that a key opened before, and that some filing of it opens now.
+fn Model.reopened(self, before: Model, name: Str) -> List<Place> {
+  lost = before.keys[name].bitting
+  filings = every_bitting().filter(cuts => not has_shallower_cut(cuts, lost))
+  before.doors.filter(door => {
+    before.would_open(lost, door) and filings.any(cuts => @would_open(cuts, door))
+  })
+}
+
+// The keys that the steps retire or replace, in the order in which they're listed.
+fn withdrawn(steps: [Step]) -> List<Text> {
+  (copy steps)
+    .sorted_by(step => step.turn())
+    .filter_map(step => if step is :retire(who) | :replace(who) { who.name + "" } else { none })
+}
+
+fn Model.reopeners(self, before: Model, steps: [Step]) -> List<Text> {
+  withdrawn(steps).filter_map(name => match @reopened(before, name) {
+    [] => none
+    [door] => "{name}: {door}"
+    [door, ..] => "{name}: {door} and {@reopened(before, name).size - 1} more"
+  })
+}
+
+// Says whether some safe bitting for this key alone would leave none of the lost keys a filing that
+// opens one of its old doors.
+fn Model.could_shut_out(self, name: Str, before: Model, lost: [Text]) -> Bool {
+  every_bitting().any(cuts => {
+    other = @with_bitting(name, cuts)
+    other.is_safe() and lost.all(each => other.reopened(before, each).is_empty())
+  })
+}
+
 type Outcome = done | mistake | conflicts | none_for_key | none_for_request
 
 type Run { system: KeySystem, model: Model = Model {}, workshop: Workshop = Workshop {}, seed: Int }
@@ -380,7 +418,8 @@ fn Run.accept(edit self, asked: [Step], after: Rekeying) {
   steps = replacing(asked, extra)
   @system = after.system
   @model = @model.after(steps) else panic("a request that makes no sense was accepted")
-  for name in @model.waiting() { @model.keys[name].bitting = @system.keys[name].bitting }
+  chosen = @model.waiting()
+  for name in chosen { @model.keys[name].bitting = @system.keys[name].bitting }
   expect_same(@system, @model)
   @workshop.follow(report.applied(before, after, request_for(asked).replace))
   expect @workshop.is_cheapest == after.is_cheapest
@@ -389,6 +428,14 @@ fn Run.accept(edit self, asked: [Step], after: Rekeying) {
   expect @workshop.fileable == @model.fileable(earlier, steps)
   for name in @workshop.fileable {
     expect not @model.could_be_shallower(name, earlier.keys[name].bitting)
+  }
+
+  expect @workshop.reopeners == @model.reopeners(earlier, steps)
+  if chosen is [name] and request_for(steps).replace.has(name) {
+    for lost in [[name + ""], withdrawn(steps)] {
+      expect lost.all(each => @model.reopened(earlier, each).is_empty())
+        or not @model.could_shut_out(name, earlier, lost)
+    }
   }
 
   var afresh = Workshop {}
