@@ -1,7 +1,6 @@
 // Tries what's printed, and which bittings are chosen, when a key could be filed.
 import ./allocator { Search }
-import ./key_system { KeySystem }
-import ./keyway { Depth, Keyway }
+import ./keyway { Keyway }
 import ./rekeying { Rekeying }
 import ./report
 import ./request_text { parse }
@@ -64,4 +63,10 @@ test "a replacement is shallower where the door's other keys are too" {
     expect after(system, "replace ann", seed).keys["ann"].bitting[0] <= 1
     expect not printed(system, "replace ann", seed).contains("retired ann could")
   }
+}
+
+test "only a key that was in use is warned of, once, and only for the doors that it opened" {
+  system = planned(2, "door a b\nkey top cut 99 opens *\nkey ann cut 11 opens a")
+  request = "door c\npast ann 11\npast old 00\nretire ann\nkey ann cut 22 opens *"
+  expect warnings(printed(system, request)) == ["retired ann could be filed to open a"]
 }

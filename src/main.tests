@@ -107,6 +107,7 @@ test "a lost key that could be filed into its replacement is warned of" with sce
       expect result.stdout.ends_with("""
         warning: a accepts 11% of the keys that can be cut
         warning: retired ann could be filed into its replacement
+        warning: retired ann could be filed to open a
 
         """)
     }
@@ -132,6 +133,7 @@ test "a rekeying lists and names its extra keys, in a dry run as in a real one" 
       door a accepts 1 2,4
       note: cy is replaced too
       warning: a accepts 12% of the keys that can be cut
+      warning: retired ann could be filed to open a
 
       """
 

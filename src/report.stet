@@ -1,4 +1,5 @@
 // Lists the keys to cut and the cylinders to pin.
+import ./filing { reopened_doors }
 import ./key_system { KeySystem }
 import ./keyway { bitting_text, can_be_filed, depths_text }
 import ./places { Name }
@@ -73,6 +74,11 @@ pub fn changes(
     if replaced.has(name) and can_be_filed(before.keys[name].bitting, into: key.bitting) {
       text.add("warning: retired {name} could be filed into its replacement\n")
     }
+  }
+
+  for name, doors in reopened_doors(before, after) {
+    others = if doors.size > 1 { " and {doors.size - 1} more" } else { "" }
+    text.add("warning: retired {name} could be filed to open {doors[0]}{others}\n")
   }
 
   text

@@ -39,6 +39,7 @@ test "a report has only what changed, and warns of a key that can't be retired a
     key b cut 12 opens f/a
     door f/a accepts 0,1 0,2
     warning: f/a accepts 66% of the keys that can be cut
+    warning: retired a could be filed to open f/a
 
     """
 }
@@ -78,7 +79,7 @@ test "the figure is exact for keys of 255 positions" {
   expect not door_with(keyway, [zeros, "0000" + "1".repeat(251)]).contains("warning")
 }
 
-test "filing is warned of last, in the keys' order, and only for a replacement" {
+test "filing is warned of last, first into replacements and then to open doors" {
   // The depths that are left are all deeper than these keys' cuts.
   empty = KeySystem(Keyway { depths: [[0, 1, 2, 3, 4]], max_step: 4 })
   first = after(empty, "door a\nkey x cut 0 opens a\nkey y cut 1 opens a")
@@ -86,10 +87,12 @@ test "filing is warned of last, in the keys' order, and only for a replacement" 
     warning: a accepts 40% of the keys that can be cut
     warning: retired y could be filed into its replacement
     warning: retired x could be filed into its replacement
+    warning: retired y could be filed to open a
+    warning: retired x could be filed to open a
 
     """)
 
-  expect not printed(first, "retire x\nkey x opens a").contains("filed")
+  expect not printed(first, "retire x\nkey x opens a").contains("filed into")
   expect not whole(after(first, "replace y x")).contains("filed")
 }
 
@@ -112,6 +115,8 @@ test "an extra key that could be filed into its replacement is warned of" {
     warning: a accepts 28% of the keys that can be cut
     warning: b accepts 14% of the keys that can be cut
     warning: retired bob could be filed into its replacement
+    warning: retired ann could be filed to open a
+    warning: retired bob could be filed to open a and 1 more
 
     """
 }
