@@ -27,11 +27,13 @@
    true figure.
 10. If a lost key can be filed into its replacement, I'm warned. Where that's the only bitting
     chosen, it happens only when no safe one avoids it.
-11. Neither `--tight` nor the wish for a shallower cut is ever a reason to refuse a request.
+11. Neither `--tight` nor any wish about bittings is ever a reason to refuse a request.
 12. Unless I'm told that a cheaper rekeying may exist, none does.
 13. I'm told that no other keys can be replaced only when that's true.
 14. Either every door in OLD is renamed, or none is, and no other door's name changes.
 15. A rename adds no door and loses none, and leaves nothing to cut or pin.
+16. If a key that I retire or replace could then be filed to open a door that it opened, I'm warned.
+    Where its replacement is the only bitting chosen, it happens only when no safe one avoids it.
 
 ## Other rules that a user would notice
 - Depths are numbered from 0 to 63. The command allows up to 255 positions.
@@ -41,7 +43,7 @@
 - A request's lines end with LF or CR LF. One with any other line break inside it is refused.
 - Nothing can be both a door and a group. A key's place has to hold at least one door.
 - `retire`, `replace` and `keep` mean keys from before the request. A retired key's name can be used
-  again, but the new key isn't a replacement, so it's given no shallower cut or warning of filing.
+  again, but the new key isn't a replacement, so there's no warning that it could be filed into.
 - Doors are never removed, and the depths and the limit are fixed when a system is created.
 - A cylinder accepts just the cuts of its own keys. A door with no keys accepts nothing, shown as `-`.
 - A saved file that breaks rules 1 to 4 or 8, or the rules here on places and cylinders,
@@ -55,10 +57,12 @@
 - A door's share is the bittings that can be cut and turn its cylinder, over all that can be cut, or
   zero if none can. From one in ten up, it's warned of as a whole percentage, rounded down. `show`
   warns of every such door, and `apply` of those whose cylinders it lists.
-- A replacement gets a cut that's shallower than the same cut of its lost key. That comes before room
-  for growth, retiring alone and `--tight`. With several bittings to choose, it's tried for each.
+- Every bitting that a request chooses tries to keep that request's lost keys from being filed to open
+  their doors, and the replaced keys before those that are only retired. A replacement's own shallower
+  cut comes first. These come before room for growth, retiring alone and `--tight`.
 - Warnings go to standard output after the notes, and the exit code stays 0. Those of doors come
-  first, in the doors' order, and then those of filing, in the keys' order. `show` has none of filing.
+  first, in the doors' order. Then come those of filing into a replacement, in the keys' order, and of
+  filing to open a door, as the retired keys are listed. `show` has none of filing.
 - `--tight` prefers cylinders that accept few depths, and adds no depth just so that a key can be
   retired alone. It's for one request, and isn't saved. If no tight plan is found, the usual one is
   given. A tight key avoids being a mixture of its masters, though that would add no depth, since it

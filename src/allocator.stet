@@ -7,12 +7,16 @@ import ./chart { Chart, Forbidden, Obstacle, Slot, would_turn }
 import ./family { Family }
 import ./keyway { Bitting, Depth, can_be_filed, is_fileable }
 import ./layout { Advice, Layout, layouts }
+import ./wishes { Losses, Wish, all_of, grant, shallower_cut, wishes_for }
 import ./zones { DepthSet, Pattern, Zones, filed_from, is_within, only }
 
 pub const default_effort = 1000
 
 // How many more orders of the depths to try the layouts with, if the effort allows.
 const max_reshuffles = 20
+
+// A search with wishes gets one part in this many of the effort, so as not to hold up a refusal.
+const wishful_share = 4
 
 pub data Search {
   // The same seed gives the same bittings, so two real buildings mustn't share one.
@@ -33,7 +37,7 @@ pub type Verdict =
 pub data Stuck { verdict: Verdict, key: Size, obstacles: List<Obstacle> }
 
 // Returns the chart with every bitting filled in, or fails with Stuck.
-pub fn allocate(take chart: Chart, search: Search) -> Chart {
+pub fn allocate(take chart: Chart, search: Search, losses: Losses = Losses {}) -> Chart {
   // Unless it says that it gave up, there's no safe way to fill in the chart.
   claim if fails stuck { stuck.verdict is :gave_up or (old chart).has_no_solution() }
 
@@ -70,7 +74,8 @@ pub fn allocate(take chart: Chart, search: Search) -> Chart {
     }
   }
 
-  var plan = find_plan(chart, family, waiting, search, unfileable)
+  var plan = find_plan(chart, family, waiting, search, unfileable, losses)
+  mend_wishes(edit plan, proof_only(chart), waiting, anything, losses)
   mend_fileable(edit plan, proof_only(chart), waiting, anything)
   plan
 }
@@ -79,9 +84,11 @@ pub fn allocate(take chart: Chart, search: Search) -> Chart {
 data Aims {
   unfileable: Set<Size> = Set(),  // The replacements that have to get a shallower cut.
   is_tight: Bool = false,
+  wishful: Losses? = none,  // If it's given, each key is granted what wishes it can be.
 }
 
-// Gives up tightness before it gives up shallower cuts. It ends with the search that it would make
+// Gives up tightness before it gives up shallower cuts. Early keys' wishes may leave no room for
+// later keys, so it tries each aim without them too. It ends with the search that it would make
 // with no aims, so they're never a reason to refuse.
 fn find_plan(
   chart: Chart,
@@ -89,6 +96,7 @@ fn find_plan(
   waiting: [Size],
   search: Search,
   unfileable: Set<Size>,
+  losses: Losses,
 ) -> Chart {
   proved require are_waiting(chart, waiting)
   claim if succeeds { is_filled_from(result, chart) }
@@ -99,13 +107,14 @@ fn find_plan(
   }
 
   var preferred = List<Aims>()
-  if not unfileable.is_empty() {
-    if search.is_tight { preferred.push(Aims { unfileable, is_tight: true }) }
-    preferred.push(Aims { unfileable })
+  for is_tight in [search.is_tight, false] {
+    preferred.push_unique(Aims { unfileable, is_tight, wishful: losses })
+    preferred.push_unique(Aims { unfileable, is_tight })
   }
 
-  if search.is_tight { preferred.push(Aims { is_tight: true }) }
+  preferred.push_unique(Aims { is_tight: search.is_tight })
   for aims in preferred {
+    if aims == Aims {} { continue }
     if try_layouts(chart, family, waiting, search, aims) is :planned(plan) { return plan }
   }
 
@@ -135,6 +144,7 @@ fn try_layouts(
   var anything = shuffled_depths(chart, edit rng)
   candidates = layouts(chart.keyway, family, aims.is_tight)
   round_cost = candidates.size * waiting.sum(key => chart.comparisons_for(key))
+  effort = if aims.wishful is none { search.effort } else { search.effort / wishful_share }
 
   // Each key that can be retired alone needs a depth to itself at each of its doors. An entrance
   // that many keys share may then accept every bitting, which leaves none for any other key.
@@ -149,12 +159,35 @@ fn try_layouts(
       }
 
       // Under a limit on steps, some top masters leave much more room than others.
-      if round * round_cost / 1_000_000 >= search.effort { break }
+      if round * round_cost / 1_000_000 >= effort { break }
       anything = shuffled_depths(chart, edit rng)
     }
   }
 
   :failed(furthest, anything)
+}
+
+// Chooses again for each key that misses a wish, now that all the others have their bittings.
+fn mend_wishes(
+  edit plan: Chart,
+  start: ProofOnly<Chart>,
+  waiting: [Size],
+  anything: Pattern,
+  losses: Losses,
+) {
+  proved require is_filled_from(plan, start), are_waiting(start, waiting)
+  claim is_filled_from(plan, start)
+
+  for key in waiting {
+    var chosen = plan.slots[key].bitting else panic("the search left a key out")
+    plan.set(key, none)
+    wishes = wishes_for(plan, key, losses)
+    if not wishes.all(wish => wish.is_met_by(chosen)) {
+      chosen = grant(wishes, plan, key, chosen, anything).bitting
+    }
+
+    plan.set(key, chosen)
+  }
 }
 
 // Gives a shallower cut to each replacement that has none, if the other keys leave it one.
@@ -257,20 +290,40 @@ fn unfileable_choice(chart: Chart, key: Size, anything: Pattern) -> Bitting? {
   }
 }
 
-// For each pattern, it drops its wishes one at a time: that a new block is empty, that every key
-// can be retired alone, and that blocks are kept apart. It never drops what's forbidden, or an aim.
+// Follows the advice as far as the key's aims allow, and the wishes that it can be granted.
+fn wishful_choice(
+  chart: Chart,
+  key: Size,
+  advice: Advice,
+  anything: Pattern,
+  aims: Aims,
+  avoids_entangling: Bool,
+) -> Choice {
+  needed = if aims.unfileable.has(key) { shallower_cut(chart, key) } else { Wish {} }
+  losses = aims.wishful else return best_choice(chart, key, advice, needed, avoids_entangling)
+  wishes = wishes_for(chart, key, losses)
+  if best_choice(chart, key, advice, all_of(wishes), avoids_entangling) is :safe(bitting) {
+    return :safe(bitting)
+  }
+
+  plain = best_choice(chart, key, advice, needed, avoids_entangling)
+  :safe(bitting) = plain else return plain
+  granted = grant(wishes, chart, key, bitting, anything)
+  best_choice(chart, key, advice, granted.wish, avoids_entangling)
+}
+
+// For each pattern, it gives up these one at a time: that a new block is empty, that every key can
+// be retired alone, and that blocks are kept apart. It never gives up safety, or the wish.
 fn best_choice(
   chart: Chart,
   key: Size,
   advice: Advice,
-  aims: Aims,
+  wish: Wish,
   avoids_entangling: Bool,
 ) -> Choice {
   Forbidden { zones, obstacles } = chart.forbidden_for(key)
   var avoided = zones, blamed = List<Size>()
-  if aims.unfileable.has(key) and chart.slots[key].lost is some(lost) {
-    avoided.add(filed_from(lost))
-  }
+  for zone in wish.zones { avoided.add(zone) }
 
   var counts: List<Size> = [avoided.count()]
   for zone in advice.reserved { avoided.add(zone) }
@@ -294,7 +347,7 @@ fn best_choice(
     }
   }
 
-  // An aim's zone has no obstacle. A refusal only quotes an attempt that had no aims.
+  // A wish's zone has no obstacle. A refusal only quotes an attempt that had no aims.
   :blocked(blamed.filter_map(zone => obstacles.get(zone)))
 }
 
@@ -320,7 +373,7 @@ fn follow(
 
   for placed, key in waiting {
     advice = layout.advise(chart, family, key, anything)
-    match best_choice(chart, key, advice, aims, avoids_entangling) {
+    match wishful_choice(chart, key, advice, anything, aims, avoids_entangling) {
       :safe(bitting) => chart.set(key, bitting)
       :blocked(obstacles) => return DeadEnd { placed, obstacles }
     }

@@ -70,3 +70,33 @@ test "only a key that was in use is warned of, once, and only for the doors that
   request = "door c\npast ann 11\npast old 00\nretire ann\nkey ann cut 22 opens *"
   expect warnings(printed(system, request)) == ["retired ann could be filed to open a"]
 }
+
+const example = """
+  door east/101 east/102 west/201
+  key top opens *
+  key east-master opens east
+  key ann opens east/101
+  key bob opens east/102 west/201
+  past old-master 351426
+  """
+
+test "several replacements shut out all of their lost keys" {
+  for seed in 1..=200 {
+    system = planned(6, example, seed)
+    expect not printed(system, "replace top east-master ann bob", seed).contains("to open")
+  }
+}
+
+test "a new key doesn't let in a key that's retired with it" (seed: Int) {
+  system = planned(4, "door a b\nkey top cut 1888 opens *\nkey ann cut 2233 opens a")
+  request = each("retire ann\nkey cy opens a", "replace ann\nkey cy opens a b")
+  expect not printed(system, request, seed).contains("to open")
+}
+
+test "a replacement shuts out its own lost key before one that's only retired" (seed: Int) {
+  // Only the past key is shallower than both.
+  keyway = Keyway { depths: List.filled(2, [0, 1, 2, 3]), max_step: 3 }
+  system = after(KeySystem(keyway), "door a\nkey bob cut 01 opens a\nkey ann cut 10 opens a")
+  expect warnings(printed(system, "retire bob\nreplace ann\npast both 00", seed))
+    == ["retired bob could be filed to open a"]
+}

@@ -13,6 +13,7 @@ import ./key_system {
 import ./keyway { Bitting, Depth, is_fileable, turns }
 import ./places { Name, Place, covers, everywhere, groups_of, is_inside }
 import ./renaming { Hindrance }
+import ./wishes { Losses }
 
 // All of a request's changes are made together, so their order doesn't matter.
 pub data Request {
@@ -147,7 +148,7 @@ pub fn apply(system: KeySystem, request: Request, search: Search) -> KeySystem {
   spec asked = arrivals
   proof waiting_keys_are_new(system, request, kept, arrivals, settled.keys)
   lost = Map.of(request.replace, name => (name, system.keys[name].bitting))
-  choose_bittings(edit arrivals, settled, doors, lost, search)
+  choose_bittings(edit arrivals, settled, doors, lost, losses_of(system, request), search)
   keys = with_arrivals(kept, arrivals)
   proof keys_are_as_asked(system, request, kept, asked, arrivals, keys)
   proof lone_replacement_is_mended(system, request, settled, asked, arrivals, doors, lost, keys)
@@ -317,11 +318,19 @@ pub fn with_arrivals(kept: Map<Name, Key>, arrivals: [NewKey]) -> Map<Name, Key>
   keys
 }
 
+// A request's new doors come after the system's, so those keep their numbers.
+fn losses_of(system: KeySystem, request: Request) -> Losses {
+  doors = system.doors.keys()
+  lost = (request.replace + request.retire).map(name => system.keys[name])
+  Losses { doors: Map.of(lost, key => (key.bitting, slot_for(key.opens, doors, groups: []).doors)) }
+}
+
 fn choose_bittings(
   edit arrivals: List<NewKey>,
   settled: KeySystem,
   doors: [Place],
   lost: Map<Name, Bitting>,
+  losses: Losses,
   search: Search,
 ) {
   proved require are_new(arrivals, settled.keys)
@@ -372,7 +381,7 @@ fn choose_bittings(
   proof solutions_are_charted(start, ids, settled, arrivals, doors)
   proof waiting_slots_are_arrivals(start, ids, settled, arrivals, doors)
   spec charted = start
-  done = allocate(start, search) catch stuck {
+  done = allocate(start, search, losses) catch stuck {
     blockers = stuck.obstacles.map(obstacle => blocker(obstacle, ids, doors))
     fail Refusal.no_bitting(ids[stuck.key].name(), stuck.verdict, blockers)
   }

@@ -1,0 +1,100 @@
+// What a new bitting should be, apart from safe. A wish that can't be granted is dropped.
+import ./chart { Chart }
+import ./keyway { Bitting }
+import ./zones { DepthSet, Pattern, Zones, any_depth, filed_from, holds }
+
+// The most searches to make for one key, if its wishes can't all be granted. A top master may have
+// thousands. After that many, a wish is only granted if the bitting so far happens to meet it.
+const max_searches = 20
+
+// The keys that a request retires or replaces.
+pub data Losses {
+  // The doors that each one opened. Those that are replaced come first.
+  doors: Map<Bitting, List<Size>> = Map(),
+}
+
+// A wish for a bitting that's outside all of these zones.
+pub data Wish { zones: List<List<DepthSet>> = [] }
+
+pub fn Wish.is_met_by(self, bitting: Bitting) -> Bool {
+  not @zones.any(zone => every at, cut in bitting { holds(zone[at], cut) })
+}
+
+fn Wish.add(edit self, other: Wish) { @zones += other.zones }
+
+pub fn all_of(wishes: [Wish]) -> Wish {
+  var all = Wish {}
+  for wish in wishes { all.add(wish) }
+  all
+}
+
+// Returns the wishes for a key that has no bitting yet, with the most important first.
+pub fn wishes_for(chart: Chart, key: Size, losses: Losses) -> List<Wish> {
+  var wishes: List<Wish> = [shallower_cut(chart, key)]
+  for lost, doors in losses.doors {
+    if shutting_out(chart, key, lost, doors) is some(wish) { wishes.push(wish) }
+  }
+
+  wishes
+}
+
+// Any bitting meets it, unless the key is a replacement.
+pub fn shallower_cut(chart: Chart, key: Size) -> Wish {
+  lost = chart.slots[key].lost else return Wish {}
+  Wish { zones: [filed_from(lost)] }
+}
+
+// Each of a lost key's doors should have a position at which it only accepts shallower cuts.
+// Returns none if that isn't up to this key, or if it's too late for one of the doors.
+fn shutting_out(chart: Chart, key: Size, lost: Bitting, doors: [Size]) -> Wish? {
+  shared = doors.filter(door => chart.slots[key].opens(door))
+  if shared.is_empty() { return none }
+  filed = filed_from(lost)
+  if doors.any(door => every at, set in chart.cylinder(door) { (set & filed[at]) != 0 }) {
+    return none
+  }
+
+  zones = shared.map(door => List.filled_by(lost.size, at => {
+    if (chart.cylinder(door)[at] & filed[at]) != 0 { any_depth } else { filed[at] }
+  }))
+
+  Wish { zones }
+}
+
+// Some wishes, and a safe bitting that meets them.
+pub data Granted { wish: Wish, bitting: Bitting }
+
+// Grants each wish in turn, if some safe bitting meets it along with those granted before it.
+// `safe` is such a bitting to start from, and is changed as little as the search can manage.
+pub fn grant(
+  wishes: [Wish],
+  chart: Chart,
+  key: Size,
+  take safe: Bitting,
+  anything: Pattern,
+) -> Granted {
+  forbidden = chart.forbidden_for(key).zones
+  var nearby = anything
+  for at, edit depths in nearby.choices { depths.sort_by(depth => depth != safe[at]) }
+
+  var granted = Granted { wish: Wish {}, bitting: safe }, searches = 0
+  for wish in wishes {
+    if not wish.is_met_by(granted.bitting) {
+      if searches == max_searches { continue }
+      searches += 1
+      var wider = copy granted.wish
+      wider.add(wish)
+      granted.bitting = wider.search(chart, forbidden, nearby) else continue
+    }
+
+    granted.wish.add(wish)
+  }
+
+  granted
+}
+
+fn Wish.search(self, chart: Chart, take avoided: Zones, pattern: Pattern) -> Bitting? {
+  for zone in @zones { avoided.add(zone) }
+  :found(bitting) = avoided.search(chart.keyway, pattern, avoided.count()) else return none
+  bitting
+}
