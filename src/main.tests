@@ -197,6 +197,50 @@ test "a rekeying and another request at once take turns" with scenarios {
   })
 }
 
+// Starts with a system in the file t, whose top master has no replacement.
+fn with_no_spare_top(scene: fn()) {
+  keys = """
+    door a b c
+    key top cut 11 opens *
+    key ann cut 13 opens a
+    key bob cut 31 opens b
+    key cy cut 12 opens c
+    past old 32
+    """
+
+  with_tool(() => {
+    expect run_command("new t --positions 2 --depths 1-3 --max-step 2 --seed 1").exit_code == 0
+    expect run_command("apply t -", input: keys).exit_code == 0
+    scene()
+  })
+}
+
+test "a rekeying frees a bitting for a lost top master" with scenarios {
+  (keep, extra) = each(("", "cy"), ("keep cy", "ann bob"))
+  with_no_spare_top(() => {
+    result = run_command("apply t - --rekey", input: "replace top\n{keep}")
+    expect result.exit_code == 0 and not result.stdout.contains("cheaper")
+    expect result.stdout.lines().filter(line => line.ends_with("too")).join("\n")
+      == extra.words().map(name => "note: {name} is replaced too").join("\n")
+  })
+}
+
+test "a replacement with no bitting suggests --rekey, or says that it wouldn't help"
+    with scenarios {
+  with_no_spare_top(() => {
+    before = read_file("t")
+    plain = run_command("apply t -", input: "replace top")
+    hint = "\nA rekeying with --rekey may free a bitting.\n"
+    expect plain.exit_code == 1 and plain.stdout == "" and plain.stderr.ends_with(hint)
+    expect plain.stderr.contains("no safe bitting remains for top")
+
+    stderr = plain.stderr.replace(hint, "\nNo other keys can be replaced to make this safe.\n")
+    expect run_command("apply t - --rekey", input: "replace top\nkeep ann cy")
+      == CommandResult { exit_code: 1, stderr }
+    expect read_file("t") == before
+  })
+}
+
 // Starts with a system to rename in the file t.
 fn with_office(scene: fn()) {
   office = """
