@@ -528,7 +528,8 @@ fn Run.rekey(edit self, steps: [Step], search: Search) -> Rekeyed {
     return :not_needed
   }
 
-  if asked.is_safe() {
+  lacks_bitting = not request.replace.is_empty() and not asked.can_be_completed()
+  if asked.is_safe() and not lacks_bitting {
     system = requests.apply(@system, request, search) catch refusal {
       expect rekey(@system, request, search) fails refusal
       return :not_needed
