@@ -67,10 +67,11 @@
   retired alone. It's for one request, and isn't saved. If no tight plan is found, the usual one is
   given. A tight key avoids being a mixture of its masters, though that would add no depth, since it
   would open any door that's added below them.
-- `--rekey` acts only on a request that's refused because a key that's already cut would open a wrong
-  door. Its extra keys were in use before the request, which doesn't retire, replace or keep them.
-  It doesn't act when a request only lacks a bitting. Nor does it act on two keys with the same
-  bitting, or on a bitting that doesn't fit, whatever else is in the request.
+- `--rekey` acts on a request that's refused because a key that's already cut would open a wrong door,
+  and on one with a `replace` that's refused because no safe bitting or set of them remains, even for
+  a new key. Its extra keys were in use before the request, which doesn't retire, replace or keep them.
+  It doesn't act when the search for the request's own bittings gave up. Nor does it act on two keys
+  with the same bitting, or on a bitting that doesn't fit, whatever else is in the request.
 - The cheapest rekeying is the one whose extra keys open the fewest doors after the request, counting
   each door once, even one that's repinned anyway. Then it's the one with the fewest keys.
 - Extra keys are listed after the request's own replacements, in the order that `show` had them.

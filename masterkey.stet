@@ -50,8 +50,9 @@ pub fn apply(system: KeySystem, request: Request, search: Search) -> KeySystem f
   requests.apply(system, request, search)
 }
 
-// Acts as `apply` does, unless a key that's already cut would open a door that it shouldn't. Then
-// it also replaces the cheapest choice of other keys that works, apart from `request.keep`.
+// Acts as `apply` does, unless a key that's already cut would open a door that it shouldn't, or no
+// safe bittings remain for a request that replaces a key. Then it also replaces the cheapest choice
+// of other keys that works, apart from `request.keep`.
 pub fn rekey(system: KeySystem, request: Request, search: Search) -> Rekeying fails Refusal {
   claim same as rekeying.rekey
 
@@ -72,5 +73,8 @@ pub fn can_be_filed(from: Bitting, into: Bitting) -> Bool {
   keyway.can_be_filed(from, into)
 }
 
-// Puts a refusal in a locksmith's words.
-pub fn explain(refusal: Refusal) -> Text { wording.explain(refusal) }
+// Puts a refusal in a locksmith's words. Given the request that was refused, it also says when a
+// rekeying may free a bitting.
+pub fn explain(refusal: Refusal, request: Request = Request {}) -> Text {
+  wording.explain(refusal, request)
+}

@@ -1,36 +1,53 @@
 // Puts a refusal in a locksmith's words.
+import ./allocator { Verdict }
 import ./key_system { Conflict, KeyId, has_mixture }
 import ./keyway { bitting_text }
 import ./renaming { Hindrance }
-import ./requests { Blocker, Mistake, Refusal }
+import ./requests { Blocker, Mistake, Refusal, Request }
 
 // A large building can have thousands of reasons. The Refusal itself has them all.
 const max_listed = 6
 
-pub fn explain(refusal: Refusal) -> Text {
+// Given the request that was refused, it also says when a rekeying may free a bitting.
+pub fn explain(refusal: Refusal, request: Request = Request {}) -> Text {
   match refusal {
     :mistake(mistake) => mistake_text(mistake)
     :conflicts(conflicts) if has_mixture(conflicts) => conflicts_text(conflicts)
       + "\nReplace some of those doors' keys in the same request,"
       + " or ask for a rekeying with --rekey."
     :conflicts(conflicts) => conflicts_text(conflicts)
-    :no_rekeying(conflicts, true) => {
-      conflicts_text(conflicts) + "\nNo other keys can be replaced to make this safe."
+    :no_rekeying(conflicts, is_sure) => conflicts_text(conflicts) + no_rekeying_text(is_sure)
+    :no_bitting(key, verdict, blockers) if request.needs_rekeying(refusal) => {
+      no_bitting_text(key, verdict, blockers) + "\nA rekeying with --rekey may free a bitting."
     }
-    :no_rekeying(conflicts, false) => {
-      conflicts_text(conflicts) + "\nThe search gave up, though a rekeying may exist."
-    }
-    :no_bitting(key, _, []) => "no key can be cut with these depths and this limit, so {key} can't"
-    :no_bitting(key, :none_for_key, blockers) => {
-      "no safe bitting remains for {key}. With each one that can be cut:" + blockers_text(blockers)
-    }
-    :no_bitting(key, :none_for_request, blockers) => {
-      "no safe set of bittings remains for these keys together. " + furthest_text(key, blockers)
-    }
-    :no_bitting(key, :gave_up, blockers) => {
-      "the search gave up, though a safe set of bittings may exist. " + furthest_text(key, blockers)
+    :no_bitting(key, verdict, blockers) => no_bitting_text(key, verdict, blockers)
+    :no_bitting_freed(key, verdict, blockers, is_sure) => {
+      no_bitting_text(key, verdict, blockers) + no_rekeying_text(is_sure)
     }
     :no_rename(hindrance) => hindrance_text(hindrance)
+  }
+}
+
+table no_rekeying_text(is_sure: Bool) -> Str {
+  true  => "\nNo other keys can be replaced to make this safe."
+  false => "\nThe search gave up, though a rekeying may exist."
+}
+
+fn no_bitting_text(key: Str, verdict: Verdict, blockers: [Blocker]) -> Text {
+  if blockers.is_empty() {
+    return "no key can be cut with these depths and this limit, so {key} can't"
+  }
+
+  match verdict {
+    :none_for_key => {
+      "no safe bitting remains for {key}. With each one that can be cut:" + blockers_text(blockers)
+    }
+    :none_for_request => {
+      "no safe set of bittings remains for these keys together. " + furthest_text(key, blockers)
+    }
+    :gave_up => {
+      "the search gave up, though a safe set of bittings may exist. " + furthest_text(key, blockers)
+    }
   }
 }
 

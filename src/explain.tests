@@ -40,6 +40,18 @@ test "a rekeying that's refused lists the conflicts, and says whether one may ex
     == "{listed}\nThe search gave up, though a rekeying may exist."
 }
 
+test "--rekey is only suggested for a bitting if the request has a replace, and none remains" {
+  hint = "\nA rekeying with --rekey may free a bitting."
+  verdict = each(Verdict.all)
+  refusal = Refusal.no_bitting("new", verdict, [:opens("a")])
+  plain = explain(refusal, Request { retire: ["old"] })
+  expect not plain.contains("--rekey")
+  expect explain(refusal, Request { replace: ["old"] })
+    == if verdict is :gave_up { plain } else { plain + hint }
+  expect explain(:no_bitting_freed("new", verdict, [:opens("a")], false))
+    == "{plain}\nThe search gave up, though a rekeying may exist."
+}
+
 test "a rename that would change a key's doors says what to do first" {
   advice = "A rename pins nothing. If em is to open what you're renaming, grant it that first."
   expect explain(:no_rename(:loses_door("em", "east/1")))

@@ -10,7 +10,7 @@ import ./keyway { Keyway, parse_bitting, parse_depths }
 import ./places { PlacePath }
 import ./report
 import ./request_text { BadLine }
-import ./requests { Refusal }
+import ./requests { Refusal, Request }
 import ./storage { Saved, Unconfirmed }
 
 // A file is only written as a new system, or by a whole request or rename.
@@ -41,7 +41,8 @@ data Applying {
   dry_run: Bool,  // print the changes, but don't save them
   effort: Size = default_effort,  // how long to search before giving up
   tight: Bool,  // prefer cylinders that accept few depths, even if keys can't be retired alone
-  rekey: Bool,  // replace other keys too, if a key that's already cut would open a wrong door
+  // replace other keys too, if they let a cut key in or leave a replacement no bitting
+  rekey: Bool,
 }
 
 data Names {
@@ -55,6 +56,7 @@ Applying is cli.Cli
 Names is cli.Cli { from as "OLD", to as "NEW" }
 
 type BadArgument { message: Text }
+type RefusedRequest { refusal: Refusal, request: Request }
 
 fn keyway_of(hardware: Hardware) -> Keyway {
   lists = hardware.depths.map(text => {
@@ -82,14 +84,16 @@ fn apply(path: Path, request_path: Path?, options: Applying) -> Text {
     may_rekey: options.rekey,
   }
 
-  if options.dry_run {
-    trial = storage.load(path).preview(request, planning)
-    return "note: this is a dry run, and nothing was saved\n"
-      + report.applied(trial.before, trial.after, request.replace)
+  change = (if options.dry_run {
+    storage.load(path).preview(request, planning)
+  } else {
+    storage.apply(path, request, planning)
+  }) catch Refusal(refusal) {
+    fail RefusedRequest { refusal, request }
   }
 
-  change = storage.apply(path, request, planning)
-  report.applied(change.before, change.after, request.replace)
+  heading = if options.dry_run { "note: this is a dry run, and nothing was saved\n" } else { "" }
+  heading + report.applied(change.before, change.after, request.replace)
 }
 
 fn rename(path: Path, names: Names) -> Text {
@@ -142,13 +146,16 @@ fn complain(exit_code: u8, message: Str) -> u8 {
   exit_code
 }
 
+fn refuse(reason: Str) -> u8 { complain(1, "refused, and nothing has changed: {reason}") }
+
 fn main() -> u8 {
   // Anyone who can read a system's file can cut its top master.
   system.private_file_modes()
   command = cli.read<Command>("masterkey") catch e { return cli.report(e) }
   output = run(command) catch e {
     return match e {
-      Refusal(refusal) => complain(1, "refused, and nothing has changed: {explain(refusal)}")
+      Refusal(refusal) => refuse(explain(refusal))
+      RefusedRequest(refused) => refuse(explain(refused.refusal, refused.request))
       BadLine(line) => complain(2, "line {line.number}: {line.problem}")
       BadArgument(argument) => complain(2, argument.message)
       json.Error(reason) => complain(2, "the system's file is damaged or unsafe: {reason}")

@@ -396,7 +396,7 @@ fn Run.apply(edit self, drawn: [Step], is_tight: Bool = false) -> Outcome {
     return match refusal {
       :mistake(_) => :mistake
       :conflicts(_) => :conflicts
-      :no_rekeying(_, _) => panic("no rekeying was asked for")
+      :no_rekeying(_, _) | :no_bitting_freed(_, _, _, _) => panic("no rekeying was asked for")
       :no_rename(_) => panic("no rename was asked for")
       :no_bitting(_, verdict, _) => if verdict is :none_for_key {
         :none_for_key
@@ -541,8 +541,17 @@ fn Run.rekey(edit self, steps: [Step], search: Search) -> Rekeyed {
 
   least = @model.choices_that_work(steps).map(extra => asked.cost(extra)).min()
   after = rekey(@system, request, search) catch refusal {
-    :no_rekeying(conflicts, is_sure) = refusal else panic("no rekeying was sought")
-    expect requests.apply(@system, request, search) fails Refusal.conflicts(conflicts)
+    (plain, is_sure) = match refusal {
+      :no_rekeying(conflicts, is_sure) => (Refusal.conflicts(conflicts), is_sure)
+      :no_bitting_freed(key, verdict, blockers, is_sure) => {
+        expect verdict is not :gave_up
+        (Refusal.no_bitting(key, verdict, blockers), is_sure)
+      }
+      :no_bitting(_, :gave_up, _) => (refusal, false)
+      else => panic("no rekeying was sought")
+    }
+
+    expect requests.apply(@system, request, search) fails plain
     expect least is none or not is_sure
     return if is_sure { :impossible } else { :gave_up }
   }

@@ -1,4 +1,5 @@
-// Chooses extra keys to replace, when keys that are already cut are in a request's way.
+// Chooses extra keys to replace, when keys that are already cut are in a request's way, or leave
+// its replacements no bittings.
 //
 // It's a search by branch and bound. The survey says which keys to add until every cut key is
 // locked out, and then `apply` says whether bittings remain. If none do, a larger choice may still
@@ -6,7 +7,7 @@
 part proofs/choosing, proofs/hunting
 
 import ./allocator { Search }
-import ./key_system { Key, KeySystem, RetiredKey, are_same_places, has_mixture, is_meant_for }
+import ./key_system { Key, KeySystem, RetiredKey, are_same_places, is_meant_for }
 import ./keyway { turns }
 import ./places { Name, Place, covers }
 import ./requests {
@@ -28,8 +29,9 @@ pub data Rekeying {
   is_cheapest: Bool = true,  // If it's false, a cheaper choice of them may exist.
 }
 
-// Acts as `apply` does, unless a key that's already cut would open a door that it shouldn't. Then
-// it also replaces the cheapest choice of other keys that works.
+// Acts as `apply` does, unless a key that's already cut would open a door that it shouldn't, or no
+// safe bittings remain for a request that replaces a key. Then it also replaces the cheapest choice
+// of other keys that works.
 pub fn rekey(system: KeySystem, request: Request, search: Search) -> Rekeying {
   // The request is carried out in full, with `replace` of the extra keys, and nothing else changes.
   claim if succeeds { is_rekeyed(system, request, result.extra, result.system) }
@@ -63,8 +65,15 @@ pub fn rekey(system: KeySystem, request: Request, search: Search) -> Rekeying {
   }
 
   // If it says that no other keys can be replaced, then no choice of them works.
-  claim if fails Refusal.no_rekeying(_, is_certain) {
-    not is_certain or every extra: List<Name> { not works(system, request, extra) }
+  claim if fails refusal {
+    if refusal is :no_rekeying(_, true) | :no_bitting_freed(_, _, _, true) {
+      every extra: List<Name> { not works(system, request, extra) }
+    }
+  }
+
+  // A request that replaces a key is never told that no bitting remains without a search.
+  claim if fails Refusal.no_bitting(_, verdict, _) {
+    verdict is :gave_up or request.replace.is_empty()
   }
 
   // A request that can be carried out as it is gets no extra keys.
@@ -73,22 +82,29 @@ pub fn rekey(system: KeySystem, request: Request, search: Search) -> Rekeying {
   }
 
   after = apply(system, request, search) catch refusal {
-    :conflicts(conflicts) = refusal else fail refusal
-    if not has_mixture(conflicts) { fail refusal }
+    if not request.needs_rekeying(refusal) { fail refusal }
 
     job = Job(system, request, search)
-    hunt = find_cheapest(job)
+    hunt = find_cheapest(job, refusal)
     is_sure = hunt.is_finished()
     if is_sure {
       proof nothing_is_cheaper(job, hunt.best)
     }
 
-    best = hunt.best else fail Refusal.no_rekeying(conflicts, is_sure)
+    best = hunt.best else fail without_rekeying(refusal, is_sure)
     proof only_extra_keys_change(system, request, best.extra, best.system)
     return Rekeying { system: best.system, extra: best.extra, is_cheapest: is_sure }
   }
 
   Rekeying { system: after }
+}
+
+fn without_rekeying(refusal: Refusal, is_sure: Bool) -> Refusal {
+  match refusal {
+    :conflicts(conflicts) => :no_rekeying(conflicts, is_sure)
+    :no_bitting(key, verdict, blockers) => :no_bitting_freed(key, verdict, blockers, is_sure)
+    else => panic("no other refusal needs a rekeying")
+  }
 }
 
 spec fn is_rekeyed(before: KeySystem, request: Request, extra: [Name], after: KeySystem) -> Bool {
@@ -134,7 +150,7 @@ data Job {
   survey: Survey,
 }
 
-// The request has to be one that `apply` refuses for a mixture.
+// The request has to be one that needs a rekeying.
 fn Job.new(system: KeySystem, request: Request, search: Search) -> Job {
   claim if succeeds {
     identical(result.system, system) and result.request == request and result.is_true()
@@ -281,14 +297,22 @@ data Hunt {
   comparisons: Int = 0,
 }
 
-fn find_cheapest(job: Job) -> Hunt {
+// `refusal` is what `apply` said of the request with no extra keys.
+fn find_cheapest(job: Job, refusal: Refusal) -> Hunt {
   proved require job.is_true()
+  proved require if refusal is :no_bitting(_, _, _) { job.request.is_impossible(job.system) }
   claim is_sound(result.best, job)
   claim every choice: Choice { not result.misses(job, choice) }
 
   var hunt = Hunt {}
   nobody = List.filled(job.names.size, false)
-  hunt.descend(job, Branch { chosen: nobody, cost: job.survey.cost(nobody) })
+  var root = Branch { chosen: nobody, cost: job.survey.cost(nobody) }
+  if refusal is :no_bitting(_, _, blockers) {
+    proof impossible_in_any_order(job, nobody, [], job.request)
+    root.suspects = job.suspects(nobody, blockers)
+  }
+
+  hunt.descend(job, root)
   while hunt.effort_left(job) > 0 {
     // The doubts take turns, with more effort each time, once the branches have had their half.
     is_time_for_doubts = hunt.open.is_empty() or hunt.effort_left(job) <= job.search.effort / 2
@@ -361,7 +385,7 @@ fn Hunt.descend(edit self, job: Job, take start: Branch) {
       @postpone(proof_only(job), Branch { ..branch, excluded: branch.excluded + [first] })
     }
 
-    was_tried = branch.suspects is not none
+    was_tried = branch.suspects is not none and branch.cost.keys > 0
     chosen = with_group(branch.chosen, first)
     branch = Branch { chosen, cost: job.survey.cost(chosen), excluded: branch.excluded }
     if was_tried and @effort_left(job) == 0 {

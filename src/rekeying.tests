@@ -1,4 +1,4 @@
-import ./keyway { Bitting, Keyway, parse_depths }
+import ./keyway { Bitting, Depth, Keyway, parse_depths }
 import ./request_text { parse }
 
 // Each of its two positions has these depths.
@@ -105,7 +105,13 @@ test "a key may be replaced just to free a bitting for another" (seed: Int) {
     past q 11
     """)
 
-  expect rekeyed(before, "replace top", seed) fails :no_bitting("top", :none_for_key, _)
+  expect apply(before, parse("replace top"), Search { seed }) fails :no_bitting(
+    "top",
+    :none_for_key,
+    _,
+  )
+  expect rekeyed(before, "replace top\nkeep bob", seed)
+    is Rekeying { extra: ["ann"], is_cheapest: true, .. }
   expect rekeyed(before, "past copy 23\nkeep bob", seed)
     is Rekeying { extra: ["ann", "top"], is_cheapest: true, .. }
 }
@@ -132,4 +138,39 @@ test "with no effort, it tries one choice, and doesn't claim to have ruled out t
   expect rekey(three_keys(), parse("retire ann"), search)
     is Rekeying { extra: ["cy"], is_cheapest: false, .. }
   expect rekey(crowded(), parse("retire ann"), search) fails :no_rekeying(_, false)
+}
+
+test "with no effort, a replacement with no bitting still gets the likeliest extra key" {
+  before = building("1-3", 2, """
+    door a b c
+    key top cut 11 opens *
+    key ann cut 13 opens a
+    key bob cut 31 opens b
+    key cy cut 12 opens c
+    past old 32
+    """)
+
+  search = Search { seed: 1, effort: 0 }
+  expect rekey(before, parse("replace top\nkeep ann bob"), search)
+    is Rekeying { extra: ["cy"], is_cheapest: true, .. }
+  expect rekey(before, parse("replace top\nkeep cy"), search) fails :no_bitting_freed(
+    "top",
+    :none_for_key,
+    _,
+    false,
+  )
+}
+
+test "the top master of 24 flats on a two-step system can always be replaced" {
+  depths = List.filled_by(6, at => List.filled_by(5, step => Depth(2 * step + at % 2)))
+  var plan = "door lobby\nkey top opens *\n", rekeyings = 0
+  for n in 0..24 { plan.add("door flat/{n}\nkey t{n} opens flat/{n} lobby\n") }
+  for seed in 1..=50 {
+    before = apply(KeySystem(Keyway { depths, max_step: 7 }), parse(plan), Search { seed })
+    after = rekeyed(before, "replace top", seed)
+    expect after.system.doors_opened_by(before.keys["top"].bitting).is_empty()
+    if not after.extra.is_empty() { rekeyings += 1 }
+  }
+
+  expect rekeyings > 0
 }

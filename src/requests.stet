@@ -7,8 +7,8 @@ import ./allocator {
 }
 import ./chart { Chart, Obstacle, Slot, is_rising, would_turn }
 import ./key_system {
-  Conflict, Key, KeyId, KeySystem, RetiredKey, are_known_places, are_same_places, has_no_group,
-  is_meant_for,
+  Conflict, Key, KeyId, KeySystem, RetiredKey, are_known_places, are_same_places, has_mixture,
+  has_no_group, is_meant_for,
 }
 import ./keyway { Bitting, Depth, is_fileable, turns }
 import ./places { Name, Place, covers, everywhere, groups_of, is_inside }
@@ -36,8 +36,9 @@ pub type Refusal =
   | mistake(Mistake)
   | conflicts(List<Conflict>)  // No choice of new bittings could help.
   | no_bitting(key: Name, verdict: Verdict, blockers: List<Blocker>)
-  // Only a rekeying is refused in this way. Unless it's sure, some choice of extra keys may work.
+  // Only a rekeying is refused in these ways. Unless it's sure, some choice of extra keys may work.
   | no_rekeying(conflicts: List<Conflict>, is_sure: Bool)
+  | no_bitting_freed(key: Name, verdict: Verdict, blockers: List<Blocker>, is_sure: Bool)
   | no_rename(Hindrance)  // Only a rename is refused in this way.
 
 pub type Mistake =
@@ -59,6 +60,15 @@ pub fn Request.replacing(self, extra: [Name]) -> Request {
   claim result.extends(self, extra)
 
   Request { ..self, replace: @replace + extra }
+}
+
+// Says whether to look for extra keys to replace, once `apply` has refused the request.
+pub fn Request.needs_rekeying(self, refusal: Refusal) -> Bool {
+  match refusal {
+    :conflicts(conflicts) => has_mixture(conflicts)
+    :no_bitting(_, verdict, _) => verdict is not :gave_up and not @replace.is_empty()
+    else => false
+  }
 }
 
 // Returns the system after the request, or fails with a Refusal.
@@ -96,7 +106,9 @@ pub fn apply(system: KeySystem, request: Request, search: Search) -> KeySystem {
   }
 
   // It never seeks a rekeying, or renames.
-  claim if fails refusal { refusal is not :no_rekeying(_, _) | :no_rename(_) }
+  claim if fails refusal {
+    refusal is not :no_rekeying(_, _) | :no_bitting_freed(_, _, _, _) | :no_rename(_)
+  }
 
   // A request is only blamed for a mistake that it has.
   claim if fails Refusal.mistake(mistake) { request.has_mistake(system, mistake) }
