@@ -100,3 +100,31 @@ test "a replacement shuts out its own lost key before one that's only retired" (
   expect warnings(printed(system, "retire bob\nreplace ann\npast both 00", seed))
     == ["retired bob could be filed to open a"]
 }
+
+test "show warns of each key that could be filed into a master, and names the first" {
+  expect report.whole(deep_top()).ends_with("""
+    warning: em could be filed into top
+    warning: ann could be filed into top
+
+    """)
+}
+
+fn is_fileable_into_a_master(system: KeySystem) -> Bool {
+  opened = system.keys.map((_, key) => (key.bitting, system.doors_opened_by(key.bitting)))
+  opened.any(((cuts, doors)) => opened.any(((master, more)) => {
+    more.size > doors.size
+      and doors.all(door => more.has(door))
+      and every at, cut in cuts { cut <= master[at] }
+  }))
+}
+
+test "no key of the example can be filed into a master, and its top master is hard to guess" {
+  var tops = Set<Bitting>()
+  for seed in 1..=200 {
+    system = planned(6, example, seed)
+    expect not is_fileable_into_a_master(system)
+    tops.add(system.keys["top"].bitting)
+  }
+
+  expect tops.size >= 190
+}
