@@ -246,6 +246,8 @@ type Workshop {
   fileable: List<Text> = [],  // The keys that the latest report said could be filed.
   extra: List<Text> = [],  // Those that it said were replaced too.
   reopeners: List<Text> = [],  // What it said of retired keys that could be filed to open doors.
+  listed: List<Text> = [],  // The keys in use that it listed.
+  climbers: List<Text> = [],  // What it said of keys that could be filed into their masters.
   is_cheapest: Bool = true,
 }
 
@@ -253,6 +255,8 @@ fn Workshop.follow(edit self, printed: Str) {
   @fileable.clear()
   @extra.clear()
   @reopeners.clear()
+  @listed.clear()
+  @climbers.clear()
   @is_cheapest = true
   for line in printed.lines() {
     words = line.words().list()
@@ -262,7 +266,10 @@ fn Workshop.follow(edit self, printed: Str) {
         _ = @keys.swap_remove(name)
         _ = @warned.swap_remove(name)
       }
-      ["key", name, "cut", cuts, "opens", ..] => @keys[name] = cuts
+      ["key", name, "cut", cuts, "opens", ..] => {
+        @keys[name] = cuts
+        @listed.push(name)
+      }
       ["door", door, "accepts", ..] => {
         @doors[door] = words[3..].join(" ")
         _ = @shares.swap_remove(door)
@@ -277,6 +284,9 @@ fn Workshop.follow(edit self, printed: Str) {
       ["warning:", "retired", name, "could", "be", "filed", "into", ..] => @fileable.push(name)
       ["warning:", "retired", name, "could", "be", "filed", "to", "open", ..] => {
         @reopeners.push("{name}: {words[8..].join(" ")}")
+      }
+      ["warning:", name, "could", "be", "filed", "into", master] => {
+        @climbers.push("{name}: {master}")
       }
       ["depths" | "max-step", ..] => {}
       else => panic("a line of no known kind was printed")
@@ -370,6 +380,29 @@ fn Model.could_shut_out(self, name: Str, before: Model, lost: [Text]) -> Bool {
   })
 }
 
+// Says whether the key could be filed into another that opens all its doors and at least one more.
+fn Model.climbs(self, name: Str, master: Str) -> Bool {
+  key = @keys.get(name) else return false
+  other = @keys.get(master) else return false
+  not has_shallower_cut(other.bitting, key.bitting)
+    and @doors.all(door => other.is_for(door) or not key.is_for(door))
+    and @doors.any(door => other.is_for(door) and not key.is_for(door))
+}
+
+// Names each key's first such master, if the key and one of them are to be reported.
+fn Model.climbers(self, names: [Name], is_reported: fn(Str, Str) -> Bool) -> List<Text> {
+  names.filter_map(name => {
+    masters = names.filter(master => @climbs(name, master))
+    if masters.any(master => is_reported(name, master)) { "{name}: {masters[0]}" } else { none }
+  })
+}
+
+// Says whether the key has no part in any warning of filing.
+fn Model.is_clear(self, name: Str, before: Model, lost: [Text]) -> Bool {
+  lost.all(each => @reopened(before, each).is_empty())
+    and not @keys.any((other, _) => @climbs(name, other) or @climbs(other, name))
+}
+
 type Outcome = done | mistake | conflicts | none_for_key | none_for_request
 
 type Run { system: KeySystem, model: Model = Model {}, workshop: Workshop = Workshop {}, seed: Int }
@@ -438,10 +471,23 @@ fn Run.accept(edit self, asked: [Step], after: Rekeying) {
     }
   }
 
+  names = @system.keys.keys()
+  expect @workshop.climbers == @model.climbers(names, (name, master) => {
+    @workshop.listed.has(name) or @workshop.listed.has(master) or not earlier.climbs(name, master)
+  })
+
+  if chosen is [name] and not @model.is_clear(name, earlier, withdrawn(steps)) {
+    others = every_bitting().map(cuts => @model.with_bitting(name, cuts))
+    expect not others.any(
+      other => other.is_safe() and other.is_clear(name, earlier, withdrawn(steps))
+    )
+  }
+
   var afresh = Workshop {}
   afresh.follow(report.whole(@system))
   afresh.expect_matches(@model)
   expect afresh.warned == @model.entangled()
+  expect afresh.climbers == @model.climbers(names, (_, _) => true)
 }
 
 test "a step is refused just when no bitting is safe, and the cylinders match the model's" (
