@@ -1,6 +1,6 @@
 // Finds the keys that a file could turn into something more.
-import ./key_system { KeySystem, RetiredKey }
-import ./keyway { Bitting, Cylinder, Depth, is_fileable, turns }
+import ./key_system { Key, KeySystem, RetiredKey }
+import ./keyway { Bitting, Cylinder, Depth, can_be_filed, is_fileable, turns }
 import ./places { Name, Place }
 
 // Returns the keys that were in use and are now retired, in the order of `after.retired`. Each has
@@ -64,4 +64,79 @@ fn can_be_filed_to_turn(bitting: Bitting, cylinder: Cylinder) -> Bool {
 
   bitting.size == cylinder.size
     and every at, cut in bitting { cylinder[at].any(depth => depth >= cut) }
+}
+
+// Returns each key in use, with those of its masters that it could be filed into, all in order.
+pub fn fileable_masters(system: KeySystem) -> Map<Name, List<Name>> {
+  claim every name, key in system.keys {
+    result.get(name) is some(masters) and are_fileable(masters, key, system)
+  }
+
+  opened = doors_of_keys(system)
+  var fileable = Map<Name, List<Name>>()
+  for name, key in system.keys {
+    invariant every done, its in system.keys {
+      _rest.has(done)
+        or (fileable.get(done) is some(masters) and are_fileable(masters, its, system))
+    }
+
+    fileable[name] = masters_for(name, system, opened)
+  }
+
+  fileable
+}
+
+fn doors_of_keys(system: KeySystem) -> Map<Name, Set<Place>> {
+  claim are_opened(result, system)
+
+  var opened = Map<Name, Set<Place>>()
+  for name, key in system.keys { opened[name] = Set.of(system.doors_opened_by(key.bitting)) }
+  opened
+}
+
+spec fn are_opened(opened: Map<Name, Set<Place>>, system: KeySystem) -> Bool {
+  every name, key in system.keys {
+    opened.get(name) is some(doors)
+      and (every door in doors { system.doors.has(door) })
+      and every door, cylinder in system.doors { doors.has(door) == turns(key.bitting, cylinder) }
+  }
+}
+
+fn masters_for(name: Name, system: KeySystem, opened: Map<Name, Set<Place>>) -> List<Name> {
+  proved require system.keys.has(name), are_opened(opened, system)
+  claim are_fileable(result, system.keys[name], system)
+
+  key = system.keys[name]
+  doors = opened[name]
+  var masters = List<Name>()
+  for master, other in system.keys {
+    invariant every each in masters { system.keys.has(each) and not _rest.has(each) }
+    invariant every done, its in system.keys {
+      _rest.has(done) or masters.has(done) == could_become(key, its, system)
+    }
+
+    if not can_be_filed(key.bitting, into: other.bitting) { continue }
+    more = opened[master]
+    prove could_become(key, other, system) == (more.has_all(doors) and not doors.has_all(more))
+    if more.has_all(doors) and not doors.has_all(more) { masters.push(master) }
+  }
+
+  masters
+}
+
+// These are just the key's masters that it could be filed into.
+spec fn are_fileable(masters: [Name], key: Key, system: KeySystem) -> Bool {
+  (every master in masters { system.keys.has(master) }) and every master, other in system.keys {
+    masters.has(master) == could_become(key, other, system)
+  }
+}
+
+// The master opens all of the key's doors and at least one more, and the key can be filed into it.
+spec fn could_become(key: Key, master: Key, system: KeySystem) -> Bool {
+  opaque
+  (every _, lock in system.doors { turns(master.bitting, lock) or not turns(key.bitting, lock) })
+    and (any _, lock in system.doors {
+      turns(master.bitting, lock) and not turns(key.bitting, lock)
+    })
+    and is_fileable(key.bitting, master.bitting)
 }

@@ -128,3 +128,19 @@ test "no key of the example can be filed into a master, and its top master is ha
 
   expect tops.size >= 190
 }
+
+test "apply warns of a key when it lists that key or a master that it could be filed into" {
+  ann = "ann could be filed into top"
+  expect warnings(printed(deep_top(), "grant ann east/101 west")) == [ann]
+  expect warnings(printed(deep_top(), "grant em east/101")) == ["em could be filed into top", ann]
+  expect warnings(printed(deep_top(), "door west/202\nkey cy cut 007000 opens west/201"))
+    == ["cy could be filed into top"]
+  expect warnings(printed(deep_top(), "door west/202")).is_empty()
+}
+
+test "a key for the same doors is no master, until a new door makes it one" {
+  system = planned(2, "door east/1\nkey top cut 99 opens *\nkey em cut 11 opens east")
+  expect warnings(report.whole(system)).is_empty()
+  expect warnings(printed(system, "door east/2")).is_empty()
+  expect warnings(printed(system, "door west/1")) == ["em could be filed into top"]
+}

@@ -1,5 +1,5 @@
 // Lists the keys to cut and the cylinders to pin.
-import ./filing { reopened_doors }
+import ./filing { fileable_masters, reopened_doors }
 import ./key_system { KeySystem }
 import ./keyway { bitting_text, can_be_filed, depths_text }
 import ./places { Name }
@@ -46,8 +46,10 @@ pub fn changes(
     text.add("retired {key.name} {bitting_text(key.bitting)}\n")
   }
 
+  var listed = Set<Name>()
   for name, key in after.keys {
     if before.keys.get(name) == key { continue }
+    listed.add(name)
     text.add("key {name} cut {bitting_text(key.bitting)} opens {key.opens.join(" ")}\n")
   }
 
@@ -79,6 +81,21 @@ pub fn changes(
   for name, doors in reopened_doors(before, after) {
     others = if doors.size > 1 { " and {doors.size - 1} more" } else { "" }
     text.add("warning: retired {name} could be filed to open {doors[0]}{others}\n")
+  }
+
+  text + master_warnings(before, after, listed)
+}
+
+// A new door can make one key the master of another, though neither is listed.
+fn master_warnings(before: KeySystem, after: KeySystem, listed: Set<Name>) -> Text {
+  var text = ""
+  known = fileable_masters(before)
+  for name, masters in fileable_masters(after) {
+    if masters.any(
+      master => listed.has(name) or listed.has(master) or not known[name].has(master)
+    ) {
+      text.add("warning: {name} could be filed into {masters[0]}\n")
+    }
   }
 
   text
