@@ -1,14 +1,10 @@
 # Notes
 
 ## Open questions about the spec
-- **Should a rename be able to move a door into or out of a master's group?** Renaming `east/101` to
-  `west/101` pins nothing, so the key for `east` would open a door that it's no longer meant for, and
-  the key for `west` wouldn't open one that it is. That breaks rules 1, 2 and 5, so we refuse, though
-  the ticket doesn't list this refusal. It goes ahead once each such key has been granted OLD.
-- **Should a rename be able to leave a key's place with no door?** That happens if it moves the last
-  door out of a group that a key lists. No command would read that file, so we refuse this too.
-- **Should `store/1` be renamable to `store`, if it's the only door there?** As the ticket reads, no,
-  since `store` is already a group. So undoing `store` to `store/1` takes two renames.
+- **Should `apply` warn of a key that it doesn't list, if a new door gives it a master?** While every
+  door is in `east`, the keys for `east` and `*` open the same doors. `door west/201` makes one the
+  other's master, and lists neither. The ticket only asks for the warning when one is listed, but rule
+  17 says that I'm always warned, so we print it then too, once.
 
 ## Rules that must always hold
 1. Every key opens all the doors that it's meant for.
@@ -34,6 +30,7 @@
 15. A rename adds no door and loses none, and leaves nothing to cut or pin.
 16. If a key that I retire or replace could then be filed to open a door that it opened, I'm warned.
     Where its replacement is the only bitting chosen, it happens only when no safe one avoids it.
+17. If a key in use could be filed into one of its masters, I'm warned.
 
 ## Other rules that a user would notice
 - Depths are numbered from 0 to 63. The command allows up to 255 positions.
@@ -60,9 +57,13 @@
 - Every bitting that a request chooses tries to keep that request's lost keys from being filed to open
   their doors, and the replaced keys before those that are only retired. A replacement's own shallower
   cut comes first. These come before room for growth, retiring alone and `--tight`.
+- Next, a new bitting tries not to be fileable into its masters, nor to let the keys below it be filed
+  into it. That too comes before room for growth, retiring alone and `--tight`. A top master that's
+  chosen before the keys below it tries the shallowest last cut first.
 - Warnings go to standard output after the notes, and the exit code stays 0. Those of doors come
-  first, in the doors' order. Then come those of filing into a replacement, in the keys' order, and of
-  filing to open a door, as the retired keys are listed. `show` has none of filing.
+  first, in the doors' order. Then come those of filing into a replacement, in the keys' order, of
+  filing to open a door, as the retired keys are listed, and of filing into a master, in the keys'
+  order. Of those three, `show` has only the last.
 - `--tight` prefers cylinders that accept few depths, and adds no depth just so that a key can be
   retired alone. It's for one request, and isn't saved. If no tight plan is found, the usual one is
   given. A tight key avoids being a mixture of its masters, though that would add no depth, since it
@@ -81,5 +82,7 @@
   that would succeed if it were asked for by `replace`.
 - `rename` changes OLD's whole parts to NEW, in each door and each key's place that begins with them.
   Keys keep their names, everything keeps its order, and the old name is free again.
+- A rename can't move a door into or out of a key's places, or leave a key's place with no door.
+  `store/1` can't be renamed to `store`, since that's already a group, even if it has no other door.
 - A rename's refusal gives one reason: that OLD holds no door, or else that NEW is already a door or
   a group, or else that a door would be a group too, or else the first key that's in the way.

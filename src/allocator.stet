@@ -142,7 +142,7 @@ fn try_layouts(
 
   var rng = random.new(search.seed), furthest: DeadEnd? = none
   var anything = shuffled_depths(chart, edit rng)
-  candidates = layouts(chart.keyway, family, aims.is_tight)
+  candidates = layouts(chart.keyway, family, aims.is_tight, aims.wishful is not none)
   round_cost = candidates.size * waiting.sum(key => chart.comparisons_for(key))
   effort = if aims.wishful is none { search.effort } else { search.effort / wishful_share }
 
@@ -323,7 +323,7 @@ fn best_choice(
 ) -> Choice {
   Forbidden { zones, obstacles } = chart.forbidden_for(key)
   var avoided = zones, blamed = List<Size>()
-  for zone in wish.zones { avoided.add(zone) }
+  wish.add_to(edit avoided)
 
   var counts: List<Size> = [avoided.count()]
   for zone in advice.reserved { avoided.add(zone) }

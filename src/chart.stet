@@ -129,6 +129,13 @@ pub fn Slot.opens(self, door: Size) -> Bool {
   @doors.get(@doors.partition_point(each => each < door)) == door
 }
 
+pub fn Slot.is_for_one_door(self) -> Bool { @doors.size == 1 and @groups == 0 }
+
+// Says whether this key opens all of an issued key's doors, and at least one more.
+pub fn Slot.is_master_of(self, other: Slot) -> Bool {
+  0 < other.doors.size < @doors.size and other.doors.all(door => @opens(door))
+}
+
 pub fn Chart.new(keyway: Keyway, door_count: Size, take slots: List<Slot>) -> Chart {
   proved require every slot in slots { slot.fits(keyway, door_count) }
   claim result.keyway == keyway and result.slots == old slots

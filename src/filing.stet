@@ -95,11 +95,26 @@ fn doors_of_keys(system: KeySystem) -> Map<Name, Set<Place>> {
 }
 
 spec fn are_opened(opened: Map<Name, Set<Place>>, system: KeySystem) -> Bool {
-  every name, key in system.keys {
-    opened.get(name) is some(doors)
-      and (every door in doors { system.doors.has(door) })
-      and every door, cylinder in system.doors { doors.has(door) == turns(key.bitting, cylinder) }
+  (every name, _ in opened { system.keys.has(name) }) and every name, key in system.keys {
+    opened.get(name) is some(doors) and opens_just(key, doors, system)
   }
+}
+
+spec fn opens_just(key: Key, doors: Set<Place>, system: KeySystem) -> Bool {
+  (every door in doors { system.doors.has(door) })
+    and every door, cylinder in system.doors { doors.has(door) == turns(key.bitting, cylinder) }
+}
+
+proof fn compared_by_doors(
+  key: Key,
+  doors: Set<Place>,
+  other: Key,
+  more: Set<Place>,
+  system: KeySystem,
+) {
+  require opens_just(key, doors, system), opens_just(other, more, system)
+  claim could_become(key, other, system)
+    == (more.has_all(doors) and not doors.has_all(more) and is_fileable(key.bitting, other.bitting))
 }
 
 fn masters_for(name: Name, system: KeySystem, opened: Map<Name, Set<Place>>) -> List<Name> {
@@ -109,19 +124,38 @@ fn masters_for(name: Name, system: KeySystem, opened: Map<Name, Set<Place>>) -> 
   key = system.keys[name]
   doors = opened[name]
   var masters = List<Name>()
-  for master, other in system.keys {
+  for master, more in opened {
     invariant every each in masters { system.keys.has(each) and not _rest.has(each) }
     invariant every done, its in system.keys {
       _rest.has(done) or masters.has(done) == could_become(key, its, system)
     }
 
-    if not can_be_filed(key.bitting, into: other.bitting) { continue }
-    more = opened[master]
-    prove could_become(key, other, system) == (more.has_all(doors) and not doors.has_all(more))
-    if more.has_all(doors) and not doors.has_all(more) { masters.push(master) }
+    proof compared_by_doors(key, doors, system.keys[master], more, system)
+    if has_more(more, doors) and can_be_filed(key.bitting, into: system.keys[master].bitting) {
+      masters.push(master)
+    }
   }
 
   masters
+}
+
+// The sizes settle it for nearly every pair of keys.
+fn has_more(more: Set<Place>, doors: Set<Place>) -> Bool {
+  claim result == (more.has_all(doors) and not doors.has_all(more))
+
+  if more.size <= doors.size {
+    prove if more.has_all(doors) { doors.has_all(more) } by {
+      pigeonhole(doors.keys(), door => door, more.keys())
+    }
+
+    return false
+  }
+
+  prove not doors.has_all(more) by {
+    if doors.has_all(more) { pigeonhole(more.keys(), door => door, doors.keys()) }
+  }
+
+  more.has_all(doors)
 }
 
 // These are just the key's masters that it could be filed into.

@@ -144,3 +144,25 @@ test "a key for the same doors is no master, until a new door makes it one" {
   expect warnings(printed(system, "door east/2")).is_empty()
   expect warnings(printed(system, "door west/1")) == ["em could be filed into top"]
 }
+
+test "a new key is deeper somewhere than each master that allows it" (seed: Int) {
+  expect warnings(printed(deep_top(), "key cy opens east/102", seed)).is_empty()
+
+  // Any key can be filed into this top master.
+  system = planned(3, "door a/1 a/2 b\nkey top cut 999 opens *\nkey em cut 888 opens a")
+  expect after(system, "key cy opens a/1", seed).keys["cy"].bitting.has(9)
+}
+
+test "a new master is shallower somewhere than each key below it that allows it" (seed: Int) {
+  system = planned(3, "door a b\nkey ann cut 000 opens a\nkey bob cut 111 opens b")
+  expect warnings(printed(system, "key top opens *", seed)) == ["ann could be filed into top"]
+}
+
+test "a replacement shuts out its lost key, even if it can then be filed into a master" (
+  seed: Int,
+) {
+  keyway = Keyway { depths: List.filled(2, [0, 1, 2, 3, 4]), max_step: 1 }
+  system = after(KeySystem(keyway), "door a b\nkey top cut 12 opens *\nkey ann cut 21 opens a")
+  expect warnings(printed(system, "replace ann", seed)).filter(line => line.contains("filed"))
+    == ["ann could be filed into top"]
+}

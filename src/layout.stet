@@ -14,6 +14,9 @@
 // be a mixture of the top and a door's key, and losing it would mean replacing all the keys below
 // it.
 //
+// A key can't be filed into a master that has a shallower cut. So the top master has the shallowest
+// last cut, which its other masters share, and leaves them deeper cuts where their own cuts end.
+//
 // When that can't hold enough keys, the rotating constant method may. There each door's key keeps
 // the same number of the top's cuts, its *constants*, at any positions.
 //
@@ -33,10 +36,11 @@ pub data Layout {
   constants: Size,
   free_positions: List<Size>,  // For each master, how many positions are left after its block.
   is_tight: Bool = false,
+  is_wishful: Bool = false,  // Whether a new top master is chosen to suit the other keys' wishes.
 }
 
 // Returns the layouts to try, from the one that's kindest to later changes to the densest.
-pub fn layouts(keyway: Keyway, family: Family, is_tight: Bool) -> List<Layout> {
+pub fn layouts(keyway: Keyway, family: Family, is_tight: Bool, is_wishful: Bool) -> List<Layout> {
   has_markers = not is_tight
   var room = max_room
   while room > 1.0 and not size_blocks(keyway, family, room, has_markers).fits { room /= 2.0 }
@@ -50,7 +54,7 @@ pub fn layouts(keyway: Keyway, family: Family, is_tight: Bool) -> List<Layout> {
     if rotating.fits { all.push(rotating.layout) }
   }
 
-  all.map(layout => Layout { ..layout, is_tight })
+  all.map(layout => Layout { ..layout, is_tight, is_wishful })
 }
 
 data Sizing { layout: Layout, fits: Bool }
@@ -121,14 +125,35 @@ pub data Advice {
 
 // The key's seniors have to have their bittings. The last pattern has all that `anything` does.
 pub fn Layout.advise(self, chart: Chart, family: Family, key: Size, anything: Pattern) -> Advice {
-  var advice = if family.members[key].parent is some(parent) and not @has_company(chart, key) {
+  is_free = not @has_company(chart, key)
+  var advice = if family.members[key].parent is some(parent) and is_free {
     @within_block(chart, family, key, parent, @ordered(chart, key, anything))
+  } else if @is_wishful and is_free and not chart.slots[key].is_for_one_door() {
+    Advice { patterns: [@shallow_top(family, among_existing(chart, key, anything))] }
   } else {
     Advice { patterns: [@ordered(chart, key, among_existing(chart, key, anything))] }
   }
 
   if @is_tight { add_shortcuts(edit advice, chart, family, key) }
   advice
+}
+
+// Only a few cuts are steered, so that the top master is still hard to guess.
+fn Layout.shallow_top(self, family: Family, take pattern: Pattern) -> Pattern {
+  masters = family.ranked[1..].filter(key => family.members[key].is_master)
+  positions = pattern.choices.size
+  for at, edit depths in pattern.choices {
+    // A master's own cuts end with its marker, or else with its block.
+    left = if @has_markers { positions - at } else { positions - at - 1 }
+    if at == positions - 1 {
+      depths.sort()
+    } else if masters.any(master => @free_positions[master] == left) {
+      middle = depths.sorted()[(depths.size - 1) / 2]
+      depths.sort_by(depth => depth > middle)
+    }
+  }
+
+  pattern
 }
 
 fn Layout.within_block(
@@ -221,7 +246,7 @@ fn add_shortcuts(edit advice: Advice, chart: Chart, family: Family, key: Size) {
 // layout, so does a second key for one door.
 fn Layout.has_company(self, chart: Chart, key: Size) -> Bool {
   slot = chart.slots[key]
-  if slot.doors.size == 1 and slot.groups == 0 and not @is_tight { return false }
+  if slot.is_for_one_door() and not @is_tight { return false }
   slot.doors.any(door => chart.keys_of_door[door].any(other => {
     theirs = chart.slots[other]
     theirs.bitting is not none

@@ -59,6 +59,18 @@ test "with room to spare, any one key can be replaced, again and again" {
   expect system.retired.size == 3
 }
 
+test "with room to spare, no key can be filed into a master, and each can be retired alone" {
+  for seed in 1..=20 {
+    shown = report.whole(plan(empty(6, 10, 7), building([2, 3, 20]), seed))
+    expect not shown.contains("filed") and not shown.contains("alone")
+  }
+}
+
+test "a tight plan has no key that can be filed into a master" {
+  system = plan_tightly(empty(6, 10, 7), building([2, 3, 20]), seed: each(1..=10))
+  expect not report.whole(system).contains("filed")
+}
+
 test "when a whole building is rekeyed, no lost key can be filed into its replacement" {
   seed = each(0..5)
   before = plan(empty(6, 10, 7), building([2, 3, 6]), seed)
@@ -106,8 +118,8 @@ test "floors of very different sizes share the space" {
 
 test "it tries other top masters when the first leaves too little room" {
   system = KeySystem(Keyway { depths: List.filled(5, [0, 2, 4, 6, 8]), max_step: 4 })
-  expect plan(system, building([8, 20]), seed: 8) fails :no_bitting(_, :gave_up, _)
-  expect requests.apply(system, building([8, 20]), Search { seed: 8 }).doors.size == 160
+  expect plan(system, building([8, 20]), seed: 309) fails :no_bitting(_, :gave_up, _)
+  expect requests.apply(system, building([8, 20]), Search { seed: 309 }).doors.size == 160
 }
 
 test "past keys in every block don't make the masters share one" {

@@ -88,9 +88,12 @@ pub fn changes(
 
 // A new door can make one key the master of another, though neither is listed.
 fn master_warnings(before: KeySystem, after: KeySystem, listed: Set<Name>) -> Text {
+  fileable = fileable_masters(after)
+  if fileable.all((_, masters) => masters.is_empty()) { return "" }
+
   var text = ""
   known = fileable_masters(before)
-  for name, masters in fileable_masters(after) {
+  for name, masters in fileable {
     if masters.any(
       master => listed.has(name) or listed.has(master) or not known[name].has(master)
     ) {

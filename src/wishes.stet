@@ -1,7 +1,7 @@
 // What a new bitting should be, apart from safe. A wish that can't be granted is dropped.
 import ./chart { Chart }
 import ./keyway { Bitting }
-import ./zones { DepthSet, Pattern, Zones, any_depth, filed_from, holds }
+import ./zones { DepthSet, Pattern, Zones, any_depth, filed_from, filed_into, holds }
 
 // The most searches to make for one key, if its wishes can't all be granted. A top master may have
 // thousands. After that many, a wish is only granted if the bitting so far happens to meet it.
@@ -20,6 +20,10 @@ pub fn Wish.is_met_by(self, bitting: Bitting) -> Bool {
   not @zones.any(zone => every at, cut in bitting { holds(zone[at], cut) })
 }
 
+pub fn Wish.add_to(self, edit avoided: Zones) {
+  for zone in @zones { avoided.add(zone) }
+}
+
 fn Wish.add(edit self, other: Wish) { @zones += other.zones }
 
 pub fn all_of(wishes: [Wish]) -> Wish {
@@ -33,6 +37,13 @@ pub fn wishes_for(chart: Chart, key: Size, losses: Losses) -> List<Wish> {
   var wishes: List<Wish> = [shallower_cut(chart, key)]
   for lost, doors in losses.doors {
     if shutting_out(chart, key, lost, doors) is some(wish) { wishes.push(wish) }
+  }
+
+  slot = chart.slots[key]
+  for other in chart.slots {
+    cuts = other.bitting else continue
+    if other.is_master_of(slot) { wishes.push(Wish { zones: [filed_into(cuts)] }) }
+    if slot.is_master_of(other) { wishes.push(Wish { zones: [filed_from(cuts)] }) }
   }
 
   wishes
@@ -73,8 +84,7 @@ pub fn grant(
   take safe: Bitting,
   anything: Pattern,
 ) -> Granted {
-  forbidden = chart.forbidden_for(key).zones
-  var nearby = anything
+  var avoided = chart.forbidden_for(key).zones, nearby = anything
   for at, edit depths in nearby.choices { depths.sort_by(depth => depth != safe[at]) }
 
   var granted = Granted { wish: Wish {}, bitting: safe }, searches = 0
@@ -82,19 +92,15 @@ pub fn grant(
     if not wish.is_met_by(granted.bitting) {
       if searches == max_searches { continue }
       searches += 1
-      var wider = copy granted.wish
-      wider.add(wish)
-      granted.bitting = wider.search(chart, forbidden, nearby) else continue
+      var trial = copy avoided
+      wish.add_to(edit trial)
+      :found(bitting) = trial.search(chart.keyway, nearby, trial.count()) else continue
+      granted.bitting = bitting
     }
 
+    wish.add_to(edit avoided)
     granted.wish.add(wish)
   }
 
   granted
-}
-
-fn Wish.search(self, chart: Chart, take avoided: Zones, pattern: Pattern) -> Bitting? {
-  for zone in @zones { avoided.add(zone) }
-  :found(bitting) = avoided.search(chart.keyway, pattern, avoided.count()) else return none
-  bitting
 }

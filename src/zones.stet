@@ -20,6 +20,13 @@ pub fn filed_from(lost: [Depth]) -> List<DepthSet> {
   lost.map(cut => any_depth <<% cut)
 }
 
+// Returns the zone of the bittings that could be filed into a key.
+pub fn filed_into(master: [Depth]) -> List<DepthSet> {
+  claim every cuts: Bitting { is_within(cuts, result) == is_fileable(cuts, master) }
+
+  master.map(cut => any_depth >> (63 - cut))
+}
+
 pub fn holds(set: DepthSet, depth: Depth) -> Bool { (set & only(depth)) != 0 }
 
 pub proof fn only_holds_one() {

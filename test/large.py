@@ -1,6 +1,6 @@
 #!/usr/bin/env python3
 # Plans, renames and rekeys 5,000 doors with the built program, and checks what it prints against
-# the spec. Then checks a warning's figure on the largest keyway.
+# the spec. Then fills a two-step system, and checks a warning's figure on the largest keyway.
 import itertools
 import os
 import re
@@ -49,11 +49,15 @@ wings = [f"w{n}" for n in range(5)]
 floors = [f"{wing}/{n}" for wing in wings for n in range(10)]
 doors = [f"{floor}/{n}" for floor in floors for n in range(100)]
 places = {}
+start = time.monotonic()
 add(doors, ["*"] + wings + floors, places)
+assert time.monotonic() - start < 10
 before = check(places, doors)
 
 # The keys are named for their places, and keep those names.
+start = time.monotonic()
 shown = run("show", "campus")
+assert time.monotonic() - start < 10 and "filed" not in shown
 start = time.monotonic()
 renamed = run("rename", "campus", "w0", "north").splitlines()
 assert time.monotonic() - start < 10
@@ -71,6 +75,13 @@ add(later, ["w0/10"], places)
 after = check(places, doors + later)
 assert all((after[name] != cuts) == (name in lost) for name, cuts in before.items())
 assert all(any(new < old for new, old in zip(after[name], before[name])) for name in lost)
+
+# A two-step system that's nearly full.
+run("new", "two-step", "--positions", "6", *["--depths", "0,2,4,6,8", "--depths", "1,3,5,7,9"] * 3, "--max-step", "7", "--seed", "1")
+groups = ["*"] + wings[:4] + [f"{wing}/{n}" for wing in wings[:4] for n in range(4)]
+rooms = [f"{floor}/{n}" for floor in groups[5:] for n in range(100)]
+lines = [f"door {door}" for door in rooms] + [f"key {p} opens {p}" for p in groups + rooms]
+assert run("apply", "two-step", "-", request="\n".join(lines)).count(" cut ") == 1621
 
 # The largest keyway, with a door that accepts every depth but a few at the first position.
 run("new", "widest", "--positions", "255", "--depths", "0-63", "--max-step", "9")
