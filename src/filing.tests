@@ -166,3 +166,13 @@ test "a replacement shuts out its lost key, even if it can then be filed into a 
   expect warnings(printed(system, "replace ann", seed)).filter(line => line.contains("filed"))
     == ["ann could be filed into top"]
 }
+
+test "when all of the example's keys are replaced, each changes by three cuts or more" {
+  for seed in 1..=200 {
+    before = planned(6, example, seed)
+    for name, key in after(before, "replace top east-master ann bob", seed).keys {
+      lost = before.keys[name].bitting
+      expect [0, 1, 2, 3, 4, 5].count(at => key.bitting[at] != lost[at]) >= 3
+    }
+  }
+}
