@@ -2,7 +2,7 @@
 // try.
 import ./allocator { Search }
 import ./key_system { KeySystem, RetiredKey }
-import ./keyway { can_be_filed }
+import ./keyway { Bitting, can_be_filed }
 import ./places { Name, Place }
 import ./report
 import ./requests { NewKey, Request }
@@ -77,6 +77,42 @@ test "when a whole building is rekeyed, no lost key can be filed into its replac
   after = plan(before, Request { replace: before.keys.keys() }, seed)
   for name, key in after.keys {
     expect not can_be_filed(before.keys[name].bitting, into: key.bitting)
+  }
+}
+
+fn differs_by_half(first: Bitting, second: Bitting) -> Bool {
+  var same = 0
+  for at, cut in first {
+    if cut == second[at] { same += 1 }
+  }
+
+  2 * same <= first.size
+}
+
+type Few = Int where 1 <= it <= 4
+type Positions = Int where 5 <= it <= 9
+
+test "each time that every key is replaced, each differs from its lost key in half of its cuts" (
+  positions: Positions,
+  shape: [Few; 2],
+  has_twins: Bool,
+  is_tight: Bool,
+  seed: Int,
+) {
+  var request = building([shape[0], shape[1]])
+  if has_twins {
+    request.keys += request.keys.map(key => NewKey { ..key, name: "{key.name}-twin" })
+  }
+
+  search = Search { seed, is_tight }
+  var system = requests.apply(empty(positions, 10, 7), request, search)
+  for _ in 0..2 {
+    next = requests.apply(system, Request { replace: system.keys.keys() }, search)
+    for name, key in next.keys {
+      expect differs_by_half(system.keys[name].bitting, key.bitting)
+    }
+
+    system = next
   }
 }
 
