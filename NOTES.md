@@ -60,6 +60,8 @@
 - Next, a new bitting tries not to be fileable into its masters, nor to let the keys below it be filed
   into it. That too comes before room for growth, retiring alone and `--tight`. A top master that's
   chosen before the keys below it tries the shallowest last cut first.
+- Last, if no key stays in use, each replacement tries to differ from its lost key in half of its
+  cuts, rounded up. That's so even if some keys are only retired, or are `--rekey`'s extra keys.
 - Warnings go to standard output after the notes, and the exit code stays 0. Those of doors come
   first, in the doors' order. Then come those of filing into a replacement, in the keys' order, of
   filing to open a door, as the retired keys are listed, and of filing into a master, in the keys'

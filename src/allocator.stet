@@ -140,9 +140,14 @@ fn try_layouts(
   claim if result is :planned(plan) { is_filled_from(plan, chart) }
   claim if result is :failed(_, anything) { has_every_depth(anything, chart) }
 
-  var rng = random.new(search.seed), furthest: DeadEnd? = none
+  // The building's own seed would lead back to its first keys, or to those of an earlier fresh
+  // start.
+  is_fresh = aims.wishful is some(losses) and losses.is_total
+  seed = if is_fresh { search.seed +% chart.slots.size } else { search.seed }
+  var rng = random.new(seed), furthest: DeadEnd? = none
   var anything = shuffled_depths(chart, edit rng)
-  candidates = layouts(chart.keyway, family, aims.is_tight, aims.wishful is not none)
+  candidates = layouts(chart.keyway, family, aims.is_tight)
+    .map(layout => Layout { ..layout, is_wishful: aims.wishful is not none, is_fresh })
   round_cost = candidates.size * waiting.sum(key => chart.comparisons_for(key))
   effort = if aims.wishful is none { search.effort } else { search.effort / wishful_share }
 
@@ -317,7 +322,7 @@ fn wishful_choice(
 fn best_choice(
   chart: Chart,
   key: Size,
-  advice: Advice,
+  take advice: Advice,
   wish: Wish,
   avoids_entangling: Bool,
 ) -> Choice {
@@ -332,13 +337,15 @@ fn best_choice(
   counts.push_unique(avoided.count())
   for zone in advice.occupied { avoided.add(zone) }
   counts.push_unique(avoided.count())
-  for pattern in advice.shortcuts {
+  for edit pattern in advice.shortcuts {
+    wish.narrow(edit pattern)
     if avoided.search(chart.keyway, pattern, avoided.count()) is :found(bitting) {
       return :safe(bitting)
     }
   }
 
-  for pattern in advice.patterns {
+  for edit pattern in advice.patterns {
+    wish.narrow(edit pattern)
     for count in reverse counts {
       match avoided.search(chart.keyway, pattern, count) {
         :found(bitting) => return :safe(bitting)

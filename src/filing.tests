@@ -176,3 +176,26 @@ test "when all of the example's keys are replaced, each changes by three cuts or
     }
   }
 }
+
+test "a second fresh start doesn't lead back to the first top master" {
+  request = "replace top east-master ann bob"
+  var near = 0
+  for seed in 1..=200 {
+    first = planned(6, example, seed)
+    lost = first.keys["top"].bitting
+    top = after(after(first, request, seed), request, seed).keys["top"].bitting
+    if [0, 1, 2, 3, 4, 5].count(at => top[at] != lost[at]) <= 1 { near += 1 }
+  }
+
+  // It may by chance.
+  expect near <= 2
+}
+
+test "the only key in use gets a shallower cut before a distant bitting" (seed: Int) {
+  keyway = Keyway { depths: List.filled(3, [0, 1]), max_step: 1 }
+  system = after(KeySystem(keyway), "door a\nkey ann cut 001 opens a")
+  expect after(system, "replace ann", seed).keys["ann"].bitting is [0, 1, 0] | [1, 0, 0] | [1, 1, 0]
+
+  crowded = after(system, "past p 010\npast q 100\npast r 110")
+  expect after(crowded, "replace ann", seed).keys["ann"].bitting == [0, 0, 0]
+}

@@ -37,10 +37,12 @@ pub data Layout {
   free_positions: List<Size>,  // For each master, how many positions are left after its block.
   is_tight: Bool = false,
   is_wishful: Bool = false,  // Whether a new top master is chosen to suit the other keys' wishes.
+  // Whether every key is replaced, so that none should be like its lost key.
+  is_fresh: Bool = false,
 }
 
 // Returns the layouts to try, from the one that's kindest to later changes to the densest.
-pub fn layouts(keyway: Keyway, family: Family, is_tight: Bool, is_wishful: Bool) -> List<Layout> {
+pub fn layouts(keyway: Keyway, family: Family, is_tight: Bool) -> List<Layout> {
   has_markers = not is_tight
   var room = max_room
   while room > 1.0 and not size_blocks(keyway, family, room, has_markers).fits { room /= 2.0 }
@@ -54,7 +56,7 @@ pub fn layouts(keyway: Keyway, family: Family, is_tight: Bool, is_wishful: Bool)
     if rotating.fits { all.push(rotating.layout) }
   }
 
-  all.map(layout => Layout { ..layout, is_tight, is_wishful })
+  all.map(layout => Layout { ..layout, is_tight })
 }
 
 data Sizing { layout: Layout, fits: Bool }
@@ -129,9 +131,9 @@ pub fn Layout.advise(self, chart: Chart, family: Family, key: Size, anything: Pa
   var advice = if family.members[key].parent is some(parent) and is_free {
     @within_block(chart, family, key, parent, @ordered(chart, key, anything))
   } else if @is_wishful and is_free and not chart.slots[key].is_for_one_door() {
-    Advice { patterns: [@shallow_top(family, among_existing(chart, key, anything))] }
+    Advice { patterns: [@shallow_top(family, anything)] }
   } else {
-    Advice { patterns: [@ordered(chart, key, among_existing(chart, key, anything))] }
+    Advice { patterns: [@ordered(chart, key, @among_existing(chart, key, anything))] }
   }
 
   if @is_tight { add_shortcuts(edit advice, chart, family, key) }
@@ -177,7 +179,10 @@ fn Layout.within_block(
   free = open.last_items(min(@free_positions[key], most))
   var strict = anything, loose = anything
   is_rotating = @constants > 0 and not member.is_master
-  if is_rotating { strict.overlap = Overlap { other: top, count: @constants } }
+  if is_rotating {
+    strict.overlap = Overlap { other: top, least: @constants, most: @constants }
+  }
+
   for at in 0..top.size {
     // Avoiding the cuts of the masters below the top only lets those be retired alone.
     taken = if @is_tight {
@@ -257,10 +262,10 @@ fn Layout.has_company(self, chart: Chart, key: Size) -> Bool {
 
 // Prefers cuts that bring the fewest new mixtures: those of the key that it stands in for, then
 // those that all its doors accept already, and then those that few keys have.
-fn among_existing(chart: Chart, key: Size, anything: Pattern) -> Pattern {
+fn Layout.among_existing(self, chart: Chart, key: Size, anything: Pattern) -> Pattern {
   slot = chart.slots[key]
   twin = chart.slots.first_where(other => other.bitting is not none and other.doors == slot.doors)
-  model = copy (slot.former else twin?.bitting)
+  model = copy if @is_fresh { twin?.bitting } else { slot.former else twin?.bitting }
   var pattern = anything
   for at, edit depths in pattern.choices {
     depths.sort_by(

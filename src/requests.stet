@@ -334,7 +334,10 @@ pub fn with_arrivals(kept: Map<Name, Key>, arrivals: [NewKey]) -> Map<Name, Key>
 fn losses_of(system: KeySystem, request: Request) -> Losses {
   doors = system.doors.keys()
   lost = (request.replace + request.retire).map(name => system.keys[name])
-  Losses { doors: Map.of(lost, key => (key.bitting, slot_for(key.opens, doors, groups: []).doors)) }
+  Losses {
+    doors: Map.of(lost, key => (key.bitting, slot_for(key.opens, doors, groups: []).doors)),
+    is_total: not request.replace.is_empty() and lost.size == system.keys.size,
+  }
 }
 
 fn choose_bittings(

@@ -1,7 +1,7 @@
 // What a new bitting should be, apart from safe. A wish that can't be granted is dropped.
 import ./chart { Chart }
 import ./keyway { Bitting }
-import ./zones { DepthSet, Pattern, Zones, any_depth, filed_from, filed_into, holds }
+import ./zones { DepthSet, Overlap, Pattern, Zones, any_depth, filed_from, filed_into, holds }
 
 // The most searches to make for one key, if its wishes can't all be granted. A top master may have
 // thousands. After that many, a wish is only granted if the bitting so far happens to meet it.
@@ -11,12 +11,15 @@ const max_searches = 20
 pub data Losses {
   // The doors that each one opened. Those that are replaced come first.
   doors: Map<Bitting, List<Size>> = Map(),
+  is_total: Bool = false,  // Some key is replaced, and none stays in use.
 }
 
-// A wish for a bitting that's outside all of these zones.
-pub data Wish { zones: List<List<DepthSet>> = [] }
+// A wish for a bitting that's outside all of these zones, and has no more of a key's cuts than
+// this.
+pub data Wish { zones: List<List<DepthSet>> = [], overlap: Overlap? = none }
 
 pub fn Wish.is_met_by(self, bitting: Bitting) -> Bool {
+  if @overlap is some(overlap) and overlap.shared_with(bitting) > overlap.most { return false }
   not @zones.any(zone => every at, cut in bitting { holds(zone[at], cut) })
 }
 
@@ -24,7 +27,16 @@ pub fn Wish.add_to(self, edit avoided: Zones) {
   for zone in @zones { avoided.add(zone) }
 }
 
-fn Wish.add(edit self, other: Wish) { @zones += other.zones }
+// A pattern that has an overlap of its own keeps that one.
+pub fn Wish.narrow(self, edit pattern: Pattern) {
+  if pattern.overlap is none { pattern.overlap = @overlap }
+}
+
+// Only one of a key's wishes has an overlap.
+fn Wish.add(edit self, other: Wish) {
+  @zones += other.zones
+  if other.overlap is some(overlap) { @overlap = overlap }
+}
 
 pub fn all_of(wishes: [Wish]) -> Wish {
   var all = Wish {}
@@ -32,7 +44,8 @@ pub fn all_of(wishes: [Wish]) -> Wish {
   all
 }
 
-// Returns the wishes for a key that has no bitting yet, with the most important first.
+// Returns the wishes for a key that has no bitting yet, with the most important first. One with an
+// overlap comes last.
 pub fn wishes_for(chart: Chart, key: Size, losses: Losses) -> List<Wish> {
   var wishes: List<Wish> = [shallower_cut(chart, key)]
   for lost, doors in losses.doors {
@@ -44,6 +57,10 @@ pub fn wishes_for(chart: Chart, key: Size, losses: Losses) -> List<Wish> {
     cuts = other.bitting else continue
     if other.is_master_of(slot) { wishes.push(Wish { zones: [filed_into(cuts)] }) }
     if slot.is_master_of(other) { wishes.push(Wish { zones: [filed_from(cuts)] }) }
+  }
+
+  if losses.is_total and slot.lost is some(lost) {
+    wishes.push(Wish { overlap: Overlap { other: lost, least: 0, most: lost.size / 2 } })
   }
 
   wishes
@@ -94,6 +111,7 @@ pub fn grant(
       searches += 1
       var trial = copy avoided
       wish.add_to(edit trial)
+      wish.narrow(edit nearby)
       :found(bitting) = trial.search(chart.keyway, nearby, trial.count()) else continue
       granted.bitting = bitting
     }

@@ -93,8 +93,17 @@ pub spec fn Pattern.allows(self, keyway: Keyway, bitting: [Depth]) -> Bool {
   }
 }
 
-// Asks for a bitting that has exactly `count` of another's cuts.
-pub data Overlap { other: Bitting, count: Size }
+// Asks for a bitting that has from `least` to `most` of another's cuts.
+pub data Overlap { other: Bitting, least: Size, most: Size }
+
+pub fn Overlap.shared_with(self, cuts: [Depth]) -> Size {
+  var shared = 0
+  for at, cut in cuts {
+    if cut == @other[at] { shared += 1 }
+  }
+
+  shared
+}
 
 // `covered` lists zones that between them hold every bitting that the search could have returned.
 pub type Outcome = found(Bitting) | covered(List<Size>)
@@ -159,11 +168,10 @@ fn Walk.complete(
 
   var shared = 0
   if pattern.overlap is some(overlap) {
-    for position, cut in @cuts {
-      if cut == overlap.other[position] { shared += 1 }
+    shared = overlap.shared_with(@cuts)
+    if shared > overlap.most or shared + zones.positions - at < overlap.least {
+      return :covered([])
     }
-
-    if not (shared <= overlap.count <= shared + zones.positions - at) { return :covered([]) }
   }
 
   if at == zones.positions { return :found(@cuts) }

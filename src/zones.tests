@@ -85,9 +85,24 @@ test "a zone is included only by one that's as wide everywhere" {
 
 test "an overlap asks for exactly that many of another bitting's cuts" {
   keyway = Keyway { depths: List.filled(3, [0, 1]), max_step: 1 }
-  pattern = Pattern { choices: keyway.depths, overlap: Overlap { other: [0, 0, 0], count: 1 } }
+  pattern = Pattern {
+    choices: keyway.depths,
+    overlap: Overlap { other: [0, 0, 0], least: 1, most: 1 },
+  }
+
   var zones = Zones(3)
   zones.add([only(0), any_depth, any_depth])
   expect zones.search(keyway, pattern, 0) == :found([0, 1, 1])
   expect zones.search(keyway, pattern, 1) == :found([1, 0, 1])
+}
+
+test "an overlap may only set a limit" {
+  keyway = Keyway { depths: List.filled(3, [0, 1]), max_step: 1 }
+  overlap = Overlap { other: [0, 0, 0], least: 0, most: 1 }
+  var zones = Zones(3)
+  zones.add([only(0), any_depth, any_depth])
+  zones.add([any_depth, only(0), any_depth])
+  zones.add([any_depth, any_depth, only(0)])
+  expect zones.search(keyway, Pattern { choices: keyway.depths, overlap }, 0) == :found([0, 1, 1])
+  expect zones.search(keyway, Pattern { choices: keyway.depths, overlap }, 3) == :found([1, 1, 1])
 }
