@@ -205,6 +205,17 @@ fn Layout.within_block(
   }
 
   var advice = Advice { patterns: [strict, loose] }
+  if @is_wishful and member.is_master {
+    // Under a deep top master, a deeper cut in a free position costs it less than its whole block.
+    var deeper = strict
+    for at in free {
+      if deeper.choices[at] != [top[at]] { continue }
+      deeper.choices[at] += anything.choices[at].filter(depth => depth > top[at])
+    }
+
+    advice.patterns.insert(1, deeper)
+  }
+
   @add_neighbors(edit advice, chart, family, key, free)
   advice
 }

@@ -66,6 +66,16 @@ test "with room to spare, no key can be filed into a master, and each can be ret
   }
 }
 
+test "under a deep top master, a wing's floors still share its block" {
+  var request = building([2, 3, 6])
+  request.keys[0].bitting = [9, 9, 7, 8, 9, 8]
+  system = plan(empty(6, 10, 7), request, seed: each(1..=10))
+  expect not report.whole(system).contains("filed")
+  for floor in 0..3 {
+    expect system.keys["0/{floor}"].bitting[0] == system.keys["0"].bitting[0]
+  }
+}
+
 test "a tight plan has no key that can be filed into a master" {
   system = plan_tightly(empty(6, 10, 7), building([2, 3, 20]), seed: each(1..=10))
   expect not report.whole(system).contains("filed")

@@ -1,6 +1,6 @@
 // What a new bitting should be, apart from safe. A wish that can't be granted is dropped.
 import ./chart { Chart }
-import ./keyway { Bitting }
+import ./keyway { Bitting, Keyway }
 import ./zones { DepthSet, Overlap, Pattern, Zones, any_depth, filed_from, filed_into, holds }
 
 // The most searches to make for one key, if its wishes can't all be granted. A top master may have
@@ -63,7 +63,14 @@ pub fn wishes_for(chart: Chart, key: Size, losses: Losses) -> List<Wish> {
     wishes.push(Wish { overlap: Overlap { other: lost, least: 0, most: lost.size / 2 } })
   }
 
-  wishes
+  // Any key can be filed into the deepest one, and a full search would be slow to find that out.
+  wishes.filter(wish => wish.can_be_cut(chart.keyway))
+}
+
+fn Wish.can_be_cut(self, keyway: Keyway) -> Bool {
+  var avoided = Zones(keyway.positions())
+  @add_to(edit avoided)
+  avoided.search(keyway, Pattern { choices: keyway.depths }, avoided.count()) is :found(_)
 }
 
 // Any bitting meets it, unless the key is a replacement.
