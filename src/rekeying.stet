@@ -308,7 +308,7 @@ fn find_cheapest(job: Job, refusal: Refusal) -> Hunt {
   nobody = List.filled(job.names.size, false)
   var root = Branch { chosen: nobody, cost: job.survey.cost(nobody) }
   if refusal is :no_bitting(_, _, blockers) {
-    proof impossible_in_any_order(job, nobody, [], job.request)
+    proof some_key_is_needed(job, nobody)
     root.suspects = job.suspects(nobody, blockers)
   }
 

@@ -29,6 +29,19 @@ spec fn is_sound(best: Found?, job: Job) -> Bool {
   }
 }
 
+// If the request is impossible as it stands, then each choice that works has a key.
+proof fn some_key_is_needed(job: Job, nobody: Choice) {
+  require job.request.is_impossible(job.system)
+  require nobody.size == job.names.size, every is_in in nobody { not is_in }
+  claim every choice: Choice {
+    if job.is_solved_by(choice) {
+      choice.size == nobody.size and any key in 0..choice.size { is_chosen(key, choice) }
+    }
+  } by {
+    if every is_in in choice { not is_in } { impossible_in_any_order(job, choice, [], job.request) }
+  }
+}
+
 proof fn nothing_is_cheaper(job: Job, best: Found?) {
   require job.is_true(), is_sound(best, job)
   require every choice: Choice {
