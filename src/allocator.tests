@@ -100,20 +100,41 @@ test "it refuses just when trying everything finds nothing, and its reasons are 
   }
 }
 
+// Says whether the search would find a plan if it had no aims and no wishes.
+fn has_plain_plan(chart: Chart, search: Search) -> Bool {
+  family = Family(chart)
+  waiting = family.ranked.filter(key => chart.slots[key].bitting is none)
+  :failed(furthest, anything) =
+    try_layouts(chart, family, waiting, search, Aims {}) else return true
+  _ = try_every_combination(chart, waiting, anything, search.effort, furthest) catch _ {
+    return false
+  }
+
+  true
+}
+
 // With no effort to spare, the search hardly goes beyond its first try at each layout.
-test "neither tightness nor a lost key is a reason to refuse" (
+test "neither tightness nor any wish is a reason to refuse" (
   drawn: [DrawnKey; 6],
   max_step: Tiny,
+  is_total: Bool,
   seed: Int,
 ) {
   keyway = Keyway { depths: List.filled(2, [0, 1, 2]), max_step }
-  var slots = slots_from(drawn)
-  _ = allocate(Chart(keyway, 3, slots), Search { seed, effort: 0 }) catch _ { return }
+  var slots = slots_from(drawn), losses = Losses { is_total }
+  search = Search { seed, effort: 0 }
+  is_possible = has_plain_plan(Chart(keyway, 3, slots), search)
 
   lost: Bitting? = each(none, [0, 1], [1, 1], [2, 0])
   for edit slot in slots { slot.lost = lost }
-  search = Search { seed, effort: 0, is_tight: each(false, true) }
-  expect is_safe(allocate(Chart(keyway, 3, slots), search).slots)
+  if lost is some(cuts) { losses.doors[cuts] = [0, 2] }
+  usual = allocate(Chart(keyway, 3, slots), search, losses) catch _ {
+    expect not is_possible
+    return
+  }
+
+  tight = allocate(Chart(keyway, 3, slots), Search { ..search, is_tight: true }, losses)
+  expect is_safe(usual.slots) and is_safe(tight.slots)
 }
 
 // A top master, and one key for each door.
