@@ -13,6 +13,11 @@ def run(*arguments, request=""):
     return subprocess.run(command, input=request, text=True, stdout=subprocess.PIPE, check=True).stdout
 
 
+def seconds_used():
+    """Counts the program's own time, since other tests run beside this one."""
+    return os.times().children_user + os.times().children_system
+
+
 def check(places, expected_doors):
     """Tries every mixture that each cylinder accepts. Returns the bittings that are in use."""
     keys, retired, doors = {}, [], {}
@@ -49,15 +54,15 @@ wings = [f"w{n}" for n in range(5)]
 floors = [f"{wing}/{n}" for wing in wings for n in range(10)]
 doors = [f"{floor}/{n}" for floor in floors for n in range(100)]
 places = {}
-start = time.monotonic()
+start = seconds_used()
 add(doors, ["*"] + wings + floors, places)
-assert time.monotonic() - start < 10
+assert seconds_used() - start < 10
 before = check(places, doors)
 
 # The keys are named for their places, and keep those names.
-start = time.monotonic()
+start = seconds_used()
 shown = run("show", "campus")
-assert time.monotonic() - start < 10 and "filed" not in shown
+assert seconds_used() - start < 10 and "filed" not in shown
 start = time.monotonic()
 renamed = run("rename", "campus", "w0", "north").splitlines()
 assert time.monotonic() - start < 10

@@ -22,6 +22,7 @@ fn main() {
   replace_ann(system)
   lock_out_a_copy(system)
   rename_the_wing(system)
+  run_out_of_bittings()
   _ = masterkey.apply(system, Request { retire: ["bob"] }, search) catch refusal {
     Console.print(masterkey.explain(refusal))
   }
@@ -45,6 +46,16 @@ fn lock_out_a_copy(system: KeySystem) {
   }
 }
 
+fn run_out_of_bittings() {
+  keys = [NewKey { name: "ann", opens: ["a"] }]
+  empty = KeySystem(Keyway { depths: [[1]], max_step: 0 })
+  full = masterkey.apply(empty, Request { doors: ["a"], keys }, Search { seed: 1 })
+  request = Request { replace: ["ann"] }
+  _ = masterkey.apply(full, request, Search { seed: 1 }) catch refusal {
+    Console.print(masterkey.explain(refusal, request).lines()[2])
+  }
+}
+
 fn rename_the_wing(system: KeySystem) {
   paths = ["*", "a//b", "north"].filter_map(text => masterkey.PlacePath.of(text))
   after = masterkey.rename(system, "east", paths[0])
@@ -63,4 +74,5 @@ ann true 2
 No other keys can be replaced to make this safe.
 north/101
 there's no door or group named east
+A rekeying with --rekey may free a bitting.
 no key in use is named bob" ]
