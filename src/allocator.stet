@@ -140,8 +140,7 @@ fn try_layouts(
   claim if result is :planned(plan) { is_filled_from(plan, chart) }
   claim if result is :failed(_, anything) { has_every_depth(anything, chart) }
 
-  // The building's own seed would lead back to its first keys, or to those of an earlier fresh
-  // start.
+  // The same seed would lead back to the first keys, or to those of an earlier fresh start.
   is_fresh = aims.wishful is some(losses) and losses.is_total
   seed = if is_fresh { search.seed +% chart.slots.size } else { search.seed }
   var rng = random.new(seed), furthest: DeadEnd? = none

@@ -1,4 +1,6 @@
 // Finds the keys that a file could turn into something more.
+part proofs/comparing_keys
+
 import ./key_system { Key, KeySystem, RetiredKey }
 import ./keyway { Bitting, Cylinder, Depth, can_be_filed, is_fileable, turns }
 import ./places { Name, Place }
@@ -12,6 +14,10 @@ pub fn reopened_doors(before: KeySystem, after: KeySystem) -> Map<Name, List<Pla
         == (after.retired.has(RetiredKey { name, bitting: key.bitting })
           and could_reopen(key.bitting, door, before, after))
     }
+  }
+
+  claim every name, doors in result {
+    before.keys.has(name) and every door in doors { before.doors.has(door) }
   }
 
   var reopened = Map<Name, List<Place>>()
@@ -92,29 +98,6 @@ fn doors_of_keys(system: KeySystem) -> Map<Name, Set<Place>> {
   var opened = Map<Name, Set<Place>>()
   for name, key in system.keys { opened[name] = Set.of(system.doors_opened_by(key.bitting)) }
   opened
-}
-
-spec fn are_opened(opened: Map<Name, Set<Place>>, system: KeySystem) -> Bool {
-  (every name, _ in opened { system.keys.has(name) }) and every name, key in system.keys {
-    opened.get(name) is some(doors) and opens_just(key, doors, system)
-  }
-}
-
-spec fn opens_just(key: Key, doors: Set<Place>, system: KeySystem) -> Bool {
-  (every door in doors { system.doors.has(door) })
-    and every door, cylinder in system.doors { doors.has(door) == turns(key.bitting, cylinder) }
-}
-
-proof fn compared_by_doors(
-  key: Key,
-  doors: Set<Place>,
-  other: Key,
-  more: Set<Place>,
-  system: KeySystem,
-) {
-  require opens_just(key, doors, system), opens_just(other, more, system)
-  claim could_become(key, other, system)
-    == (more.has_all(doors) and not doors.has_all(more) and is_fileable(key.bitting, other.bitting))
 }
 
 fn masters_for(name: Name, system: KeySystem, opened: Map<Name, Set<Place>>) -> List<Name> {

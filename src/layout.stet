@@ -36,9 +36,8 @@ pub data Layout {
   constants: Size,
   free_positions: List<Size>,  // For each master, how many positions are left after its block.
   is_tight: Bool = false,
-  is_wishful: Bool = false,  // Whether a new top master is chosen to suit the other keys' wishes.
-  // Whether every key is replaced, so that none should be like its lost key.
-  is_fresh: Bool = false,
+  is_wishful: Bool = false,  // Whether masters are steered so that the wishes can be met.
+  is_fresh: Bool = false,    // Whether no key stays in use, so that none need be like its lost key.
 }
 
 // Returns the layouts to try, from the one that's kindest to later changes to the densest.

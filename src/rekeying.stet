@@ -241,8 +241,8 @@ fn Job.suspects(self, choice: [Bool], blockers: [Blocker]) -> List<Size> {
   all.filter(key => not choice[key]).sorted_by(key => (-blame[key], added[key]))
 }
 
-// These are rough measures of work, like the chart's. They leave `is_tight` out, so that it can't
-// be the reason that the search gives up.
+// These are rough measures of work, like the chart's. They leave out `is_tight` and the wishes, so
+// that those can't be the reason that the search gives up.
 fn Job.comparisons_to_apply(self) -> Int {
   overhead = 100
   keys = @system.keys.size + @system.retired.size + @request.keys.size + @request.past_keys.size

@@ -14,8 +14,7 @@ pub data Losses {
   is_total: Bool = false,  // Some key is replaced, and none stays in use.
 }
 
-// A wish for a bitting that's outside all of these zones, and has no more of a key's cuts than
-// this.
+// A wish for a bitting that's outside all the zones, and shares no more cuts than the overlap says.
 pub data Wish { zones: List<List<DepthSet>> = [], overlap: Overlap? = none }
 
 pub fn Wish.is_met_by(self, bitting: Bitting) -> Bool {
