@@ -40,7 +40,7 @@
 - A request's lines end with LF or CR LF. One with any other line break inside it is refused.
 - Nothing can be both a door and a group. A key's place has to hold at least one door.
 - `retire`, `replace` and `keep` mean keys from before the request. A retired key's name can be used
-  again, but the new key isn't a replacement, so there's no warning that it could be filed into.
+  again, but the new key isn't a replacement, so it gets no warning about filing into a replacement.
 - Doors are never removed, and the depths and the limit are fixed when a system is created.
 - A cylinder accepts just the cuts of its own keys. A door with no keys accepts nothing, shown as `-`.
 - A saved file that breaks rules 1 to 4 or 8, or the rules here on places and cylinders,
