@@ -40,6 +40,124 @@ test "a change is printed and saved" with scenarios {
   })
 }
 
+const example = """
+  door east/101 east/102 west/201
+  key top opens *
+  key east-master opens east
+  key ann opens east/101
+  key bob opens east/102 west/201
+  past old-master 351426
+  """
+
+// Starts with README.md's example in the file t, and passes on what planning it printed.
+fn with_example(options: Str, scene: fn(Text)) {
+  with_tool(() => {
+    expect run_command("new t --positions 6 --depths 0-9 --max-step 7 --seed 3").exit_code == 0
+    scene(run_command("apply t -{options}", input: example).stdout)
+  })
+}
+
+// Returns each key that's listed, with its bitting.
+fn keys_in(stdout: Str) -> Text {
+  lines = stdout.lines().map(line => line.words().list())
+  lines.filter(words => words[0] == "key").map(words => "{words[1]} {words[3]}").join(", ")
+}
+
+fn notes_and_warnings_in(stdout: Str) -> Text {
+  stdout.lines().filter(line => line.starts_with("note") or line.starts_with("warning")).join("\n")
+}
+
+test "the example gets the bittings that README.md shows" with scenarios {
+  with_example("", planned => {
+    expect keys_in(planned) == "top 997400, east-master 421600, ann 421898, bob 422896"
+    expect notes_and_warnings_in(planned) == ""
+    expect run_command("apply t -", input: "replace ann").stdout == """
+      retired ann 421898
+      key ann cut 421897 opens east/101
+      door east/101 accepts 4,9 2,9 1,7 4,6,8 0,9 0,7
+
+      """
+  })
+}
+
+test "a tight plan of the example has one key that can't be retired alone" with scenarios {
+  with_example(" --tight", planned => {
+    expect keys_in(planned) == "top 992400, east-master 427400, ann 427898, bob 421896"
+    expect notes_and_warnings_in(planned)
+      == "note: east-master can't be retired alone, since it's a mixture of other keys to east/101"
+  })
+}
+
+test "retiring some keys and replacing the rest gives a fresh start" with scenarios {
+  with_example("", _ => {
+    stdout = run_command("apply t -", input: "retire bob\nreplace top east-master ann").stdout
+    expect stdout.starts_with("retired bob 422896\n") and not stdout.contains("warning")
+    expect keys_in(stdout) == "top 545160, east-master 472360, ann 472017"
+  })
+}
+
+test "a new key is near the retired one whose name it takes" with scenarios {
+  with_example("", _ => {
+    request = "retire east-master\nkey east-master opens east"
+    stdout = run_command("apply t -", input: request).stdout
+    expect keys_in(stdout) == "east-master 421401"
+    expect stdout.lines().filter(line => line.starts_with("warning"))
+      == ["warning: retired east-master could be filed to open east/101 and 1 more"]
+  })
+}
+
+test "an empty request, or one that isn't UTF-8, leaves the file as it was" with scenarios {
+  with_example("", _ => {
+    before = read_file("t")
+    expect run_command("apply t -", input: "# nothing yet\n\n") == CommandResult {}
+    expect read_file("t") == before
+
+    write_file("damaged", concat(["door a", [0xFF]]))
+    expect run_command("apply t damaged") == failure(2, "the request isn't UTF-8")
+    expect read_file("t") == before
+  })
+}
+
+test "a report has its keys, then its doors, then its notes, and then its warnings" with scenarios {
+  keys = """
+    door a b
+    key top cut 41 opens *
+    key ann cut 11 opens a
+    key bob cut 32 opens b
+    key cy cut 13 opens a
+    """
+
+  with_tool(() => {
+    expect run_command("new t --positions 2 --depths 1-4 --max-step 3 --seed 1").exit_code == 0
+    expect run_command("apply t -", input: keys).exit_code == 0
+    expect run_command("apply t - --rekey", input: "replace ann").stdout == """
+      retired ann 11
+      retired cy 13
+      key ann cut 22 opens a
+      key cy cut 21 opens a
+      door a accepts 2,4 1,2
+      note: cy is replaced too
+      note: cy can't be retired alone, since it's a mixture of other keys to a
+      warning: a accepts 25% of the keys that can be cut
+      warning: retired ann could be filed into its replacement
+      warning: retired ann could be filed to open a
+      warning: cy could be filed into top
+
+      """
+  })
+}
+
+test "a bitting with a depth above 9 has dots between its cuts" with scenarios {
+  keys = "key top cut 3.10.1 opens *\nkey ann cut 555 opens a\n"
+  with_tool(() => {
+    expect run_command("new t --positions 3 --depths 0-12 --max-step 9").exit_code == 0
+    expect run_command("apply t -", input: "door a b\n{keys}")
+      == CommandResult { stdout: "{keys}door a accepts 3,5 5,10 1,5\ndoor b accepts 3 10 1\n" }
+    expect run_command("opens t 5.10.5") == CommandResult { stdout: "a\n" }
+    expect run_command("opens t 3101") == failure(2, "3101 isn't a bitting with 3 cuts")
+  })
+}
+
 test "a dry run saves nothing, and shows what a real one does" with scenarios {
   with_tool(() => {
     before = read_file("s")
@@ -346,6 +464,18 @@ test "a rename takes only paths" with scenarios {
     }
 
     expect read_file("t") == before
+  })
+}
+
+test "a path that begins with a dash is renamed after --" with scenarios {
+  keys = "door -old/store hall\nkey top cut 11 opens *\nkey ann cut 22 opens -old"
+  with_tool(() => {
+    expect run_command("new t --positions 2 --depths 0-9 --max-step 9").exit_code == 0
+    expect run_command("apply t -", input: keys).exit_code == 0
+    expect run_command("rename t -old cellar").exit_code == 2
+    expect run_command("rename t -- -old cellar")
+      == CommandResult { stdout: "renamed -old/store to cellar/store\n" }
+    expect run_command("opens t 22") == CommandResult { stdout: "cellar/store\n" }
   })
 }
 

@@ -54,6 +54,11 @@ fn run_out_of_bittings() {
   _ = masterkey.apply(full, request, Search { seed: 1 }) catch refusal {
     Console.print(masterkey.explain(refusal, request).lines()[2])
   }
+
+  _ = masterkey.rekey(full, request, Search { seed: 1 }) catch refusal {
+    Console.print("{refusal is :no_bitting_freed("ann", :none_for_key, _, true)}")
+    Console.print(masterkey.explain(refusal))
+  }
 }
 
 fn rename_the_wing(system: KeySystem) {
@@ -75,4 +80,8 @@ No other keys can be replaced to make this safe.
 north/101
 there's no door or group named east
 A rekeying with --rekey may free a bitting.
+true
+no safe bitting remains for ann. With each one that can be cut:
+  it would let retired ann (1) into a
+No other keys can be replaced to make this safe.
 no key in use is named bob" ]
