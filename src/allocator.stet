@@ -7,7 +7,7 @@ import ./chart { Chart, Forbidden, Obstacle, Slot, would_turn }
 import ./family { Family }
 import ./keyway { Bitting, Depth, can_be_filed, is_fileable }
 import ./layout { Advice, Layout, layouts }
-import ./wishes { Losses, Wish, all_of, grant, shallower_cut, wishes_for }
+import ./wishes { Wish, all_of, grant, shallower_cut, wishes_for }
 import ./zones { DepthSet, Pattern, Zones, filed_from, is_within, only }
 
 pub const default_effort = 1000
@@ -37,7 +37,7 @@ pub type Verdict =
 pub data Stuck { verdict: Verdict, key: Size, obstacles: List<Obstacle> }
 
 // Returns the chart with every bitting filled in, or fails with Stuck.
-pub fn allocate(take chart: Chart, search: Search, losses: Losses = Losses {}) -> Chart {
+pub fn allocate(take chart: Chart, search: Search) -> Chart {
   // Unless it says that it gave up, there's no safe way to fill in the chart.
   claim if fails stuck { stuck.verdict is :gave_up or (old chart).has_no_solution() }
 
@@ -74,8 +74,8 @@ pub fn allocate(take chart: Chart, search: Search, losses: Losses = Losses {}) -
     }
   }
 
-  var plan = find_plan(chart, family, waiting, search, unfileable, losses)
-  mend_wishes(edit plan, proof_only(chart), waiting, anything, losses)
+  var plan = find_plan(chart, family, waiting, search, unfileable)
+  mend_wishes(edit plan, proof_only(chart), waiting, anything)
   mend_fileable(edit plan, proof_only(chart), waiting, anything)
   plan
 }
@@ -84,7 +84,7 @@ pub fn allocate(take chart: Chart, search: Search, losses: Losses = Losses {}) -
 data Aims {
   unfileable: Set<Size> = Set(),  // The replacements that have to get a shallower cut.
   is_tight: Bool = false,
-  wishful: Losses? = none,  // If it's given, each key is granted what wishes it can be.
+  is_wishful: Bool = false,  // Whether each key is granted what wishes it can be.
 }
 
 // Gives up tightness before it gives up shallower cuts. Early keys' wishes may leave no room for
@@ -96,7 +96,6 @@ fn find_plan(
   waiting: [Size],
   search: Search,
   unfileable: Set<Size>,
-  losses: Losses,
 ) -> Chart {
   proved require are_waiting(chart, waiting)
   claim if succeeds { is_filled_from(result, chart) }
@@ -108,7 +107,7 @@ fn find_plan(
 
   var preferred = List<Aims>()
   for is_tight in [search.is_tight, false] {
-    preferred.push_unique(Aims { unfileable, is_tight, wishful: losses })
+    preferred.push_unique(Aims { unfileable, is_tight, is_wishful: true })
     preferred.push_unique(Aims { unfileable, is_tight })
   }
 
@@ -141,14 +140,14 @@ fn try_layouts(
   claim if result is :failed(_, anything) { has_every_depth(anything, chart) }
 
   // The same seed would lead back to the first keys, or to those of an earlier fresh start.
-  is_fresh = aims.wishful is some(losses) and losses.is_total
+  is_fresh = aims.is_wishful and chart.losses.is_total
   seed = if is_fresh { search.seed +% chart.slots.size } else { search.seed }
   var rng = random.new(seed), furthest: DeadEnd? = none
   var anything = shuffled_depths(chart, edit rng)
   candidates = layouts(chart.keyway, family, aims.is_tight)
-    .map(layout => Layout { ..layout, is_wishful: aims.wishful is not none, is_fresh })
+    .map(layout => Layout { ..layout, is_wishful: aims.is_wishful, is_fresh })
   round_cost = candidates.size * waiting.sum(key => chart.comparisons_for(key))
-  effort = if aims.wishful is none { search.effort } else { search.effort / wishful_share }
+  effort = if aims.is_wishful { search.effort / wishful_share } else { search.effort }
 
   // Each key that can be retired alone needs a depth to itself at each of its doors. An entrance
   // that many keys share may then accept every bitting, which leaves none for any other key.
@@ -172,20 +171,14 @@ fn try_layouts(
 }
 
 // Chooses again for each key that misses a wish, now that all the others have their bittings.
-fn mend_wishes(
-  edit plan: Chart,
-  start: ProofOnly<Chart>,
-  waiting: [Size],
-  anything: Pattern,
-  losses: Losses,
-) {
+fn mend_wishes(edit plan: Chart, start: ProofOnly<Chart>, waiting: [Size], anything: Pattern) {
   proved require is_filled_from(plan, start), are_waiting(start, waiting)
   claim is_filled_from(plan, start)
 
   for key in waiting {
     var chosen = plan.slots[key].bitting else panic("the search left a key out")
     plan.set(key, none)
-    wishes = wishes_for(plan, key, losses)
+    wishes = wishes_for(plan, key)
     if not wishes.all(wish => wish.is_met_by(chosen)) {
       chosen = grant(wishes, plan, key, chosen, anything).bitting
     }
@@ -208,7 +201,8 @@ fn mend_fileable(edit plan: Chart, start: ProofOnly<Chart>, waiting: [Size], any
       invariant has_changed
         or every each in waiting[..done] { is_mended(plan.slots[each], start, each) }
 
-      Slot { lost: some(lost), bitting: some(chosen), .. } = copy plan.slots[key] else continue
+      lost = plan.losses.replaced_by(key) else continue
+      chosen = copy plan.slots[key].bitting else continue
       if not can_be_filed(lost, into: chosen) { continue }
       plan.set(key, none)
       better = unfileable_choice(plan, key, anything)
@@ -276,11 +270,11 @@ fn next_choice(chart: Chart, key: Size, anything: Pattern, tried: [Bitting]) -> 
 // Returns a safe bitting for a replacement that its lost key can't be filed into, if there is one.
 fn unfileable_choice(chart: Chart, key: Size, anything: Pattern) -> Bitting? {
   proved require has_every_depth(anything, chart), chart.is_waiting(key)
-  claim if result is none and chart.slots[key].lost is some(lost) {
+  claim if result is none and chart.losses.replaced_by(key) is some(lost) {
     is_always_fileable(chart, key, lost)
   }
 
-  lost = try chart.slots[key].lost
+  lost = try chart.losses.replaced_by(key)
   var forbidden = chart.forbidden_for(key)
   spec unsafe = forbidden
   filed = filed_from(lost)
@@ -304,8 +298,11 @@ fn wishful_choice(
   avoids_entangling: Bool,
 ) -> Choice {
   needed = if aims.unfileable.has(key) { shallower_cut(chart, key) } else { Wish {} }
-  losses = aims.wishful else return best_choice(chart, key, advice, needed, avoids_entangling)
-  wishes = wishes_for(chart, key, losses)
+  if not aims.is_wishful {
+    return best_choice(chart, key, advice, needed, avoids_entangling)
+  }
+
+  wishes = wishes_for(chart, key)
   if best_choice(chart, key, advice, all_of(wishes), avoids_entangling) is :safe(bitting) {
     return :safe(bitting)
   }

@@ -1,5 +1,6 @@
 import ./chart { Slot }
 import ./keyway { Depth, Keyway }
+import ./losses { Losses, LostKey }
 
 // A slow model, from the spec's words. Keys without bittings are left out.
 fn would_open(slots: [Slot], cuts: Bitting, door: Size) -> Bool {
@@ -121,19 +122,28 @@ test "neither tightness nor any wish is a reason to refuse" (
   seed: Int,
 ) {
   keyway = Keyway { depths: List.filled(2, [0, 1, 2]), max_step }
-  var slots = slots_from(drawn), losses = Losses { is_total }
+  slots = slots_from(drawn)
   search = Search { seed, effort: 0 }
-  is_possible = has_plain_plan(Chart(keyway, 3, slots), search)
-
   lost: Bitting? = each(none, [0, 1], [1, 1], [2, 0])
-  for edit slot in slots { slot.lost = lost }
-  if lost is some(cuts) { losses.doors[cuts] = [0, 2] }
-  usual = allocate(Chart(keyway, 3, slots), search, losses) catch _ {
+
+  // A key that only takes a retired one's name has no wish about it.
+  var losses = Losses {}
+  if lost is some(bitting) {
+    losses.keys = List.filled_by(slots.size, heir => LostKey { bitting, heir })
+  }
+
+  is_possible = has_plain_plan(Chart(keyway, 3, slots, losses), search)
+
+  losses.is_total = is_total
+  for edit key in losses.keys { key.is_replaced = true }
+  if lost is some(bitting) { losses.keys.push(LostKey { bitting, doors: [0, 2] }) }
+  chart = Chart(keyway, 3, slots, losses)
+  usual = allocate(chart, search) catch _ {
     expect not is_possible
     return
   }
 
-  tight = allocate(Chart(keyway, 3, slots), Search { ..search, is_tight: true }, losses)
+  tight = allocate(chart, Search { ..search, is_tight: true })
   expect is_safe(usual.slots) and is_safe(tight.slots)
 }
 

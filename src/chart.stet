@@ -1,21 +1,21 @@
-// The search's view of a building: which key is meant for which door, by number, and the bittings
-// that have been chosen so far.
+// The search's view of a building: which key is meant for which door, by number, the keys that
+// were lost, and the bittings that have been chosen so far.
 part proofs/obstacles
 
 import ./keyway { Bitting, Depth, Keyway }
+import ./losses { Losses }
 import ./zones { DepthSet, Zones, any_depth, holds, is_within, only }
 
 pub data Slot {
   doors: List<Size>,  // In rising order. A retired key has none.
   bitting: Bitting?,
   groups: Size = 0,  // How many whole groups it opens. Their later doors will be its doors too.
-  former: Bitting? = none,  // The bitting of the last retired key that had its name.
-  lost: Bitting? = none,  // The bitting of the key that it replaces, if it's a replacement.
 }
 
 pub type Chart {
   pub readonly keyway: Keyway,
   pub readonly slots: List<Slot>,
+  pub readonly losses: Losses,
   pub readonly keys_of_door: List<List<Size>>,
   accepted: List<DepthSet>,  // A row for each door, with its cylinder so far.
 }
@@ -136,9 +136,14 @@ pub fn Slot.is_master_of(self, other: Slot) -> Bool {
   0 < other.doors.size < @doors.size and other.doors.all(door => @opens(door))
 }
 
-pub fn Chart.new(keyway: Keyway, door_count: Size, take slots: List<Slot>) -> Chart {
+pub fn Chart.new(
+  keyway: Keyway,
+  door_count: Size,
+  take slots: List<Slot>,
+  take losses: Losses = Losses {},
+) -> Chart {
   proved require every slot in slots { slot.fits(keyway, door_count) }
-  claim result.keyway == keyway and result.slots == old slots
+  claim result.keyway == keyway and result.slots == old slots and result.losses == old losses
   claim result.keys_of_door.size == door_count
 
   var keys_of_door = List.filled(door_count, List<Size>())
@@ -154,7 +159,7 @@ pub fn Chart.new(keyway: Keyway, door_count: Size, take slots: List<Slot>) -> Ch
     pin(edit accepted, positions, door, keys_of_door[door], slots)
   }
 
-  Chart { keyway, slots, keys_of_door, accepted }
+  Chart { keyway, slots, losses, keys_of_door, accepted }
 }
 
 // Gives a key its bitting, or takes it back.
@@ -178,6 +183,7 @@ pub spec fn Chart.is_set(self, before: Chart, key: Size, bitting: Bitting?) -> B
   key < before.slots.size
     and @slots == before.slots.with_item_at(key, Slot { ..before.slots[key], bitting })
     and @keyway == before.keyway
+    and @losses == before.losses
     and @keys_of_door == before.keys_of_door
 }
 

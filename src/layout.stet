@@ -275,7 +275,8 @@ fn Layout.has_company(self, chart: Chart, key: Size) -> Bool {
 fn Layout.among_existing(self, chart: Chart, key: Size, anything: Pattern) -> Pattern {
   slot = chart.slots[key]
   twin = chart.slots.first_where(other => other.bitting is not none and other.doors == slot.doors)
-  model = copy if @is_fresh { twin?.bitting } else { slot.former else twin?.bitting }
+  former = chart.losses.predecessor(key)?.bitting
+  model = copy if @is_fresh { twin?.bitting } else { former else twin?.bitting }
   var pattern = anything
   for at, edit depths in pattern.choices {
     depths.sort_by(

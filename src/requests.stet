@@ -11,9 +11,9 @@ import ./key_system {
   has_no_group, is_meant_for,
 }
 import ./keyway { Bitting, Depth, is_fileable, turns }
+import ./losses { Losses, LostKey }
 import ./places { Name, Place, covers, everywhere, groups_of, is_inside }
 import ./renaming { Hindrance }
-import ./wishes { Losses }
 
 // All of a request's changes are made together, so their order doesn't matter.
 pub data Request {
@@ -159,11 +159,10 @@ pub fn apply(system: KeySystem, request: Request, search: Search) -> KeySystem {
 
   spec asked = arrivals
   proof waiting_keys_are_new(system, request, kept, arrivals, settled.keys)
-  lost = Map.of(request.replace, name => (name, system.keys[name].bitting))
-  choose_bittings(edit arrivals, settled, doors, lost, losses_of(system, request), search)
+  choose_bittings(edit arrivals, settled, doors, system, request, search)
   keys = with_arrivals(kept, arrivals)
   proof keys_are_as_asked(system, request, kept, asked, arrivals, keys)
-  proof lone_replacement_is_mended(system, request, settled, asked, arrivals, doors, lost, keys)
+  proof lone_replacement_is_mended(system, request, settled, asked, arrivals, doors, keys)
   KeySystem.pinned(system.keyway, doors, keys, retired) catch _ {
     panic("the search chose an unsafe bitting")
   }
@@ -330,27 +329,43 @@ pub fn with_arrivals(kept: Map<Name, Key>, arrivals: [NewKey]) -> Map<Name, Key>
   keys
 }
 
-// A request's new doors come after the system's, so those keep their numbers.
-fn losses_of(system: KeySystem, request: Request) -> Losses {
-  doors = system.doors.keys()
-  lost = (request.replace + request.retire).map(name => system.keys[name])
-  Losses {
-    doors: Map.of(lost, key => (key.bitting, slot_for(key.opens, doors, groups: []).doors)),
-    is_total: not request.replace.is_empty() and lost.size == system.keys.size,
+fn losses_of(before: KeySystem, request: Request, retired: [RetiredKey], ids: [KeyId]) -> Losses {
+  proved require has_no_key_twice(ids)
+  claim has_replaced_keys(result, before, request, ids)
+
+  // A request's new doors come after the system's, so those keep their numbers.
+  doors = before.doors.keys()
+  withdrawn = request.replace + request.retire
+  var keys = withdrawn.map(name => LostKey {
+    bitting: before.keys[name].bitting,
+    doors: door_numbers(before.keys[name].opens, doors),
+    heir: ids.find(:issued(name)),
+    is_replaced: request.replace.has(name),
+  })
+
+  for key in request.keys {
+    past = retired.last_where(each => each.name == key.name) else continue
+    if withdrawn.has(key.name) { continue }
+    keys.push(LostKey { bitting: past.bitting, heir: ids.find(:issued(key.name)) })
   }
+
+  Losses { keys, is_total: not request.replace.is_empty() and withdrawn.size == before.keys.size }
 }
 
 fn choose_bittings(
   edit arrivals: List<NewKey>,
   settled: KeySystem,
   doors: [Place],
-  lost: Map<Name, Bitting>,
-  losses: Losses,
+  before: KeySystem,
+  request: Request,
   search: Search,
 ) {
   proved require are_new(arrivals, settled.keys)
   claim if succeeds { are_completed(old arrivals, arrivals) }
-  claim if succeeds { are_mended(old arrivals, arrivals, settled, doors, lost) }
+  claim if succeeds {
+    are_mended(old arrivals, arrivals, settled, doors, before, request)
+  }
+
   claim if fails refusal {
     refusal is :no_bitting(key, verdict, _)
       and is_waiting(key, old arrivals)
@@ -380,23 +395,22 @@ fn choose_bittings(
   var next = slots.size
   spec first = next
   for index, key in arrivals {
-    invariant are_waiting_from(first, slots, ids, lost)
+    invariant are_waiting_from(first, slots, ids)
     invariant are_charted(slots, ids, settled, arrivals, doors)
     invariant every id in ids {
       if id is :issued(done) { is_named(done, settled.keys, arrivals[..index]) }
     }
 
     if key.bitting is not none { continue }
-    former = settled.retired.last_where(past => past.name == key.name)?.bitting
-    slots.push(Slot { ..slot_for(key.opens, doors, groups), former, lost: lost.get(key.name) })
+    slots.push(slot_for(key.opens, doors, groups))
     ids.push(:issued(key.name))
   }
 
-  start = Chart(settled.keyway, doors.size, slots)
+  start = Chart(settled.keyway, doors.size, slots, losses_of(before, request, settled.retired, ids))
   proof solutions_are_charted(start, ids, settled, arrivals, doors)
   proof waiting_slots_are_arrivals(start, ids, settled, arrivals, doors)
   spec charted = start
-  done = allocate(start, search, losses) catch stuck {
+  done = allocate(start, search) catch stuck {
     blockers = stuck.obstacles.map(obstacle => blocker(obstacle, ids, doors))
     fail Refusal.no_bitting(ids[stuck.key].name(), stuck.verdict, blockers)
   }
@@ -409,7 +423,18 @@ fn choose_bittings(
     next += 1
   }
 
-  proof lone_slot_is_mended(charted, done, first, ids, old arrivals, arrivals, settled, doors, lost)
+  proof lone_slot_is_mended(
+    charted,
+    done,
+    first,
+    ids,
+    old arrivals,
+    arrivals,
+    settled,
+    doors,
+    before,
+    request,
+  )
 }
 
 spec fn are_doors_of(numbers: [Size], opens: [Place], doors: [Place]) -> Bool {
@@ -417,16 +442,26 @@ spec fn are_doors_of(numbers: [Size], opens: [Place], doors: [Place]) -> Bool {
     and every number, door in doors { numbers.has(number) == is_meant_for(opens, door) }
 }
 
-fn slot_for(opens: [Place], doors: [Place], groups: [Text]) -> Slot {
-  claim result.bitting is none and is_rising(result.doors)
-  claim are_doors_of(result.doors, opens, doors)
+fn door_numbers(opens: [Place], doors: [Place]) -> List<Size> {
+  claim is_rising(result) and are_doors_of(result, opens, doors)
 
   var numbers = List<Size>()
   for number, door in doors {
     if is_meant_for(opens, door) { numbers.push(number) }
   }
 
-  Slot { doors: numbers, bitting: none, groups: groups.count(group => is_meant_for(opens, group)) }
+  numbers
+}
+
+fn slot_for(opens: [Place], doors: [Place], groups: [Text]) -> Slot {
+  claim result.bitting is none and is_rising(result.doors)
+  claim are_doors_of(result.doors, opens, doors)
+
+  Slot {
+    doors: door_numbers(opens, doors),
+    bitting: none,
+    groups: groups.count(group => is_meant_for(opens, group)),
+  }
 }
 
 fn blocker(obstacle: Obstacle, ids: [KeyId], doors: [Place]) -> Blocker {

@@ -1,18 +1,12 @@
 // What a new bitting should be, apart from safe. A wish that can't be granted is dropped.
 import ./chart { Chart }
 import ./keyway { Bitting, Keyway }
+import ./losses { LostKey }
 import ./zones { DepthSet, Overlap, Pattern, Zones, any_depth, filed_from, filed_into, holds }
 
 // The most searches to make for one key, if its wishes can't all be granted. A top master may have
 // thousands. After that many, a wish is only granted if the bitting so far happens to meet it.
 const max_searches = 20
-
-// The keys that a request retires or replaces.
-pub data Losses {
-  // The doors that each one opened. Those that are replaced come first.
-  doors: Map<Bitting, List<Size>> = Map(),
-  is_total: Bool = false,  // Some key is replaced, and none stays in use.
-}
 
 // A wish for a bitting that's outside all the zones, and shares no more cuts than the overlap says.
 pub data Wish { zones: List<List<DepthSet>> = [], overlap: Overlap? = none }
@@ -45,10 +39,10 @@ pub fn all_of(wishes: [Wish]) -> Wish {
 
 // Returns the wishes for a key that has no bitting yet, with the most important first. One with an
 // overlap comes last.
-pub fn wishes_for(chart: Chart, key: Size, losses: Losses) -> List<Wish> {
+pub fn wishes_for(chart: Chart, key: Size) -> List<Wish> {
   var wishes: List<Wish> = [shallower_cut(chart, key)]
-  for lost, doors in losses.doors {
-    if shutting_out(chart, key, lost, doors) is some(wish) { wishes.push(wish) }
+  for lost in chart.losses.keys {
+    if shutting_out(chart, key, lost) is some(wish) { wishes.push(wish) }
   }
 
   slot = chart.slots[key]
@@ -58,7 +52,7 @@ pub fn wishes_for(chart: Chart, key: Size, losses: Losses) -> List<Wish> {
     if slot.is_master_of(other) { wishes.push(Wish { zones: [filed_from(cuts)] }) }
   }
 
-  if losses.is_total and slot.lost is some(lost) {
+  if chart.losses.is_total and chart.losses.replaced_by(key) is some(lost) {
     wishes.push(Wish { overlap: Overlap { other: lost, least: 0, most: lost.size / 2 } })
   }
 
@@ -74,21 +68,21 @@ fn Wish.can_be_cut(self, keyway: Keyway) -> Bool {
 
 // Any bitting meets it, unless the key is a replacement.
 pub fn shallower_cut(chart: Chart, key: Size) -> Wish {
-  lost = chart.slots[key].lost else return Wish {}
+  lost = chart.losses.replaced_by(key) else return Wish {}
   Wish { zones: [filed_from(lost)] }
 }
 
 // Each of a lost key's doors should have a position at which it only accepts shallower cuts.
 // Returns none if that isn't up to this key, or if it's too late for one of the doors.
-fn shutting_out(chart: Chart, key: Size, lost: Bitting, doors: [Size]) -> Wish? {
-  shared = doors.filter(door => chart.slots[key].opens(door))
+fn shutting_out(chart: Chart, key: Size, lost: LostKey) -> Wish? {
+  shared = lost.doors.filter(door => chart.slots[key].opens(door))
   if shared.is_empty() { return none }
-  filed = filed_from(lost)
-  if doors.any(door => every at, set in chart.cylinder(door) { (set & filed[at]) != 0 }) {
+  filed = filed_from(lost.bitting)
+  if lost.doors.any(door => every at, set in chart.cylinder(door) { (set & filed[at]) != 0 }) {
     return none
   }
 
-  zones = shared.map(door => List.filled_by(lost.size, at => {
+  zones = shared.map(door => List.filled_by(filed.size, at => {
     if (chart.cylinder(door)[at] & filed[at]) != 0 { any_depth } else { filed[at] }
   }))
 

@@ -4,11 +4,11 @@ part of allocator
 // `chart` is `start`, except for the bittings of keys that were waiting.
 pub spec fn is_filled_from(chart: Chart, start: Chart) -> Bool {
   chart.keyway == start.keyway
+    and chart.losses == start.losses
     and chart.keys_of_door.size == start.keys_of_door.size
     and chart.slots.size == start.slots.size
     and every key, slot in chart.slots {
       slot.doors == start.slots[key].doors
-        and slot.lost == start.slots[key].lost
         and (slot.bitting == start.slots[key].bitting or start.is_waiting(key))
     }
 }
@@ -24,7 +24,9 @@ pub spec fn is_always_fileable(chart: Chart, key: Size, lost: [Depth]) -> Bool {
 // If the slot's lost key could be filed into it, and it was the only one waiting, there was no
 // choice.
 pub spec fn is_mended(slot: Slot, start: Chart, key: Size) -> Bool {
-  if slot.lost is some(lost) and slot.bitting is some(cuts) and is_fileable(lost, cuts) {
+  if start.losses.replaced_by(key) is some(lost)
+      and slot.bitting is some(cuts)
+      and is_fileable(lost, cuts) {
     has_several_waiting(start) or is_always_fileable(start, key, lost)
   }
 }

@@ -26,12 +26,13 @@ spec fn are_mended(
   done: [NewKey],
   settled: KeySystem,
   doors: [Place],
-  lost: Map<Name, Bitting>,
+  before: KeySystem,
+  request: Request,
 ) -> Bool {
   every index, key in asked {
     if key.bitting is none
         and is_only_waiting(key.name, asked)
-        and lost.get(key.name) is some(former)
+        and request.replaced_bitting(before, key.name) is some(former)
         and done.get(index)?.bitting is some(cuts)
         and is_fileable(former, cuts) {
       must_be_fileable(key.name, former, settled, asked, doors)
@@ -39,16 +40,29 @@ spec fn are_mended(
   }
 }
 
-// The slots from `first` on are those with no bitting, and each has the lost key with its name.
-spec fn are_waiting_from(
-  first: Int,
-  slots: [Slot],
+// The bitting that was in use under this name, if the request replaces that key.
+spec fn Request.replaced_bitting(self, before: KeySystem, name: Name) -> Bitting? {
+  if @replace.has(name) { before.keys.get(name)?.bitting } else { none }
+}
+
+// The losses give each replacement the key that had its name.
+spec fn has_replaced_keys(
+  losses: Losses,
+  before: KeySystem,
+  request: Request,
   ids: [KeyId],
-  lost: Map<Name, Bitting>,
 ) -> Bool {
+  every key, id in ids {
+    if id is :issued(name) and request.replaced_bitting(before, name) is some(lost) {
+      losses.replaced_by(key) == lost
+    }
+  }
+}
+
+// The slots from `first` on are issued keys with no bitting.
+spec fn are_waiting_from(first: Int, slots: [Slot], ids: [KeyId]) -> Bool {
   first <= slots.size and slots.size == ids.size and every index, slot in slots {
-    index < first
-      or (slot.bitting is none and ids[index] is :issued(name) and slot.lost == lost.get(name))
+    index < first or (slot.bitting is none and ids[index] is :issued(_))
   }
 }
 
@@ -70,30 +84,32 @@ proof fn lone_slot_is_mended(
   done: [NewKey],
   settled: KeySystem,
   doors: [Place],
-  lost: Map<Name, Bitting>,
+  before: KeySystem,
+  request: Request,
 ) {
   require are_charted(start.slots, ids, settled, asked, doors)
   require start.keyway == settled.keyway, start.keys_of_door.size == doors.size
-  require are_waiting_from(first, start.slots, ids, lost)
+  require are_waiting_from(first, start.slots, ids),
+    has_replaced_keys(start.losses, before, request, ids)
   require are_copied(asked, done, done.size, first, plan.slots)
   require is_filled_from(plan, start)
   require every key, slot in plan.slots {
     if start.is_waiting(key) { is_mended(slot, start, key) }
   }
 
-  claim are_mended(asked, done, settled, doors, lost)
+  claim are_mended(asked, done, settled, doors, before, request)
 
   prove every index, key in asked {
     if key.bitting is none
         and is_only_waiting(key.name, asked)
-        and lost.get(key.name) is some(former)
+        and request.replaced_bitting(before, key.name) is some(former)
         and done.get(index)?.bitting is some(cuts)
         and is_fileable(former, cuts) {
       must_be_fileable(key.name, former, settled, asked, doors)
     }
   } by {
     prove not has_several_waiting(start)
-    lost_cuts = lost[key.name]
+    lost_cuts = before.keys[key.name].bitting
     prove every at, slot in plan.slots {
       if at >= first and slot.bitting == done[index].bitting {
         must_be_fileable(key.name, lost_cuts, settled, asked, doors)
@@ -136,18 +152,13 @@ proof fn lone_replacement_is_mended(
   asked: [NewKey],
   done: [NewKey],
   doors: [Place],
-  lost: Map<Name, Bitting>,
   keys: Map<Name, Key>,
 ) {
   require request.are_arrivals(system, asked), are_completed(asked, done)
-  require are_mended(asked, done, settled, doors, lost)
+  require are_mended(asked, done, settled, doors, system, request)
   require every key in asked { key.bitting is not none or request.chooses(key.name) }
   require every key in done {
     keys.get(key.name) is some(issued) and issued.bitting == key.bitting
-  }
-
-  require every name in request.replace {
-    system.keys.get(name) is some(key) and lost.get(name) == key.bitting
   }
 
   require every other: KeySystem {
