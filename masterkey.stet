@@ -7,6 +7,7 @@ import ./src/explain as wording
 import ./src/key_system
 import ./src/keyway
 import ./src/places
+import ./src/refusals
 import ./src/rekeying
 import ./src/renaming
 import ./src/requests
@@ -35,12 +36,12 @@ pub type Search = allocator.Search
 pub type Rekeying = rekeying.Rekeying
 
 // Why it can't be done.
-pub type Refusal = requests.Refusal
-pub type Mistake = requests.Mistake
+pub type Refusal = refusals.Refusal
+pub type Mistake = refusals.Mistake
 pub type Conflict = key_system.Conflict
 pub type Verdict = allocator.Verdict
-pub type Blocker = requests.Blocker
-pub type Hindrance = renaming.Hindrance
+pub type Blocker = refusals.Blocker
+pub type Hindrance = refusals.Hindrance
 pub type KeyId = key_system.KeyId
 
 // Returns the system after all of the request's changes, or refuses it whole.

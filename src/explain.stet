@@ -2,8 +2,8 @@
 import ./allocator { Verdict }
 import ./key_system { Conflict, KeyId, has_mixture }
 import ./keyway { bitting_text }
-import ./renaming { Hindrance }
-import ./requests { Blocker, Mistake, Refusal, Request }
+import ./refusals { Blocker, Hindrance, Mistake, Refusal }
+import ./requests { Request }
 
 // A large building can have thousands of reasons. The Refusal itself has them all.
 const max_listed = 6

@@ -8,9 +8,10 @@ import ./explain { explain }
 import ./key_system { KeySystem }
 import ./keyway { Keyway, parse_bitting, parse_depths }
 import ./places { PlacePath }
+import ./refusals { Refusal }
 import ./report
 import ./request_text { BadLine }
-import ./requests { Refusal, Request }
+import ./requests { Request }
 import ./storage { Saved, Unconfirmed }
 
 // A file is only written as a new system, or by a whole request or rename.

@@ -4,10 +4,11 @@ import ./allocator { Search, default_effort }
 import ./key_system { KeySystem, RetiredKey }
 import ./keyway { Bitting, Depth, Keyway }
 import ./places { Name, Place }
+import ./refusals { Blocker, Refusal }
 import ./rekeying { Rekeying, rekey }
 import ./report
 import ./request_text
-import ./requests { Blocker, Grant, NewKey, Refusal, Request }
+import ./requests { Grant, NewKey, Request }
 
 // The names look alike on purpose. `doors` says what each place means, without parsing a path.
 table Area | path: Place | doors: Str {

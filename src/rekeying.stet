@@ -10,9 +10,9 @@ import ./allocator { Search }
 import ./key_system { Key, KeySystem, RetiredKey, are_same_places, is_meant_for }
 import ./keyway { turns }
 import ./places { Name, Place, covers }
+import ./refusals { Blocker, Refusal }
 import ./requests {
-  Blocker, Refusal, Request, apply, arriving_keys, doors_after, kept_keys, retired_after,
-  with_arrivals,
+  Request, apply, arriving_keys, doors_after, kept_keys, retired_after, with_arrivals,
 }
 import ./survey {
   Choice, Cost, Group, Survey, counts_compare, follows_choice, has_group, is_chosen, is_in_use,

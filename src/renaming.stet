@@ -3,16 +3,7 @@ part proofs/relabeling
 
 import ./key_system { Key, KeySystem, are_known_places, has_no_group, has_same_doors, is_meant_for }
 import ./places { Name, Place, PlacePath, covers, is_inside, is_renamed, parts_after, renamed }
-import ./requests { Refusal }
-
-// What's in the way of a rename. Doors and keys' places have their names from before it.
-pub type Hindrance =
-  | no_door(Place)
-  | name_taken(Place)
-  | door_is_group(Place)
-  | empties_place(key: Name, place: Place)
-  | loses_door(key: Name, door: Place)  // The key would open a door that it isn't meant for.
-  | gains_door(key: Name, door: Place)  // It would be meant for one that it doesn't open.
+import ./refusals { Hindrance, Refusal }
 
 // Returns the system after the rename, or fails with a Refusal.
 pub fn rename(system: KeySystem, from: PlacePath, to: PlacePath) -> KeySystem {

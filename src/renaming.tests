@@ -4,6 +4,7 @@ import ./allocator { Search }
 import ./keyway { Keyway }
 import ./report
 import ./request_text
+import ./requests
 
 fn after(system: KeySystem, request: Str) -> KeySystem {
   requests.apply(system, request_text.parse(request), Search { seed: 1 })

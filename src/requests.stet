@@ -2,18 +2,17 @@
 part outcome, proofs/carrying_out, proofs/refusing, proofs/replacing
 
 import ./allocator {
-  Search, Stuck, Verdict, allocate, has_several_waiting, is_always_fileable, is_filled_from,
-  is_mended,
+  Search, Stuck, allocate, has_several_waiting, is_always_fileable, is_filled_from, is_mended,
 }
 import ./chart { Chart, Obstacle, Slot, is_rising, would_turn }
 import ./key_system {
-  Conflict, Key, KeyId, KeySystem, RetiredKey, are_known_places, are_same_places, has_mixture,
-  has_no_group, is_meant_for,
+  Key, KeyId, KeySystem, RetiredKey, are_known_places, are_same_places, has_mixture, has_no_group,
+  is_meant_for,
 }
 import ./keyway { Bitting, Depth, is_fileable, turns }
 import ./losses { Losses, LostKey }
 import ./places { Name, Place, covers, everywhere, groups_of, is_inside }
-import ./renaming { Hindrance }
+import ./refusals { Blocker, Mistake, Refusal }
 
 // All of a request's changes are made together, so their order doesn't matter.
 pub data Request {
@@ -31,28 +30,6 @@ pub data NewKey { name: Name, opens: List<Place>, bitting: Bitting? = none }
 
 // One more place for a key to open.
 pub data Grant { key: Name, place: Place }
-
-pub type Refusal =
-  | mistake(Mistake)
-  | conflicts(List<Conflict>)  // No choice of new bittings could help.
-  | no_bitting(key: Name, verdict: Verdict, blockers: List<Blocker>)
-  // Only a rekeying is refused in these ways. Unless it's sure, some choice of extra keys may work.
-  | no_rekeying(conflicts: List<Conflict>, is_sure: Bool)
-  | no_bitting_freed(key: Name, verdict: Verdict, blockers: List<Blocker>, is_sure: Bool)
-  | no_rename(Hindrance)  // Only a rename is refused in this way.
-
-pub type Mistake =
-  | door_exists(Place)
-  | door_is_group(Place)
-  | key_exists(Name)
-  | unknown_key(Name)
-  | withdrawn_twice(Name)
-  | kept_and_withdrawn(Name)
-  | unknown_place(key: Name, place: Place)
-  | opens_nothing(Name)
-
-// These are the chart's obstacles, by name.
-pub type Blocker = opens(door: Place) | admits(key: KeyId, door: Place) | duplicates(key: KeyId)
 
 pub fn Request.withdraws(self, name: Name) -> Bool { @retire.has(name) or @replace.has(name) }
 
