@@ -3,6 +3,7 @@
 part proofs/backtracking, proofs/filing
 
 import random
+import ./aims { Aim, preferred_aims }
 import ./chart { Chart, Forbidden, Obstacle, Slot, would_turn }
 import ./family { Family }
 import ./keyway { Bitting, Depth, can_be_filed, is_fileable }
@@ -60,67 +61,75 @@ pub fn allocate(take chart: Chart, search: Search) -> Chart {
     }
   }
 
+  task = Task(chart, search)
+  var plan = task.find_plan()
+  mend_wishes(edit plan, proof_only(task.chart), task.waiting, task.anything)
+  mend_fileable(edit plan, proof_only(task.chart), task.waiting, task.anything)
+  plan
+}
+
+// A chart to fill in, and what's worked out once for all of the attempts.
+type Task {
+  chart: Chart,
+  search: Search,
+  family: Family,
+  waiting: List<Size>,  // The keys with no bitting, in the order in which they get one.
+  anything: Pattern,    // Every depth, in the seed's order.
+  // The replacements that could have a shallower cut, if chosen first.
+  can_be_shallower: Set<Size>,
+}
+  claim are_waiting(@chart, @waiting) and has_every_depth(@anything, @chart)
+
+// Fails with Stuck if some key has no safe bitting, even by itself.
+fn Task.new(take chart: Chart, search: Search) -> Task {
+  claim if succeeds { result.chart == old chart }
+  claim if succeeds {
+    every key in 0..result.chart.slots.size {
+      if result.chart.is_waiting(key) { result.waiting.has(key) }
+    }
+  }
+
+  claim if fails stuck {
+    stuck.verdict is :none_for_key
+      and (old chart).is_waiting(stuck.key)
+      and (old chart).has_no_solution()
+      and rule_out_the_rest(stuck.obstacles, old chart, stuck.key, [])
+  }
+
   var rng = random.new(search.seed)
   anything = shuffled_depths(chart, edit rng)
   family = Family(chart)
   waiting = family.ranked.filter(key => chart.slots[key].bitting is none)
-  var unfileable = Set<Size>()
+  var can_be_shallower = Set<Size>()
   for key in waiting {
     if unfileable_choice(chart, key, anything) is not none {
-      unfileable.add(key)
+      can_be_shallower.add(key)
     } else if next_choice(chart, key, anything, tried: []) is :blocked(obstacles) {
       proof only_tried_remain(chart, key, obstacles, [])
       fail Stuck { verdict: :none_for_key, key, obstacles }
     }
   }
 
-  var plan = find_plan(chart, family, waiting, search, unfileable)
-  mend_wishes(edit plan, proof_only(chart), waiting, anything)
-  mend_fileable(edit plan, proof_only(chart), waiting, anything)
-  plan
+  Task { chart, search, family, waiting, anything, can_be_shallower }
 }
 
-// What a plan should be, apart from safe.
-data Aims {
-  unfileable: Set<Size> = Set(),  // The replacements that have to get a shallower cut.
-  is_tight: Bool = false,
-  is_wishful: Bool = false,  // Whether each key is granted what wishes it can be.
-}
-
-// Gives up tightness before it gives up shallower cuts. Early keys' wishes may leave no room for
-// later keys, so it tries each aim without them too. It ends with the search that it would make
-// with no aims, so they're never a reason to refuse.
-fn find_plan(
-  chart: Chart,
-  family: Family,
-  waiting: [Size],
-  search: Search,
-  unfileable: Set<Size>,
-) -> Chart {
-  proved require are_waiting(chart, waiting)
-  claim if succeeds { is_filled_from(result, chart) }
-  claim if fails stuck { waiting.has(stuck.key) }
+// It ends with the search that it would make with no aims, so they're never a reason to refuse.
+fn Task.find_plan(self) -> Chart {
+  claim if succeeds { is_filled_from(result, @chart) }
+  claim if fails stuck { @waiting.has(stuck.key) }
   claim if fails stuck {
-    (stuck.verdict is :none_for_request and chart.has_no_solution())
-      or (stuck.verdict is :gave_up and has_several_waiting(chart))
+    (stuck.verdict is :none_for_request and @chart.has_no_solution())
+      or (stuck.verdict is :gave_up and has_several_waiting(@chart))
   }
 
-  var preferred = List<Aims>()
-  for is_tight in [search.is_tight, false] {
-    preferred.push_unique(Aims { unfileable, is_tight, is_wishful: true })
-    preferred.push_unique(Aims { unfileable, is_tight })
+  for aim in preferred_aims(@search.is_tight, not @can_be_shallower.is_empty()) {
+    if @try_layouts(aim) is :planned(plan) { return plan }
   }
 
-  preferred.push_unique(Aims { is_tight: search.is_tight })
-  for aims in preferred {
-    if aims == Aims {} { continue }
-    if try_layouts(chart, family, waiting, search, aims) is :planned(plan) { return plan }
-  }
-
-  match try_layouts(chart, family, waiting, search, Aims {}) {
+  match @try_layouts(:plain) {
     :planned(plan) => plan
     :failed(furthest, anything) => {
-      try_every_combination(chart, waiting, anything, search.effort, furthest)
+      try_every_combination(@chart, @waiting, anything, @search.effort, furthest)
     }
   }
 }
@@ -128,46 +137,57 @@ fn find_plan(
 // After a failure, the search goes on with the last order of the depths.
 type Attempt = planned(Chart) | failed(furthest: DeadEnd?, anything: Pattern)
 
-fn try_layouts(
-  chart: Chart,
-  family: Family,
-  waiting: [Size],
-  search: Search,
-  aims: Aims,
-) -> Attempt {
-  proved require are_waiting(chart, waiting)
-  claim if result is :planned(plan) { is_filled_from(plan, chart) }
-  claim if result is :failed(_, anything) { has_every_depth(anything, chart) }
+// One pass over the waiting keys.
+data Pass { layout: read Layout, anything: read Pattern, avoids_entangling: Bool }
+
+// Tries each layout, then each again with other orders of the depths, and then all of that again
+// without keeping keys from becoming mixtures of the others.
+fn Task.try_layouts(self, aim: Aim) -> Attempt {
+  claim if result is :planned(plan) { is_filled_from(plan, @chart) }
+  claim if result is :failed(_, anything) { has_every_depth(anything, @chart) }
 
   // The same seed would lead back to the first keys, or to those of an earlier fresh start.
-  is_fresh = aims.is_wishful and chart.losses.is_total
-  seed = if is_fresh { search.seed +% chart.slots.size } else { search.seed }
-  var rng = random.new(seed), furthest: DeadEnd? = none
-  var anything = shuffled_depths(chart, edit rng)
-  candidates = layouts(chart.keyway, family, aims.is_tight)
-    .map(layout => Layout { ..layout, is_wishful: aims.is_wishful, is_fresh })
-  round_cost = candidates.size * waiting.sum(key => chart.comparisons_for(key))
-  effort = if aims.is_wishful { search.effort / wishful_share } else { search.effort }
+  offset = if aim.starts_afresh(@chart.losses) { @chart.slots.size } else { 0 }
+  var rng = random.new(@search.seed +% offset), furthest: DeadEnd? = none
+  var anything = shuffled_depths(@chart, edit rng)
+  candidates = layouts(@chart.keyway, @family, aim)
+  round_cost = candidates.size * @waiting.sum(key => @chart.comparisons_for(key))
+  effort = if aim.has_wishes { @search.effort / wishful_share } else { @search.effort }
 
   // Each key that can be retired alone needs a depth to itself at each of its doors. An entrance
   // that many keys share may then accept every bitting, which leaves none for any other key.
   for avoids_entangling in [true, false] {
-    if avoids_entangling and aims.is_tight { continue }
+    if avoids_entangling and aim.is_tight { continue }
     for round in 1..=max_reshuffles + 1 {
       for layout in candidates {
-        var attempt = chart
-        dead_end = follow(layout, edit attempt, family, waiting, anything, aims, avoids_entangling)
-          else return :planned(attempt)
+        var plan = @chart
+        dead_end = @follow(Pass { layout, anything, avoids_entangling }, edit plan)
+          else return :planned(plan)
         furthest = further(furthest, dead_end)
       }
 
       // Under a limit on steps, some top masters leave much more room than others.
       if round * round_cost / 1_000_000 >= effort { break }
-      anything = shuffled_depths(chart, edit rng)
+      anything = shuffled_depths(@chart, edit rng)
     }
   }
 
   :failed(furthest, anything)
+}
+
+// Gives each key in turn its best safe bitting, and never takes one back.
+fn Task.follow(self, pass: Pass, edit plan: Chart) -> DeadEnd? {
+  proved require are_waiting(plan, @waiting)
+  claim is_filled_from(plan, old plan)
+
+  for placed, key in @waiting {
+    match @aimed_choice(pass, plan, key) {
+      :safe(bitting) => plan.set(key, bitting)
+      :blocked(obstacles) => return DeadEnd { placed, obstacles }
+    }
+  }
+
+  none
 }
 
 // Chooses again for each key that misses a wish, now that all the others have their bittings.
@@ -288,29 +308,26 @@ fn unfileable_choice(chart: Chart, key: Size, anything: Pattern) -> Bitting? {
   }
 }
 
-// Follows the advice as far as the key's aims allow, and the wishes that it can be granted.
-fn wishful_choice(
-  chart: Chart,
-  key: Size,
-  advice: Advice,
-  anything: Pattern,
-  aims: Aims,
-  avoids_entangling: Bool,
-) -> Choice {
-  needed = if aims.unfileable.has(key) { shallower_cut(chart, key) } else { Wish {} }
-  if not aims.is_wishful {
-    return best_choice(chart, key, advice, needed, avoids_entangling)
+// Follows the layout's advice, as far as its aim allows.
+fn Task.aimed_choice(self, pass: Pass, plan: Chart, key: Size) -> Choice {
+  aim = pass.layout.aim
+  advice = pass.layout.advise(plan, @family, key, pass.anything)
+  is_shallower = aim.has_shallower_cuts and @can_be_shallower.has(key)
+  needed = if is_shallower { shallower_cut(plan, key) } else { Wish {} }
+  if not aim.has_wishes {
+    return best_choice(plan, key, advice, needed, pass.avoids_entangling)
   }
 
-  wishes = wishes_for(chart, key)
-  if best_choice(chart, key, advice, all_of(wishes), avoids_entangling) is :safe(bitting) {
+  wishes = wishes_for(plan, key)
+  if best_choice(plan, key, advice, all_of(wishes), pass.avoids_entangling) is :safe(bitting) {
     return :safe(bitting)
   }
 
-  plain = best_choice(chart, key, advice, needed, avoids_entangling)
-  :safe(bitting) = plain else return plain
-  granted = grant(wishes, chart, key, bitting, anything)
-  best_choice(chart, key, advice, granted.wish, avoids_entangling)
+  // They can't all be met, so it starts from what's needed, and adds as many as it can.
+  least = best_choice(plan, key, advice, needed, pass.avoids_entangling)
+  :safe(bitting) = least else return least
+  granted = grant(wishes, plan, key, bitting, pass.anything)
+  best_choice(plan, key, advice, granted.wish, pass.avoids_entangling)
 }
 
 // For each pattern, it gives up these one at a time: that a new block is empty, that every key can
@@ -359,30 +376,6 @@ data DeadEnd { placed: Size, obstacles: List<Obstacle> }
 
 fn further(earlier: DeadEnd?, later: DeadEnd) -> DeadEnd {
   if earlier is some(dead_end) and dead_end.placed >= later.placed { dead_end } else { later }
-}
-
-// Gives each key in turn its best safe bitting, and never takes one back.
-fn follow(
-  layout: Layout,
-  edit chart: Chart,
-  family: Family,
-  waiting: [Size],
-  anything: Pattern,
-  aims: Aims,
-  avoids_entangling: Bool,
-) -> DeadEnd? {
-  proved require are_waiting(chart, waiting)
-  claim is_filled_from(chart, old chart)
-
-  for placed, key in waiting {
-    advice = layout.advise(chart, family, key, anything)
-    match wishful_choice(chart, key, advice, anything, aims, avoids_entangling) {
-      :safe(bitting) => chart.set(key, bitting)
-      :blocked(obstacles) => return DeadEnd { placed, obstacles }
-    }
-  }
-
-  none
 }
 
 fn try_every_combination(

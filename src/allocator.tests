@@ -103,11 +103,9 @@ test "it refuses just when trying everything finds nothing, and its reasons are 
 
 // Says whether the search would find a plan if it had no aims and no wishes.
 fn has_plain_plan(chart: Chart, search: Search) -> Bool {
-  family = Family(chart)
-  waiting = family.ranked.filter(key => chart.slots[key].bitting is none)
-  :failed(furthest, anything) =
-    try_layouts(chart, family, waiting, search, Aims {}) else return true
-  _ = try_every_combination(chart, waiting, anything, search.effort, furthest) catch _ {
+  task = Task(chart, search) catch _ { return false }
+  :failed(furthest, anything) = task.try_layouts(:plain) else return true
+  _ = try_every_combination(chart, task.waiting, anything, search.effort, furthest) catch _ {
     return false
   }
 

@@ -24,6 +24,7 @@
 // doors. It still keeps door keys apart from the top master. Keys that differed from it by one cut
 // would each add less, but between them they'd soon bring every depth to an entrance that they
 // share.
+import ./aims { Aim }
 import ./chart { Chart }
 import ./family { Family, rank }
 import ./keyway { Bitting, Depth, Keyway }
@@ -35,14 +36,12 @@ pub data Layout {
   has_markers: Bool,
   constants: Size,
   free_positions: List<Size>,  // For each master, how many positions are left after its block.
-  is_tight: Bool = false,
-  is_wishful: Bool = false,  // Whether masters are steered so that the wishes can be met.
-  is_fresh: Bool = false,    // Whether no key stays in use, so that none need be like its lost key.
+  aim: Aim = :plain,           // With wishes, masters are steered so that those can be met.
 }
 
 // Returns the layouts to try, from the one that's kindest to later changes to the densest.
-pub fn layouts(keyway: Keyway, family: Family, is_tight: Bool) -> List<Layout> {
-  has_markers = not is_tight
+pub fn layouts(keyway: Keyway, family: Family, aim: Aim) -> List<Layout> {
+  has_markers = not aim.is_tight
   var room = max_room
   while room > 1.0 and not size_blocks(keyway, family, room, has_markers).fits { room /= 2.0 }
 
@@ -55,7 +54,7 @@ pub fn layouts(keyway: Keyway, family: Family, is_tight: Bool) -> List<Layout> {
     if rotating.fits { all.push(rotating.layout) }
   }
 
-  all.map(layout => Layout { ..layout, is_tight })
+  all.map(layout => Layout { ..layout, aim })
 }
 
 data Sizing { layout: Layout, fits: Bool }
@@ -129,13 +128,13 @@ pub fn Layout.advise(self, chart: Chart, family: Family, key: Size, anything: Pa
   is_free = not @has_company(chart, key)
   var advice = if family.members[key].parent is some(parent) and is_free {
     @within_block(chart, family, key, parent, @ordered(chart, key, anything))
-  } else if @is_wishful and is_free and not chart.slots[key].is_for_one_door() {
+  } else if @aim.has_wishes and is_free and not chart.slots[key].is_for_one_door() {
     Advice { patterns: [@shallow_top(family, anything)] }
   } else {
     Advice { patterns: [@ordered(chart, key, @among_existing(chart, key, anything))] }
   }
 
-  if @is_tight { add_shortcuts(edit advice, chart, family, key) }
+  if @aim.is_tight { add_shortcuts(edit advice, chart, family, key) }
   advice
 }
 
@@ -184,7 +183,7 @@ fn Layout.within_block(
 
   for at in 0..top.size {
     // Avoiding the cuts of the masters below the top only lets those be retired alone.
-    taken = if @is_tight {
+    taken = if @aim.is_tight {
       [top[at]]
     } else {
       member.seniors.map(senior => bitting_of(chart, senior)[at])
@@ -204,7 +203,7 @@ fn Layout.within_block(
   }
 
   var advice = Advice { patterns: [strict, loose] }
-  if @is_wishful and member.is_master {
+  if @aim.has_wishes and member.is_master {
     // Under a deep top master, a deeper cut in a free position costs it less than its whole block.
     var deeper = strict
     for at in free {
@@ -225,7 +224,7 @@ fn added_depths(chart: Chart, key: Size, at: Size, depth: Depth) -> Size {
 }
 
 fn Layout.ordered(self, chart: Chart, key: Size, take pattern: Pattern) -> Pattern {
-  if not @is_tight { return pattern }
+  if not @aim.is_tight { return pattern }
   for at, edit depths in pattern.choices {
     depths.sort_by(depth => added_depths(chart, key, at, depth))
   }
@@ -261,7 +260,7 @@ fn add_shortcuts(edit advice: Advice, chart: Chart, family: Family, key: Size) {
 // layout, so does a second key for one door.
 fn Layout.has_company(self, chart: Chart, key: Size) -> Bool {
   slot = chart.slots[key]
-  if slot.is_for_one_door() and not @is_tight { return false }
+  if slot.is_for_one_door() and not @aim.is_tight { return false }
   slot.doors.any(door => chart.keys_of_door[door].any(other => {
     theirs = chart.slots[other]
     theirs.bitting is not none
@@ -275,8 +274,8 @@ fn Layout.has_company(self, chart: Chart, key: Size) -> Bool {
 fn Layout.among_existing(self, chart: Chart, key: Size, anything: Pattern) -> Pattern {
   slot = chart.slots[key]
   twin = chart.slots.first_where(other => other.bitting is not none and other.doors == slot.doors)
-  former = chart.losses.predecessor(key)?.bitting
-  model = copy if @is_fresh { twin?.bitting } else { former else twin?.bitting }
+  predecessor = if @aim.starts_afresh(chart.losses) { none } else { chart.losses.predecessor(key) }
+  model = copy (predecessor?.bitting else twin?.bitting)
   var pattern = anything
   for at, edit depths in pattern.choices {
     depths.sort_by(
