@@ -1,15 +1,20 @@
-// Chooses bittings for the keys in a chart that have none. It follows each of a few layouts, which
-// is quick, and if none of them works out, it tries every combination.
-part proofs/backtracking, proofs/filing
+// Chooses bittings for the keys in a chart that have none. Each has to be safe, and should also
+// meet the wishes in wishes.stet, such as that a replacement has a shallower cut than its lost key.
+//
+// 1. It refuses at once if some key has no safe bitting, even by itself.
+// 2. It follows a few layouts, which is quick, with each of the aims in aims.stet in turn.
+// 3. If none of those works out, it tries every combination, with no regard to wishes.
+// 4. It mends the plan, by choosing again for each key that misses a wish.
+part mending, proofs/backtracking, proofs/filing
 
 import random
 import ./aims { Aim, preferred_aims }
 import ./chart { Chart, Forbidden, Obstacle, Slot, would_turn }
 import ./family { Family }
-import ./keyway { Bitting, Depth, can_be_filed, is_fileable }
+import ./keyway { Bitting, Depth, is_fileable }
 import ./layout { Advice, Layout, layouts }
 import ./wishes { Wish, all_of, grant, shallower_cut, wishes_for }
-import ./zones { DepthSet, Pattern, Zones, filed_from, is_within, only }
+import ./zones { DepthSet, Pattern, Zones, is_within, only }
 
 pub const default_effort = 1000
 
@@ -63,8 +68,8 @@ pub fn allocate(take chart: Chart, search: Search) -> Chart {
 
   task = Task(chart, search)
   var plan = task.find_plan()
-  mend_wishes(edit plan, proof_only(task.chart), task.waiting, task.anything)
-  mend_fileable(edit plan, proof_only(task.chart), task.waiting, task.anything)
+  task.mend_wishes(edit plan)
+  task.ensure_shallower_cuts(edit plan)
   plan
 }
 
@@ -75,8 +80,8 @@ type Task {
   family: Family,
   waiting: List<Size>,  // The keys with no bitting, in the order in which they get one.
   anything: Pattern,    // Every depth, in the seed's order.
-  // The replacements that could have a shallower cut, if chosen first.
-  can_be_shallower: Set<Size>,
+  // For each replacement that could have a shallower cut if it were chosen first, the wish for one.
+  shallower_cuts: Map<Size, Wish>,
 }
   claim are_waiting(@chart, @waiting) and has_every_depth(@anything, @chart)
 
@@ -100,17 +105,18 @@ fn Task.new(take chart: Chart, search: Search) -> Task {
   anything = shuffled_depths(chart, edit rng)
   family = Family(chart)
   waiting = family.ranked.filter(key => chart.slots[key].bitting is none)
-  var can_be_shallower = Set<Size>()
+  var shallower_cuts = Map<Size, Wish>()
   for key in waiting {
-    if unfileable_choice(chart, key, anything) is not none {
-      can_be_shallower.add(key)
+    if shallower_cut(chart, key) is some(wish)
+        and bitting_that_meets(wish, chart, key, anything) is not none {
+      shallower_cuts[key] = wish
     } else if next_choice(chart, key, anything, tried: []) is :blocked(obstacles) {
       proof only_tried_remain(chart, key, obstacles, [])
       fail Stuck { verdict: :none_for_key, key, obstacles }
     }
   }
 
-  Task { chart, search, family, waiting, anything, can_be_shallower }
+  Task { chart, search, family, waiting, anything, shallower_cuts }
 }
 
 // It ends with the search that it would make with no aims, so they're never a reason to refuse.
@@ -122,7 +128,7 @@ fn Task.find_plan(self) -> Chart {
       or (stuck.verdict is :gave_up and has_several_waiting(@chart))
   }
 
-  for aim in preferred_aims(@search.is_tight, not @can_be_shallower.is_empty()) {
+  for aim in preferred_aims(@search.is_tight, can_be_shallower: not @shallower_cuts.is_empty()) {
     if @try_layouts(aim) is :planned(plan) { return plan }
   }
 
@@ -190,52 +196,6 @@ fn Task.follow(self, pass: Pass, edit plan: Chart) -> DeadEnd? {
   none
 }
 
-// Chooses again for each key that misses a wish, now that all the others have their bittings.
-fn mend_wishes(edit plan: Chart, start: ProofOnly<Chart>, waiting: [Size], anything: Pattern) {
-  proved require is_filled_from(plan, start), are_waiting(start, waiting)
-  claim is_filled_from(plan, start)
-
-  for key in waiting {
-    var chosen = plan.slots[key].bitting else panic("the search left a key out")
-    plan.set(key, none)
-    wishes = wishes_for(plan, key)
-    if not wishes.all(wish => wish.is_met_by(chosen)) {
-      chosen = grant(wishes, plan, key, chosen, anything).bitting
-    }
-
-    plan.set(key, chosen)
-  }
-}
-
-// Gives a shallower cut to each replacement that has none, if the other keys leave it one.
-fn mend_fileable(edit plan: Chart, start: ProofOnly<Chart>, waiting: [Size], anything: Pattern) {
-  proved require is_filled_from(plan, start),
-    are_waiting(start, waiting),
-    has_every_depth(anything, start)
-  claim is_filled_from(plan, start)
-  claim every key in waiting { is_mended(plan.slots[key], start, key) }
-
-  loop {
-    var has_changed = false
-    for done, key in waiting {
-      invariant has_changed
-        or every each in waiting[..done] { is_mended(plan.slots[each], start, each) }
-
-      lost = plan.losses.replaced_by(key) else continue
-      chosen = copy plan.slots[key].bitting else continue
-      if not can_be_filed(lost, into: chosen) { continue }
-      plan.set(key, none)
-      better = unfileable_choice(plan, key, anything)
-      proof was_always_fileable(plan, start, key, lost)
-      plan.set(key, better else chosen)
-      if better is not none { has_changed = true }
-    }
-
-    // A bitting that was given up may have been in an earlier key's way.
-    if not has_changed { return }
-  }
-}
-
 // Every bitting that can be cut for the key has been tried, or meets one of the obstacles.
 spec fn rule_out_the_rest(
   obstacles: [Obstacle],
@@ -287,22 +247,18 @@ fn next_choice(chart: Chart, key: Size, anything: Pattern, tried: [Bitting]) -> 
   }
 }
 
-// Returns a safe bitting for a replacement that its lost key can't be filed into, if there is one.
-fn unfileable_choice(chart: Chart, key: Size, anything: Pattern) -> Bitting? {
+// Returns a safe bitting that's outside the wish's zones, if there is one.
+fn bitting_that_meets(wish: Wish, chart: Chart, key: Size, anything: Pattern) -> Bitting? {
   proved require has_every_depth(anything, chart), chart.is_waiting(key)
-  claim if result is none and chart.losses.replaced_by(key) is some(lost) {
-    is_always_fileable(chart, key, lost)
-  }
+  claim if result is none { is_never_met(wish, chart, key) }
 
-  lost = try chart.losses.replaced_by(key)
   var forbidden = chart.forbidden_for(key)
   spec unsafe = forbidden
-  filed = filed_from(lost)
-  forbidden.zones.add(filed)
+  wish.add_to(edit forbidden.zones)
   match forbidden.zones.search(chart.keyway, anything, forbidden.zones.count()) {
     :found(bitting) => bitting
     :covered(_) => {
-      proof blamed_leave_only_fileable(chart, key, anything, lost, unsafe, filed, forbidden.zones)
+      proof blamed_leave_wish_unmet(chart, key, anything, wish, unsafe, forbidden.zones)
       none
     }
   }
@@ -312,8 +268,12 @@ fn unfileable_choice(chart: Chart, key: Size, anything: Pattern) -> Bitting? {
 fn Task.aimed_choice(self, pass: Pass, plan: Chart, key: Size) -> Choice {
   aim = pass.layout.aim
   advice = pass.layout.advise(plan, @family, key, pass.anything)
-  is_shallower = aim.has_shallower_cuts and @can_be_shallower.has(key)
-  needed = if is_shallower { shallower_cut(plan, key) } else { Wish {} }
+  needed = if aim.has_shallower_cuts and @shallower_cuts.get(key) is some(wish) {
+    wish
+  } else {
+    Wish {}
+  }
+
   if not aim.has_wishes {
     return best_choice(plan, key, advice, needed, pass.avoids_entangling)
   }

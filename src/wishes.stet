@@ -1,8 +1,10 @@
 // What a new bitting should be, apart from safe. A wish that can't be granted is dropped.
 import ./chart { Chart }
-import ./keyway { Bitting, Keyway }
+import ./keyway { Bitting, Depth, Keyway, is_fileable }
 import ./losses { LostKey }
-import ./zones { DepthSet, Overlap, Pattern, Zones, any_depth, filed_from, filed_into, holds }
+import ./zones {
+  DepthSet, Overlap, Pattern, Zones, any_depth, filed_from, filed_into, holds, is_within,
+}
 
 // The most searches to make for one key, if its wishes can't all be granted. A top master may have
 // thousands. After that many, a wish is only granted if the bitting so far happens to meet it.
@@ -11,12 +13,20 @@ const max_searches = 20
 // A wish for a bitting that's outside all the zones, and shares no more cuts than the overlap says.
 pub data Wish { zones: List<List<DepthSet>> = [], overlap: Overlap? = none }
 
+pub spec fn Wish.excludes(self, cuts: [Depth]) -> Bool {
+  any zone in @zones { is_within(cuts, zone) }
+}
+
 pub fn Wish.is_met_by(self, bitting: Bitting) -> Bool {
+  claim if result { not @excludes(bitting) }
+
   if @overlap is some(overlap) and overlap.shared_with(bitting) > overlap.most { return false }
   not @zones.any(zone => every at, cut in bitting { holds(zone[at], cut) })
 }
 
 pub fn Wish.add_to(self, edit avoided: Zones) {
+  claim avoided.rows == old avoided.rows + @zones and avoided.positions == old avoided.positions
+
   for zone in @zones { avoided.add(zone) }
 }
 
@@ -40,7 +50,8 @@ pub fn all_of(wishes: [Wish]) -> Wish {
 // Returns the wishes for a key that has no bitting yet, with the most important first. One with an
 // overlap comes last.
 pub fn wishes_for(chart: Chart, key: Size) -> List<Wish> {
-  var wishes: List<Wish> = [shallower_cut(chart, key)]
+  var wishes = List<Wish>()
+  if shallower_cut(chart, key) is some(wish) { wishes.push(wish) }
   for lost in chart.losses.keys {
     if shutting_out(chart, key, lost) is some(wish) { wishes.push(wish) }
   }
@@ -66,9 +77,14 @@ fn Wish.can_be_cut(self, keyway: Keyway) -> Bool {
   avoided.search(keyway, Pattern { choices: keyway.depths }, avoided.count()) is :found(_)
 }
 
-// Any bitting meets it, unless the key is a replacement.
-pub fn shallower_cut(chart: Chart, key: Size) -> Wish {
-  lost = chart.losses.replaced_by(key) else return Wish {}
+// A replacement wishes for a cut that's shallower than its lost key's, so that the lost key can't
+// be filed into it. Returns none for any other key.
+pub fn shallower_cut(chart: Chart, key: Size) -> Wish? {
+  claim if chart.losses.replaced_by(key) is some(lost) {
+    result is some(wish) and every cuts: Bitting { wish.excludes(cuts) == is_fileable(lost, cuts) }
+  }
+
+  lost = try chart.losses.replaced_by(key)
   Wish { zones: [filed_from(lost)] }
 }
 

@@ -31,31 +31,34 @@ pub spec fn is_mended(slot: Slot, start: Chart, key: Size) -> Bool {
   }
 }
 
-proof fn blamed_leave_only_fileable(
+// However the chart is solved, this key misses the wish.
+spec fn is_never_met(wish: Wish, chart: Chart, key: Size) -> Bool {
+  opaque
+  every plan: List<Bitting> {
+    if chart.is_solved_by(plan) { key < plan.size and wish.excludes(plan[key]) }
+  }
+}
+
+proof fn blamed_leave_wish_unmet(
   chart: Chart,
   key: Size,
   anything: Pattern,
-  lost: Bitting,
+  wish: Wish,
   unsafe: Forbidden,
-  filed: [DepthSet],
   all: Zones,
 ) {
   require has_every_depth(anything, chart), unsafe.is_true(chart, key), chart.is_waiting(key)
-  require all.rows == unsafe.zones.rows + [filed]
-  require every cuts: Bitting {
-    if is_within(cuts, filed) { is_fileable(lost, cuts) }
-  }
-
+  require all.rows == unsafe.zones.rows + wish.zones
   require every cuts: Bitting {
     if anything.allows(chart.keyway, cuts) {
       any index in 0..all.rows.size { is_within(cuts, all.rows[index]) }
     }
   }
 
-  claim is_always_fileable(chart, key, lost)
+  claim is_never_met(wish, chart, key)
 
   prove every plan: List<Bitting> {
-    if chart.is_solved_by(plan) { key < plan.size and is_fileable(lost, plan[key]) }
+    if chart.is_solved_by(plan) { key < plan.size and wish.excludes(plan[key]) }
   } by {
     prove every index, obstacle in unsafe.obstacles {
       not is_within(plan[key], unsafe.zones.rows[index])
@@ -66,9 +69,12 @@ proof fn blamed_leave_only_fileable(
 }
 
 // With its only new bitting taken back, a chart is as it was at the start.
-proof fn was_always_fileable(chart: Chart, start: Chart, key: Size, lost: [Depth]) {
+proof fn was_always_fileable(chart: Chart, start: Chart, key: Size, wish: Wish) {
   require is_filled_from(chart, start), start.is_waiting(key), chart.is_waiting(key)
-  claim if is_always_fileable(chart, key, lost) and not has_several_waiting(start) {
+  claim if start.losses.replaced_by(key) is some(lost)
+      and (every cuts: Bitting { wish.excludes(cuts) == is_fileable(lost, cuts) })
+      and is_never_met(wish, chart, key)
+      and not has_several_waiting(start) {
     is_always_fileable(start, key, lost)
   }
 }
