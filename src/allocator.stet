@@ -5,15 +5,15 @@
 // 2. It follows a few layouts, which is quick, with each of the aims in aims.stet in turn.
 // 3. If none of those works out, it tries every combination, with no regard to wishes.
 // 4. It mends the plan, by choosing again for each key that misses a wish.
-part mending, proofs/backtracking, proofs/filing
+part mending, proofs/backtracking, proofs/shallower_cuts
 
 import random
 import ./aims { Aim, preferred_aims }
-import ./chart { Chart, Forbidden, Obstacle, Slot, would_turn }
+import ./chart { Chart, Forbidden, Obstacle, Slot, is_filled_from, would_turn }
 import ./family { Family }
 import ./keyway { Bitting, Depth, is_fileable }
 import ./layout { Advice, Layout, layouts }
-import ./wishes { Wish, all_of, grant, shallower_cut, wishes_for }
+import ./wishes { Wish, all_of, compromise, shallower_cut, wishes_for }
 import ./zones { DepthSet, Pattern, Zones, is_within, only }
 
 pub const default_effort = 1000
@@ -110,7 +110,7 @@ fn Task.new(take chart: Chart, search: Search) -> Task {
     if shallower_cut(chart, key) is some(wish)
         and bitting_that_meets(wish, chart, key, anything) is not none {
       shallower_cuts[key] = wish
-    } else if next_choice(chart, key, anything, tried: []) is :blocked(obstacles) {
+    } else if next_pick(chart, key, anything, tried: []) is :blocked(obstacles) {
       proof only_tried_remain(chart, key, obstacles, [])
       fail Stuck { verdict: :none_for_key, key, obstacles }
     }
@@ -187,7 +187,7 @@ fn Task.follow(self, pass: Pass, edit plan: Chart) -> DeadEnd? {
   claim is_filled_from(plan, old plan)
 
   for placed, key in @waiting {
-    match @aimed_choice(pass, plan, key) {
+    match @aimed_pick(pass, plan, key) {
       :safe(bitting) => plan.set(key, bitting)
       :blocked(obstacles) => return DeadEnd { placed, obstacles }
     }
@@ -225,9 +225,9 @@ fn shuffled_depths(chart: Chart, edit rng: random.Rng) -> Pattern {
   Pattern { choices }
 }
 
-type Choice = safe(Bitting) | blocked(List<Obstacle>)
+type Pick = safe(Bitting) | blocked(List<Obstacle>)
 
-fn next_choice(chart: Chart, key: Size, anything: Pattern, tried: [Bitting]) -> Choice {
+fn next_pick(chart: Chart, key: Size, anything: Pattern, tried: [Bitting]) -> Pick {
   proved require has_every_depth(anything, chart)
   claim if result is :blocked(obstacles) { rule_out_the_rest(obstacles, chart, key, tried) }
 
@@ -265,7 +265,7 @@ fn bitting_that_meets(wish: Wish, chart: Chart, key: Size, anything: Pattern) ->
 }
 
 // Follows the layout's advice, as far as its aim allows.
-fn Task.aimed_choice(self, pass: Pass, plan: Chart, key: Size) -> Choice {
+fn Task.aimed_pick(self, pass: Pass, plan: Chart, key: Size) -> Pick {
   aim = pass.layout.aim
   advice = pass.layout.advise(plan, @family, key, pass.anything)
   needed = if aim.has_shallower_cuts and @shallower_cuts.get(key) is some(wish) {
@@ -275,30 +275,30 @@ fn Task.aimed_choice(self, pass: Pass, plan: Chart, key: Size) -> Choice {
   }
 
   if not aim.has_wishes {
-    return best_choice(plan, key, advice, needed, pass.avoids_entangling)
+    return best_pick(plan, key, advice, needed, pass.avoids_entangling)
   }
 
   wishes = wishes_for(plan, key)
-  if best_choice(plan, key, advice, all_of(wishes), pass.avoids_entangling) is :safe(bitting) {
+  if best_pick(plan, key, advice, all_of(wishes), pass.avoids_entangling) is :safe(bitting) {
     return :safe(bitting)
   }
 
   // They can't all be met, so it starts from what's needed, and adds as many as it can.
-  least = best_choice(plan, key, advice, needed, pass.avoids_entangling)
+  least = best_pick(plan, key, advice, needed, pass.avoids_entangling)
   :safe(bitting) = least else return least
-  granted = grant(wishes, plan, key, bitting, pass.anything)
-  best_choice(plan, key, advice, granted.wish, pass.avoids_entangling)
+  kept = compromise(wishes, plan, key, bitting, pass.anything)
+  best_pick(plan, key, advice, kept.wish, pass.avoids_entangling)
 }
 
 // For each pattern, it gives up these one at a time: that a new block is empty, that every key can
 // be retired alone, and that blocks are kept apart. It never gives up safety, or the wish.
-fn best_choice(
+fn best_pick(
   chart: Chart,
   key: Size,
   take advice: Advice,
   wish: Wish,
   avoids_entangling: Bool,
-) -> Choice {
+) -> Pick {
   Forbidden { zones, obstacles } = chart.forbidden_for(key)
   var avoided = zones, blamed = List<Size>()
   wish.add_to(edit avoided)
@@ -365,7 +365,7 @@ fn try_every_combination(
 
     key = waiting[placed]
     comparisons += chart.comparisons_for(key) + tried[placed].size
-    match next_choice(chart, key, anything, tried[placed]) {
+    match next_pick(chart, key, anything, tried[placed]) {
       :safe(bitting) => {
         chart.set(key, bitting)
         tried[placed].push(bitting)

@@ -78,6 +78,18 @@ pub spec fn Chart.is_waiting(self, key: Size) -> Bool {
   key < @slots.size and @slots[key].bitting is none and not @slots[key].doors.is_empty()
 }
 
+// `chart` is `start`, except for the bittings of keys that were waiting.
+pub spec fn is_filled_from(chart: Chart, start: Chart) -> Bool {
+  chart.keyway == start.keyway
+    and chart.losses == start.losses
+    and chart.keys_of_door.size == start.keys_of_door.size
+    and chart.slots.size == start.slots.size
+    and every key, slot in chart.slots {
+      slot.doors == start.slots[key].doors
+        and (slot.bitting == start.slots[key].bitting or start.is_waiting(key))
+    }
+}
+
 // Why a key can't have some bitting.
 pub type Obstacle =
   | opens(door: Size)              // It would open this door.

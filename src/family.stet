@@ -1,4 +1,5 @@
-// Arranges a chart's keys as a tree, with each below its nearest master.
+// Arranges a chart's keys as a tree, with each below the narrowest key that outranks it at its own
+// door.
 //
 // Keys that cross the hierarchy, such as a cleaner's, don't really form a tree. That's harmless,
 // because the tree only guides which safe bitting is tried first.
@@ -10,10 +11,10 @@ pub data Family {
 }
 
 pub data Member {
-  seniors: List<Size> = [],  // The masters that share a cylinder with it, and the top.
+  seniors: List<Size> = [],  // The keys that outrank it at its own door, and the top.
   parent: Size? = none,
   children: List<Size> = [],
-  is_master: Bool = false,
+  is_parent: Bool = false,  // It has children, or is for a group, which may get them later.
 }
 
 pub fn rank(chart: Chart, key: Size) -> (Size, Size) {
@@ -37,7 +38,7 @@ pub fn Family.new(chart: Chart) -> Family {
   }
 
   ranked.sort_with((a, b) => rank(chart, a) > rank(chart, b))
-  var members = chart.slots.map(slot => Member { is_master: slot.groups > 0 })
+  var members = chart.slots.map(slot => Member { is_parent: slot.groups > 0 })
   for key in ranked {
     top = ranked[0]
     if key == top { continue }
@@ -51,7 +52,7 @@ pub fn Family.new(chart: Chart) -> Family {
     members[key].seniors = seniors
     members[key].parent = parent
     members[parent].children.push(key)
-    members[parent].is_master = true
+    members[parent].is_parent = true
   }
 
   Family { ranked, members }

@@ -1,5 +1,5 @@
 // Finds the keys that a file could turn into something more.
-part proofs/comparing_keys
+part proofs/filing
 
 import ./key_system { Key, KeySystem, RetiredKey }
 import ./keyway { Bitting, Cylinder, Depth, can_be_filed, is_fileable, turns }

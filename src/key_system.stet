@@ -295,7 +295,7 @@ fn find_intruder(
   none
 }
 
-pub fn keys_for(door: Str, keys: Map<Name, Key>) -> List<Name> {
+fn keys_for(door: Str, keys: Map<Name, Key>) -> List<Name> {
   keys.filter_map((name, key) => if is_meant_for(key.opens, door) { name } else { none })
 }
 

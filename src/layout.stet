@@ -2,8 +2,9 @@
 // here bears on safety, since every choice still has to be outside the chart's forbidden zones.
 //
 // It follows a locksmith's total position progression. A door's own key differs from the top master
-// at every position, so no two such keys can open each other's doors. Each master has a *block*:
-// some leading cuts that the keys below it share. After those, it has the top master's cuts.
+// at every position, so no two such keys can open each other's doors. Each parent in the family has
+// a *block*: some leading cuts that the keys below it share. After those, it has the top master's
+// cuts.
 //
 //     top master      0 0 0 0 0 0
 //     floor master    1 1 9 0 0 0     Its block is 1 1, and its marker is 9.
@@ -35,7 +36,7 @@ const max_room = 1024.0
 pub data Layout {
   has_markers: Bool,
   constants: Size,
-  free_positions: List<Size>,  // For each master, how many positions are left after its block.
+  free_positions: List<Size>,  // For each parent, how many positions are left after its block.
   aim: Aim = :plain,           // With wishes, masters are steered so that those can be met.
 }
 
@@ -59,7 +60,7 @@ pub fn layouts(keyway: Keyway, family: Family, aim: Aim) -> List<Layout> {
 
 data Sizing { layout: Layout, fits: Bool }
 
-// Gives each master the smallest block that holds `room` times what's below it.
+// Gives each parent the smallest block that holds `room` times what's below it.
 fn size_blocks(
   keyway: Keyway,
   family: Family,
@@ -71,9 +72,9 @@ fn size_blocks(
   var sizes = List.filled(family.members.size, 1.0), fits = true
   for key in reverse family.ranked {
     member = family.members[key]
-    if not member.is_master { continue }
+    if not member.is_parent { continue }
     need = room * max(member.children.sum(child => sizes[child]), 1.0)
-    is_lowest = member.children.all(child => not family.members[child].is_master)
+    is_lowest = member.children.all(child => not family.members[child].is_parent)
     var capacity = 0.0
     for at in reverse 0..keyway.positions() {
       sizes[key] *= breadth(keyway, at)
@@ -116,7 +117,7 @@ fn breadth(keyway: Keyway, at: Size) -> F64 {
 
 pub data Advice {
   patterns: List<Pattern>,              // To be tried in turn.
-  reserved: List<List<DepthSet>> = [],  // Zones in which it would crowd another master.
+  reserved: List<List<DepthSet>> = [],  // Zones in which it would crowd another parent.
   // Zones in which its block would have other keys in it already.
   occupied: List<List<DepthSet>> = [],
   // To be tried before `patterns`, but only outside all those zones.
@@ -140,14 +141,14 @@ pub fn Layout.advise(self, chart: Chart, family: Family, key: Size, anything: Pa
 
 // Only a few cuts are steered, so that the top master is still hard to guess.
 fn Layout.shallow_top(self, family: Family, take pattern: Pattern) -> Pattern {
-  masters = family.ranked[1..].filter(key => family.members[key].is_master)
+  parents = family.ranked[1..].filter(key => family.members[key].is_parent)
   positions = pattern.choices.size
   for at, edit depths in pattern.choices {
-    // A master's own cuts end with its marker, or else with its block.
+    // A parent's own cuts end with its marker, or else with its block.
     left = if @has_markers { positions - at } else { positions - at - 1 }
     if at == positions - 1 {
       depths.sort()
-    } else if masters.any(master => @free_positions[master] == left) {
+    } else if parents.any(parent => @free_positions[parent] == left) {
       middle = depths.sorted()[(depths.size - 1) / 2]
       depths.sort_by(depth => depth > middle)
     }
@@ -172,11 +173,11 @@ fn Layout.within_block(
     if set == any_depth { open.push(at) }
   }
 
-  // Without a marker, a master needs a position of its own to tell it from its parent.
+  // Without a marker, a parent needs a position of its own to tell it from the one above it.
   most = if @has_markers or open.is_empty() { open.size } else { open.size - 1 }
   free = open.last_items(min(@free_positions[key], most))
   var strict = anything, loose = anything
-  is_rotating = @constants > 0 and not member.is_master
+  is_rotating = @constants > 0 and not member.is_parent
   if is_rotating {
     strict.overlap = Overlap { other: top, least: @constants, most: @constants }
   }
@@ -203,7 +204,7 @@ fn Layout.within_block(
   }
 
   var advice = Advice { patterns: [strict, loose] }
-  if @aim.has_wishes and member.is_master {
+  if @aim.has_wishes and member.is_parent {
     // Under a deep top master, a deeper cut in a free position costs it less than its whole block.
     var deeper = strict
     for at in free {
@@ -290,11 +291,11 @@ fn Layout.among_existing(self, chart: Chart, key: Size, anything: Pattern) -> Pa
   pattern
 }
 
-// Works out a master's block from the bittings, so that it also suits keys that were cut elsewhere.
-fn Layout.block_of(self, chart: Chart, family: Family, master: Size) -> List<DepthSet> {
+// Works out a parent's block from the bittings, so that it also suits keys that were cut elsewhere.
+fn Layout.block_of(self, chart: Chart, family: Family, parent: Size) -> List<DepthSet> {
   top = bitting_of(chart, family.ranked[0])
-  own = bitting_of(chart, master)
-  children = family.members[master].children
+  own = bitting_of(chart, parent)
+  children = family.members[parent].children
   placed = children.count(child => chart.slots[child].bitting is not none)
   var block = List.filled(own.size, any_depth)
   for at, cut in own {
@@ -312,7 +313,7 @@ fn Layout.block_of(self, chart: Chart, family: Family, master: Size) -> List<Dep
   block
 }
 
-// Masters' blocks shouldn't overlap. Other keys in a block matter less, since each takes only a few
+// Parents' blocks shouldn't overlap. Other keys in a block matter less, since each takes only a few
 // of its bittings, and a handful of past keys can be in all of the largest blocks.
 fn Layout.add_neighbors(
   self,
@@ -326,17 +327,17 @@ fn Layout.add_neighbors(
   for other, slot in chart.slots {
     bitting = slot.bitting else continue
     if member.seniors.has(other) { continue }
-    is_master = family.members[other].is_master
-    if is_master { advice.reserved.push(@block_of(chart, family, other)) }
-    if not member.is_master { continue }
+    is_parent = family.members[other].is_parent
+    if is_parent { advice.reserved.push(@block_of(chart, family, other)) }
+    if not member.is_parent { continue }
     around =
       List.filled_by(bitting.size, at => if free.has(at) { any_depth } else { only(bitting[at]) })
-    if is_master { advice.reserved.push(around) } else { advice.occupied.push(around) }
+    if is_parent { advice.reserved.push(around) } else { advice.occupied.push(around) }
   }
 
   advice.reserved.retain(zone => zone.any(set => set != any_depth))
 }
 
 fn bitting_of(chart: Chart, key: Size) -> read Bitting {
-  chart.slots[key].bitting else panic("masters get their bittings first")
+  chart.slots[key].bitting else panic("seniors get their bittings first")
 }

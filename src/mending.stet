@@ -15,7 +15,7 @@ fn Task.mend_wishes(self, edit plan: Chart) {
     plan.set(key, none)
     wishes = wishes_for(plan, key)
     if not wishes.all(wish => wish.is_met_by(chosen)) {
-      chosen = grant(wishes, plan, key, chosen, @anything).bitting
+      chosen = compromise(wishes, plan, key, chosen, @anything).bitting
     }
 
     plan.set(key, chosen)

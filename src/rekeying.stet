@@ -15,7 +15,7 @@ import ./requests {
   Request, apply, arriving_keys, doors_after, kept_keys, retired_after, with_arrivals,
 }
 import ./survey {
-  Choice, Cost, Group, Survey, counts_compare, follows_choice, has_group, is_chosen, is_in_use,
+  Choice, Cost, Remedy, Survey, counts_compare, follows_choice, has_remedy, is_chosen, is_in_use,
   is_locked_out, is_part_of, keys_chosen,
 }
 
@@ -255,32 +255,32 @@ fn Job.comparisons_to_split(self, branch: Branch) -> Int {
   (overhead + keys) * (@system.keyway.positions() + branch.excluded.size)
 }
 
-// Stands for the choices that have all the chosen keys, and not the whole of any excluded group.
+// Stands for the choices that have all the chosen keys, and not the whole of any excluded remedy.
 data Branch {
   chosen: Choice,
   cost: Cost,  // That of the chosen keys, so none of its choices costs less.
-  excluded: List<Group> = [],
+  excluded: List<Remedy> = [],
   suspects: List<Size>? = none,  // The keys to add, in order, if the chosen ones have been tried.
 }
 
-fn Branch.allows(self, group: Group) -> Bool {
+fn Branch.allows(self, remedy: Remedy) -> Bool {
   claim result or every choice: Choice {
-    if is_part_of(@chosen, choice) and has_group(choice, group) {
-      any keys in @excluded { has_group(choice, keys) }
+    if is_part_of(@chosen, choice) and has_remedy(choice, remedy) {
+      any keys in @excluded { has_remedy(choice, keys) }
     }
   }
 
-  not @excluded.any(keys => keys.all(key => @chosen[key] or group.has(key)))
+  not @excluded.any(keys => keys.all(key => @chosen[key] or remedy.has(key)))
 }
 
 fn is_cheaper(first: Branch, second: Branch) -> Bool { first.cost.is_below(second.cost) }
 
-fn with_group(choice: [Bool], group: Group) -> Choice {
+fn with_remedy(choice: [Bool], remedy: Remedy) -> Choice {
   claim result.size == choice.size
-  claim every key, is_in in result { is_in == (choice[key] or group.has(key)) }
+  claim every key, is_in in result { is_in == (choice[key] or remedy.has(key)) }
 
   var larger = copy choice
-  for key in group { larger[key] = true }
+  for key in remedy { larger[key] = true }
   larger
 }
 
@@ -370,13 +370,13 @@ fn Hunt.descend(edit self, job: Job, take start: Branch) {
     }
 
     @comparisons += job.comparisons_to_split(branch)
-    groups = @groups_to_add(job, edit branch)
-    allowed = groups.filter(group => branch.allows(group))
+    remedies = @remedies_to_try(job, edit branch)
+    allowed = remedies.filter(remedy => branch.allows(remedy))
     prove every choice: Choice {
       if @misses(job, choice)
           and branch.holds(job, choice)
-          and any group in groups { has_group(choice, group) } {
-        any group in allowed { has_group(choice, group) }
+          and any remedy in remedies { has_remedy(choice, remedy) } {
+        any remedy in allowed { has_remedy(choice, remedy) }
       }
     }
 
@@ -386,7 +386,7 @@ fn Hunt.descend(edit self, job: Job, take start: Branch) {
     }
 
     was_tried = branch.suspects is not none and branch.cost.keys > 0
-    chosen = with_group(branch.chosen, first)
+    chosen = with_remedy(branch.chosen, first)
     branch = Branch { chosen, cost: job.survey.cost(chosen), excluded: branch.excluded }
     if was_tried and @effort_left(job) == 0 {
       @postpone(proof_only(job), branch)
@@ -396,7 +396,7 @@ fn Hunt.descend(edit self, job: Job, take start: Branch) {
 }
 
 // Each of the branch's choices that's still worth trying has one of these. The likeliest is first.
-fn Hunt.groups_to_add(edit self, job: Job, edit branch: Branch) -> List<Group> {
+fn Hunt.remedies_to_try(edit self, job: Job, edit branch: Branch) -> List<Remedy> {
   proved require job.is_true(), is_sound(@best, job)
   claim is_sound(@best, job)
   claim every choice: Choice {
@@ -405,13 +405,13 @@ fn Hunt.groups_to_add(edit self, job: Job, edit branch: Branch) -> List<Group> {
 
   claim every choice: Choice {
     if @misses(job, choice) and (old branch).holds(job, choice) {
-      branch.holds(job, choice) and any group in result { has_group(choice, group) }
+      branch.holds(job, choice) and any remedy in result { has_remedy(choice, remedy) }
     }
   }
 
   if job.survey.remedies(branch.chosen) is some(remedies) {
-    return remedies.sorted_by(group => {
-      cost = job.survey.cost(with_group(branch.chosen, group))
+    return remedies.sorted_by(remedy => {
+      cost = job.survey.cost(with_remedy(branch.chosen, remedy))
       (cost.doors, cost.keys)
     })
   }

@@ -1,10 +1,8 @@
 // The heart of the library: `apply` carries out a request on a key system, or refuses it whole.
 part numbering, outcome, proofs/carrying_out, proofs/refusing, proofs/replacing
 
-import ./allocator {
-  Search, Stuck, allocate, has_several_waiting, is_always_fileable, is_filled_from, is_mended,
-}
-import ./chart { Chart, Obstacle, Slot, is_rising, would_turn }
+import ./allocator { Search, Stuck, allocate, has_several_waiting, is_always_fileable, is_mended }
+import ./chart { Chart, Obstacle, Slot, is_filled_from, is_rising, would_turn }
 import ./key_system {
   Key, KeyId, KeySystem, RetiredKey, are_known_places, are_same_places, has_mixture, has_no_group,
   is_meant_for,

@@ -10,8 +10,8 @@ import ./zones { DepthSet, holds, only }
 // Says for each *candidate*, a key that may be replaced, whether it is.
 pub type Choice = List<Bool>
 
-// Some candidates, by number.
-pub type Group = List<Size>
+// Some candidates, by number, to be replaced together.
+pub type Remedy = List<Size>
 
 pub data Cost { doors: Size, keys: Size }
 
@@ -104,12 +104,12 @@ pub fn Survey.cost(self, choice: [Bool]) -> Cost {
 }
 
 // Returns none if the choice locks every cut key out of the doors that it shouldn't open. Otherwise
-// returns some groups of candidates, and a larger choice that does so has the whole of one.
-pub fn Survey.remedies(self, choice: [Bool]) -> List<Group>? {
-  claim if result is some(groups) {
+// returns some remedies, and a larger choice that does so has the whole of one.
+pub fn Survey.remedies(self, choice: [Bool]) -> List<Remedy>? {
+  claim if result is some(remedies) {
     every larger: Choice {
       if is_part_of(choice, larger) and @is_safe(larger) {
-        any group in groups { has_group(larger, group) }
+        any remedy in remedies { has_remedy(larger, remedy) }
       }
     }
   }
@@ -118,25 +118,27 @@ pub fn Survey.remedies(self, choice: [Bool]) -> List<Group>? {
   lock = @locks[breach.door]
 
   // A key is locked out once the cylinder lacks one of its cuts.
-  var groups = List<Group>()
+  var remedies = List<Remedy>()
   for at, cut in breach.bitting {
     invariant every done, its in breach.bitting[..at] {
-      lock.fixed[done].has(its) or any group in groups {
-        every key in group {
+      lock.fixed[done].has(its) or any remedy in remedies {
+        every key in remedy {
           lock.candidates.has(key) and key < @bittings.size and @bittings[key].get(done) == its
         }
       }
     }
 
     if lock.fixed[at].has(cut) { continue }
-    groups.push_unique(lock.candidates.filter(key => not choice[key] and @bittings[key][at] == cut))
+    remedies.push_unique(
+      lock.candidates.filter(key => not choice[key] and @bittings[key][at] == cut)
+    )
   }
 
   prove every larger: Choice {
     if is_part_of(choice, larger) and @is_safe(larger) { @keeps_out(lock, larger, breach.bitting) }
   }
 
-  groups
+  remedies
 }
 
 // A bitting that would open a door, and mustn't.

@@ -1,4 +1,4 @@
-// What a new bitting should be, apart from safe. A wish that can't be granted is dropped.
+// What a new bitting should be, apart from safe. A wish that can't be met is dropped.
 import ./chart { Chart }
 import ./keyway { Bitting, Depth, Keyway, is_fileable }
 import ./losses { LostKey }
@@ -6,8 +6,8 @@ import ./zones {
   DepthSet, Overlap, Pattern, Zones, any_depth, filed_from, filed_into, holds, is_within,
 }
 
-// The most searches to make for one key, if its wishes can't all be granted. A top master may have
-// thousands. After that many, a wish is only granted if the bitting so far happens to meet it.
+// The most searches to make for one key, if its wishes can't all be met. A top master may have
+// thousands. After that many, a wish is only kept if the bitting so far happens to meet it.
 const max_searches = 20
 
 // A wish for a bitting that's outside all the zones, and shares no more cuts than the overlap says.
@@ -106,35 +106,35 @@ fn shutting_out(chart: Chart, key: Size, lost: LostKey) -> Wish? {
 }
 
 // Some wishes, and a safe bitting that meets them.
-pub data Granted { wish: Wish, bitting: Bitting }
+pub data Compromise { wish: Wish, bitting: Bitting }
 
-// Grants each wish in turn, if some safe bitting meets it along with those granted before it.
+// Keeps each wish in turn, if some safe bitting meets it along with those kept before it.
 // `safe` is such a bitting to start from, and is changed as little as the search can manage.
-pub fn grant(
+pub fn compromise(
   wishes: [Wish],
   chart: Chart,
   key: Size,
   take safe: Bitting,
   anything: Pattern,
-) -> Granted {
+) -> Compromise {
   var avoided = chart.forbidden_for(key).zones, nearby = anything
   for at, edit depths in nearby.choices { depths.sort_by(depth => depth != safe[at]) }
 
-  var granted = Granted { wish: Wish {}, bitting: safe }, searches = 0
+  var kept = Compromise { wish: Wish {}, bitting: safe }, searches = 0
   for wish in wishes {
-    if not wish.is_met_by(granted.bitting) {
+    if not wish.is_met_by(kept.bitting) {
       if searches == max_searches { continue }
       searches += 1
       var trial = copy avoided
       wish.add_to(edit trial)
       wish.narrow(edit nearby)
       :found(bitting) = trial.search(chart.keyway, nearby, trial.count()) else continue
-      granted.bitting = bitting
+      kept.bitting = bitting
     }
 
     wish.add_to(edit avoided)
-    granted.wish.add(wish)
+    kept.wish.add(wish)
   }
 
-  granted
+  kept
 }

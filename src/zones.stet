@@ -29,6 +29,7 @@ pub fn filed_into(master: [Depth]) -> List<DepthSet> {
 
 pub fn holds(set: DepthSet, depth: Depth) -> Bool { (set & only(depth)) != 0 }
 
+// No proof cites this. It checks the two helpers above, which the claims share with the code.
 pub proof fn only_holds_one() {
   claim every one: Depth {
     every depth: Depth { holds(only(one), depth) == (depth == one) }

@@ -4,7 +4,7 @@ part of rekeying
 spec fn Branch.holds(self, job: Job, choice: [Bool]) -> Bool {
   is_part_of(@chosen, choice)
     and not job.survey.costs_less(choice, @cost)
-    and (every group in @excluded { not has_group(choice, group) })
+    and (every remedy in @excluded { not has_remedy(choice, remedy) })
     and if @suspects is some(keys) {
       any key in keys { is_chosen(key, choice) }
     }

@@ -7,8 +7,8 @@ pub spec fn is_part_of(smaller: [Bool], larger: [Bool]) -> Bool {
   smaller.size == larger.size and every key, is_in in smaller { larger[key] or not is_in }
 }
 
-pub spec fn has_group(choice: [Bool], group: [Size]) -> Bool {
-  every key in group { is_chosen(key, choice) }
+pub spec fn has_remedy(choice: [Bool], remedy: [Size]) -> Bool {
+  every key in remedy { is_chosen(key, choice) }
 }
 
 // Once the chosen keys have gone, the lock lacks one of the bitting's cuts.
@@ -34,7 +34,7 @@ pub spec fn Survey.is_safe(self, choice: [Bool]) -> Bool {
   }
 }
 
-pub spec fn are_numbers_for(numbers: [Size], door: Str, keys: [Key]) -> Bool {
+spec fn are_numbers_for(numbers: [Size], door: Str, keys: [Key]) -> Bool {
   (every number in numbers { number < keys.size })
     and every number, key in keys { numbers.has(number) == is_meant_for(key.opens, door) }
 }
