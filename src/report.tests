@@ -8,7 +8,7 @@ fn after(system: KeySystem, request: Str) -> KeySystem {
 }
 
 fn printed(system: KeySystem, request: Str) -> Text {
-  changes(system, after(system, request), request_text.parse(request).replace)
+  applied(system, Rekeying { system: after(system, request) }, request_text.parse(request).replace)
 }
 
 test "a report has only what changed, and warns of a key that can't be retired alone" {
@@ -50,7 +50,8 @@ test "a new key is warned of even if the one that had its name was" {
   first = after(empty, "door f/a hall\nkey top cut 00 opens *\n" + keys)
   second = after(first, "retire floor a\n" + keys.replace("1", "2"))
   expect whole(first).contains("note: floor can't be retired alone")
-  expect changes(first, second, replaced: []).contains("note: floor can't be retired alone")
+  expect applied(first, Rekeying { system: second }, replaced: [])
+    .contains("note: floor can't be retired alone")
 }
 
 // Reports on a system whose only door, a, has keys with these cuts.
