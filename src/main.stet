@@ -3,19 +3,20 @@ import cli
 import io
 import json
 import system
-import ./allocator { default_effort }
+import ./allocator { Search, default_effort }
 import ./explain { explain }
 import ./key_system { KeySystem }
 import ./keyway { Keyway, parse_bitting, parse_depths }
 import ./places { PlacePath }
 import ./refusals { Refusal }
+import ./rekeying { Rekeying, rekey }
 import ./report
 import ./request_text { BadLine }
 import ./requests { Request }
-import ./storage { Saved, Unconfirmed }
+import ./storage { Change, Saved, Unconfirmed }
 
 // A file is only written as a new system, or by a whole request or rename.
-claim never uses files except [files.read, storage.create, storage.apply, storage.rename]
+claim never uses files except [files.read, storage.create, apply, rename]
 
 // Assigns key cuts across a master key system, so that no key opens a door that it shouldn't.
 type Command =
@@ -57,7 +58,7 @@ Applying is cli.Cli
 Names is cli.Cli { from as "OLD", to as "NEW" }
 
 type BadArgument { message: Text }
-type RefusedRequest { refusal: Refusal, request: Request }
+type Refused { reason: Text }
 
 fn keyway_of(hardware: Hardware) -> Keyway {
   lists = hardware.depths.map(text => {
@@ -79,22 +80,27 @@ fn apply(path: Path, request_path: Path?, options: Applying) -> Text {
   contents = io.reader_or_stdin(request_path).read_all()
   text = contents.utf8() else fail BadArgument { message: "the request isn't UTF-8" }
   request = request_text.parse(text)
-  planning = storage.Options {
-    effort: options.effort,
-    is_tight: options.tight,
-    may_rekey: options.rekey,
-  }
-
-  change = (if options.dry_run {
-    storage.load(path).preview(request, planning)
+  change = if options.dry_run {
+    carry_out(request, storage.load(path), options)
   } else {
-    storage.apply(path, request, planning)
-  }) catch Refusal(refusal) {
-    fail RefusedRequest { refusal, request }
+    storage.apply(path, saved => carry_out(request, saved, options))
   }
 
   heading = if options.dry_run { "note: this is a dry run, and nothing was saved\n" } else { "" }
   heading + report.applied(change.before, change.after, request.replace)
+}
+
+fn carry_out(request: Request, saved: Saved, options: Applying) -> Change {
+  search = Search { seed: saved.seed, effort: options.effort, is_tight: options.tight }
+  after = (if options.rekey {
+    rekey(saved.system, request, search)
+  } else {
+    Rekeying { system: requests.apply(saved.system, request, search) }
+  }) catch refusal {
+    fail Refused { reason: explain(refusal, request) }
+  }
+
+  Change { before: saved.system, after }
 }
 
 fn rename(path: Path, names: Names) -> Text {
@@ -102,7 +108,10 @@ fn rename(path: Path, names: Names) -> Text {
   claim never uses files except [storage.rename]
   claim if succeeds { storage.rename returned _ }
 
-  change = storage.rename(path, read_path(names.from), read_path(names.to))
+  change = storage.rename(path, read_path(names.from), read_path(names.to)) catch Refusal(refusal) {
+    fail Refused { reason: explain(refusal) }
+  }
+
   report.renamed(change.before, change.after)
 }
 
@@ -147,16 +156,13 @@ fn complain(exit_code: u8, message: Str) -> u8 {
   exit_code
 }
 
-fn refuse(reason: Str) -> u8 { complain(1, "refused, and nothing has changed: {reason}") }
-
 fn main() -> u8 {
   // Anyone who can read a system's file can cut its top master.
   system.private_file_modes()
   command = cli.read<Command>("masterkey") catch e { return cli.report(e) }
   output = run(command) catch e {
     return match e {
-      Refusal(refusal) => refuse(explain(refusal))
-      RefusedRequest(refused) => refuse(explain(refused.refusal, refused.request))
+      Refused(refused) => complain(1, "refused, and nothing has changed: {refused.reason}")
       BadLine(line) => complain(2, "line {line.number}: {line.problem}")
       BadArgument(argument) => complain(2, argument.message)
       json.Error(reason) => complain(2, "the system's file is damaged or unsafe: {reason}")

@@ -490,22 +490,22 @@ test "a refusal leaves the file as it was" with scenarios {
 }
 
 // A request with each kind of refusal, and what the locksmith is told.
-table Refused     | request: Str              | reason: Str {
-  door_exists     | "door f/a"                | "there's already a door named f/a"
-  door_is_group   | "door f"                  | "f can't be both a door and a group of doors"
-  key_exists      | "key a opens f"           | "there's already a key named a"
-  unknown_key     | "retire x"                | "no key in use is named x"
-  withdrawn_twice | "retire a a"              | "a is retired or replaced twice"
-  kept_unknown    | "keep x"                  | "no key in use is named x"
-  kept_withdrawn  | "keep a\nretire a"        | "a can't be kept, since it's retired or replaced"
-  unknown_place   | "grant a g"               | "a is to open g, but there's no door there"
-  cannot_be_cut   | "key x cut 119 opens f/a" | "x (119) doesn't fit the positions, the depths"
-  wrong_length    | "past x 11"               | "retired x (11) has the wrong number of cuts"
-  same_bitting    | "key x cut 111 opens f/a" | "a and x have the same bitting"
+table RefusedRequest | request: Str              | reason: Str {
+  door_exists        | "door f/a"                | "there's already a door named f/a"
+  door_is_group      | "door f"                  | "f can't be both a door and a group of doors"
+  key_exists         | "key a opens f"           | "there's already a key named a"
+  unknown_key        | "retire x"                | "no key in use is named x"
+  withdrawn_twice    | "retire a a"              | "a is retired or replaced twice"
+  kept_unknown       | "keep x"                  | "no key in use is named x"
+  kept_withdrawn     | "keep a\nretire a"        | "a can't be kept, since it's retired or replaced"
+  unknown_place      | "grant a g"               | "a is to open g, but there's no door there"
+  cannot_be_cut      | "key x cut 119 opens f/a" | "x (119) doesn't fit the positions, the depths"
+  wrong_length       | "past x 11"               | "retired x (11) has the wrong number of cuts"
+  same_bitting       | "key x cut 111 opens f/a" | "a and x have the same bitting"
 }
 
 test "each refusal says what's in the way, and changes nothing" with scenarios {
-  refused = each(Refused.all)
+  refused = each(RefusedRequest.all)
   with_tool(() => {
     before = read_file("s")
     result = run_command("apply s -", input: "door h\n{refused.request}")

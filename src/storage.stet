@@ -1,12 +1,10 @@
 // Keeps a key system in a JSON file.
 import io
 import json { Json }
-import ./allocator { Search }
 import ./key_system { KeySystem }
 import ./places { PlacePath }
-import ./rekeying { Rekeying, rekey }
+import ./rekeying { Rekeying }
 import ./renaming
-import ./requests { Request }
 
 // With the seed in the file, a request gives the same bittings in a dry run and in a real one.
 pub data Saved { seed: Int, system: KeySystem }
@@ -27,31 +25,19 @@ pub fn create(path: Path, saved: Saved) {
 
 pub fn load(path: Path) -> Saved { json.decode_saved<Saved>(io.read(path)) }
 
-pub data Options { effort: Size, is_tight: Bool, may_rekey: Bool }
-
 pub data Change { before: KeySystem, after: Rekeying }
-
-pub fn Saved.preview(self, request: Request, options: Options) -> Change {
-  search = Search { seed: @seed, effort: options.effort, is_tight: options.is_tight }
-  after = if options.may_rekey {
-    rekey(@system, request, search)
-  } else {
-    Rekeying { system: requests.apply(@system, request, search) }
-  }
-
-  Change { before: @system, after }
-}
 
 // A save can fail after the new file has taken the old one's place.
 pub data Unconfirmed { reason: io.Error }
 
-pub fn apply(path: Path, request: Request, options: Options) -> Change {
+// Saves the system that `carry_out` makes of the saved one.
+pub fn apply<E>(path: Path, carry_out: fn(Saved) -> Change fails E) -> Change {
   claim never uses files except [io.update]
   claim io.update.calls.size <= 1
   claim if succeeds { io.update returned _ }
 
   update(path, saved => {
-    change = saved.preview(request, options)
+    change = carry_out(saved)
     (change.after.system, change)
   })
 }
