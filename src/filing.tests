@@ -1,22 +1,9 @@
 // Tries what's printed, and which bittings are chosen, when a key could be filed.
-import ./allocator { Search }
-import ./keyway { Keyway }
-import ./rekeying { Rekeying }
+import ./helpers { after, empty, example, printed }
 import ./report
-import ./request_text { parse }
-import ./requests
-
-fn after(system: KeySystem, request: Str, seed: Int = 1) -> KeySystem {
-  requests.apply(system, parse(request), Search { seed })
-}
 
 fn planned(positions: Size, request: Str, seed: Int = 1) -> KeySystem {
-  depths = List.filled(positions, List.filled_by(10, depth => Depth(depth)))
-  after(KeySystem(Keyway { depths, max_step: 7 }), request, seed)
-}
-
-fn printed(system: KeySystem, request: Str, seed: Int = 1) -> Text {
-  report.applied(system, Rekeying { system: after(system, request, seed) }, parse(request).replace)
+  after(empty(positions, "0-9", 7), request, seed)
 }
 
 fn warnings(text: Str) -> List<Text> {
@@ -71,15 +58,6 @@ test "only a key that was in use is warned of, once, and only for the doors that
   expect warnings(printed(system, request)) == ["retired ann could be filed to open a"]
 }
 
-const example = """
-  door east/101 east/102 west/201
-  key top opens *
-  key east-master opens east
-  key ann opens east/101
-  key bob opens east/102 west/201
-  past old-master 351426
-  """
-
 test "several replacements shut out all of their lost keys" {
   for seed in 1..=200 {
     system = planned(6, example, seed)
@@ -95,8 +73,7 @@ test "a new key doesn't let in a key that's retired with it" (seed: Int) {
 
 test "a replacement shuts out its own lost key before one that's only retired" (seed: Int) {
   // Only the past key is shallower than both.
-  keyway = Keyway { depths: List.filled(2, [0, 1, 2, 3]), max_step: 3 }
-  system = after(KeySystem(keyway), "door a\nkey bob cut 01 opens a\nkey ann cut 10 opens a")
+  system = after(empty(2, "0-3", 3), "door a\nkey bob cut 01 opens a\nkey ann cut 10 opens a")
   expect warnings(printed(system, "retire bob\nreplace ann\npast both 00", seed))
     == ["retired bob could be filed to open a"]
 }
@@ -161,8 +138,7 @@ test "a new master is shallower somewhere than each key below it that allows it"
 test "a replacement shuts out its lost key, even if it can then be filed into a master" (
   seed: Int,
 ) {
-  keyway = Keyway { depths: List.filled(2, [0, 1, 2, 3, 4]), max_step: 1 }
-  system = after(KeySystem(keyway), "door a b\nkey top cut 12 opens *\nkey ann cut 21 opens a")
+  system = after(empty(2, "0-4", 1), "door a b\nkey top cut 12 opens *\nkey ann cut 21 opens a")
   expect warnings(printed(system, "replace ann", seed)).filter(line => line.contains("filed"))
     == ["ann could be filed into top"]
 }
@@ -192,8 +168,7 @@ test "a second fresh start doesn't lead back to the first top master" {
 }
 
 test "the only key in use gets a shallower cut before a distant bitting" (seed: Int) {
-  keyway = Keyway { depths: List.filled(3, [0, 1]), max_step: 1 }
-  system = after(KeySystem(keyway), "door a\nkey ann cut 001 opens a")
+  system = after(empty(3, "0-1", 1), "door a\nkey ann cut 001 opens a")
   expect after(system, "replace ann", seed).keys["ann"].bitting is [0, 1, 0] | [1, 0, 0] | [1, 1, 0]
 
   crowded = after(system, "past p 010\npast q 100\npast r 110")

@@ -1,75 +1,47 @@
-// These plan whole buildings. `plan` allows no extra effort, so a layout has to work at its first
-// try.
+// These plan whole buildings, mostly with no extra effort.
 import ./allocator { Search }
+import ./helpers { empty, hierarchy, key_for, plan, plan_tightly }
 import ./key_system { KeySystem, RetiredKey }
 import ./keyway { Bitting, can_be_filed }
 import ./places { Name, Place }
 import ./report
 import ./requests { NewKey, Request }
 
-fn empty(positions: Size, depths: Size, max_step: Size) -> KeySystem {
-  KeySystem(Keyway {
-    depths: List.filled(positions, List.filled_by(depths, at => Depth(at))),
-    max_step,
-  })
-}
-
-fn key_for(place: Place) -> NewKey { NewKey { name: place, opens: [place] } }
-
-// A key for every door and every group. [2, 5] is two groups of five doors.
-fn building(shape: [Size]) -> Request {
-  var level: List<Text> = [""], keys = [key_for("*")].map(key => key)
-  for count in shape {
-    level = level.flat_map(above => List.filled_by(count, n => "{above}/{n}".trim_prefix("/") + ""))
-    for place in level { keys.push(key_for(place)) }
-  }
-
-  Request { doors: level.map(door => Place(door)), keys }
-}
-
-fn plan_tightly(system: KeySystem, request: Request, seed: Int) -> KeySystem {
-  requests.apply(system, request, Search { seed, effort: 0, is_tight: true })
-}
-
-fn plan(system: KeySystem, request: Request, seed: Int) -> KeySystem {
-  requests.apply(system, request, Search { seed, effort: 0 })
-}
-
 test "it holds as many keys as total position progression does" {
   // With five depths, four are left for the doors' keys at each of the four positions.
   shape: List<Size> = each([256], [4, 64], [16, 16], [4, 4, 16], [4, 4, 4, 4])
-  expect plan(empty(4, 5, 4), building(shape), seed: each(0..2)).doors.size == 256
+  expect plan(empty(4, "0-4", 4), hierarchy(shape), seed: each(0..2)).doors.size == 256
 }
 
 test "it rotates constants when that holds more keys" {
-  expect plan(empty(5, 3, 2), building([80]), seed: 1).doors.size == 80  // 32 without them
-  expect plan(empty(8, 2, 1), building([70]), seed: 1).doors.size == 70  // 1 without them
-  expect plan(empty(5, 3, 2), building([2, 32]), seed: 1).doors.size == 64
+  expect plan(empty(5, "0-2", 2), hierarchy([80]), seed: 1).doors.size == 80  // 32 without them
+  expect plan(empty(8, "0-1", 1), hierarchy([70]), seed: 1).doors.size == 70  // 1 without them
+  expect plan(empty(5, "0-2", 2), hierarchy([2, 32]), seed: 1).doors.size == 64
 }
 
 test "it fills most of the space that a limit on steps leaves" {
-  expect plan(empty(4, 6, 3), building([8, 20]), seed: each(0..10)).doors.size == 160
+  expect plan(empty(4, "0-5", 3), hierarchy([8, 20]), seed: each(0..10)).doors.size == 160
 }
 
 test "with room to spare, any one key can be replaced, again and again" {
   seed = each(0..5)
   name: Name = each("*", "1", "1/2", "1/2/3")
-  var system = plan(empty(6, 10, 7), building([2, 3, 6]), seed)
+  var system = plan(empty(6, "0-9", 7), hierarchy([2, 3, 6]), seed)
   for _ in 0..3 { system = plan(system, Request { replace: [name] }, seed) }
   expect system.retired.size == 3
 }
 
 test "with room to spare, no key can be filed into a master, and each can be retired alone" {
   for seed in 1..=20 {
-    shown = report.whole(plan(empty(6, 10, 7), building([2, 3, 20]), seed))
+    shown = report.whole(plan(empty(6, "0-9", 7), hierarchy([2, 3, 20]), seed))
     expect not shown.contains("filed") and not shown.contains("alone")
   }
 }
 
 test "under a deep top master, a wing's floors still share its block" {
-  var request = building([2, 3, 6])
+  var request = hierarchy([2, 3, 6])
   request.keys[0].bitting = [9, 9, 7, 8, 9, 8]
-  system = plan(empty(6, 10, 7), request, seed: each(1..=10))
+  system = plan(empty(6, "0-9", 7), request, seed: each(1..=10))
   expect not report.whole(system).contains("filed")
   for floor in 0..3 {
     expect system.keys["0/{floor}"].bitting[0] == system.keys["0"].bitting[0]
@@ -77,13 +49,13 @@ test "under a deep top master, a wing's floors still share its block" {
 }
 
 test "a tight plan has no key that can be filed into a master" {
-  system = plan_tightly(empty(6, 10, 7), building([2, 3, 20]), seed: each(1..=10))
+  system = plan_tightly(empty(6, "0-9", 7), hierarchy([2, 3, 20]), seed: each(1..=10))
   expect not report.whole(system).contains("filed")
 }
 
 test "when a whole building is rekeyed, no lost key can be filed into its replacement" {
   seed = each(0..5)
-  before = plan(empty(6, 10, 7), building([2, 3, 6]), seed)
+  before = plan(empty(6, "0-9", 7), hierarchy([2, 3, 6]), seed)
   after = plan(before, Request { replace: before.keys.keys() }, seed)
   for name, key in after.keys {
     expect not can_be_filed(before.keys[name].bitting, into: key.bitting)
@@ -109,13 +81,13 @@ test "each time that every key is replaced, each differs from its lost key in ha
   is_tight: Bool,
   seed: Int,
 ) {
-  var request = building([shape[0], shape[1]])
+  var request = hierarchy([shape[0], shape[1]])
   if has_twins {
     request.keys += request.keys.map(key => NewKey { ..key, name: "{key.name}-twin" })
   }
 
   search = Search { seed, is_tight }
-  var system = requests.apply(empty(positions, 10, 7), request, search)
+  var system = requests.apply(empty(positions, "0-9", 7), request, search)
   for _ in 0..2 {
     next = requests.apply(system, Request { replace: system.keys.keys() }, search)
     for name, key in next.keys {
@@ -128,7 +100,7 @@ test "each time that every key is replaced, each differs from its lost key in ha
 
 test "a building grows to many times its first size, a door at a time" {
   seed = each(0..3)
-  var system = plan(empty(5, 6, 4), building([2, 2]), seed)
+  var system = plan(empty(5, "0-5", 4), hierarchy([2, 2]), seed)
   for floor in 0..6 {
     for room in 0..20 {
       door: Place = "{floor}/new{room}"
@@ -142,39 +114,39 @@ test "a building grows to many times its first size, a door at a time" {
 }
 
 test "keys may cross the hierarchy, share an entrance or have the same doors" {
-  var request = building([4, 12])
+  var request = hierarchy([4, 12])
   request.doors.push("entrance")
   for edit key in request.keys[1..] { key.opens.push("entrance") }
   request.keys.push(NewKey { name: "cleaner", opens: ["0/0", "1/0", "2/0", "3/0", "entrance"] })
   request.keys.push(NewKey { name: "owner", opens: ["*"] })
   request.keys.push(NewKey { name: "deputy", opens: ["2", "entrance"] })
   request.keys.push(NewKey { name: "roommate", opens: ["3/3", "entrance"] })
-  expect plan(empty(6, 10, 7), request, seed: each(0..10)).keys.size == 57
+  expect plan(empty(6, "0-9", 7), request, seed: each(0..10)).keys.size == 57
 }
 
 test "floors of very different sizes share the space" {
-  var request = building([20, 3])
+  var request = hierarchy([20, 3])
   for room in 0..400 {
     request.doors.push("0/big{room}")
     request.keys.push(key_for("0/big{room}"))
   }
 
-  expect plan(empty(6, 5, 4), request, seed: each(0..2)).doors.size == 460
+  expect plan(empty(6, "0-4", 4), request, seed: each(0..2)).doors.size == 460
 }
 
 test "it tries other top masters when the first leaves too little room" {
-  system = KeySystem(Keyway { depths: List.filled(5, [0, 2, 4, 6, 8]), max_step: 4 })
-  expect plan(system, building([8, 20]), seed: 309) fails :no_bitting(_, :gave_up, _)
-  expect requests.apply(system, building([8, 20]), Search { seed: 309 }).doors.size == 160
+  system = empty(5, "0,2,4,6,8", 4)
+  expect plan(system, hierarchy([8, 20]), seed: 309) fails :no_bitting(_, :gave_up, _)
+  expect requests.apply(system, hierarchy([8, 20]), Search { seed: 309 }).doors.size == 160
 }
 
 test "past keys in every block don't make the masters share one" {
-  var request = building([5, 100])
+  var request = hierarchy([5, 100])
   for n in 0..10 {
     request.past_keys.push(RetiredKey { name: "past", bitting: List.filled(4, n) })
   }
 
-  system = plan(empty(4, 10, 9), request, seed: each(0..3))
+  system = plan(empty(4, "0-9", 9), request, seed: each(0..3))
   first_cuts = List.filled_by(5, n => system.keys["{n}"].bitting[0])
   expect Set.of(first_cuts).size == 5
 }
@@ -193,7 +165,7 @@ fn add_flats(edit request: Request, block: Str, count: Size) {
 test "an entrance that 50 flats share leaves a bitting for the boiler room" {
   var request = Request { doors: ["boiler"], keys: [key_for("*"), key_for("boiler")] }
   add_flats(edit request, "block", 50)
-  expect plan(empty(6, 6, 5), request, seed: 1).keys.size == 52
+  expect plan(empty(6, "0-5", 5), request, seed: 1).keys.size == 52
 }
 
 type Flats = Int where 1 <= it <= 60
@@ -220,18 +192,18 @@ test "blocks with an entrance each are planned, whoever else needs a key" (
   }
 
   if has_top and not request.doors.is_empty() { request.keys.push(key_for("*")) }
-  expect plan(empty(6, 6, 5), request, seed).keys.size == request.keys.size
+  expect plan(empty(6, "0-5", 5), request, seed).keys.size == request.keys.size
 }
 
 test "50 flats are rekeyed at once, when their keys have 20 positions" {
   var request = Request { keys: [key_for("*")] }
   add_flats(edit request, "block", 50)
-  system = plan(empty(20, 4, 3), request, seed: 1)
+  system = plan(empty(20, "0-3", 3), request, seed: 1)
   replace = request.keys[1..].map(key => key.name)
   expect plan(system, Request { replace }, seed: 1).retired.size == 50
 }
 
-const six_by_six = KeySystem(Keyway { depths: List.filled(6, [1, 2, 3, 4, 5, 6]), max_step: 5 })
+const six_by_six = empty(6, "1-6", 5)
 
 fn lobby_and_top() -> Request { Request { doors: ["lobby"], keys: [key_for("*")] } }
 
@@ -265,7 +237,7 @@ test "a tight key adds no depth to a door if a mixture of its keys will do" (see
     NewKey { name: "y", opens: ["a"], bitting: [2, 2, 1] },
   ]
 
-  before = plan(empty(3, 4, 3), Request { doors: ["a"], keys }, seed)
+  before = plan(empty(3, "0-3", 3), Request { doors: ["a"], keys }, seed)
   request = Request { keys: [key_for("a")] }
   expect plan_tightly(before, request, seed).doors == before.doors
   expect plan(before, request, seed).doors != before.doors
@@ -281,18 +253,18 @@ test "tight tenants use the depths that earlier ones brought to the lobby" (seed
 }
 
 test "a tight plan gives its masters no depth of their own" {
-  system = plan_tightly(empty(6, 10, 7), building([2, 3, 6]), seed: each(0..5))
+  system = plan_tightly(empty(6, "0-9", 7), hierarchy([2, 3, 6]), seed: each(0..5))
   expect system.doors.all((_, cylinder) => cylinder.all(depths => depths.size <= 2))
 }
 
 test "a tight key isn't a mixture of its masters, so a floor of one door can grow" {
   seed = each(0..5)
-  first = plan_tightly(empty(6, 10, 7), building([2, 1]), seed)
+  first = plan_tightly(empty(6, "0-9", 7), hierarchy([2, 1]), seed)
   expect plan_tightly(first, Request { doors: ["0/1"], keys: [key_for("0/1")] }, seed).doors.size
     == 3
 }
 
 test "a tight plan holds as many keys as total position progression does" {
   shape: List<Size> = each([256], [4, 64], [4, 4, 16])
-  expect plan_tightly(empty(4, 5, 4), building(shape), seed: 1).doors.size == 256
+  expect plan_tightly(empty(4, "0-4", 4), hierarchy(shape), seed: 1).doors.size == 256
 }

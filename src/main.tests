@@ -3,8 +3,9 @@ import server/scenarios {
   CommandResult, check_all_or_nothing, check_concurrent, read_file, run_command, start_command,
   write_file,
 }
+import ./helpers { example }
 
-const building = """
+const small_system = """
   door f/a f/b
   key top cut 000 opens *
   key a cut 111 opens f/a
@@ -21,7 +22,7 @@ fn with_tool(scene: fn()) {
 
   scenarios.run(main, autostart: false, files: files, () => {
     expect run_command("new s --positions 3 --depths 0-3 --max-step 3 --seed 1") == CommandResult {}
-    expect run_command("apply s -", input: building).exit_code == 0
+    expect run_command("apply s -", input: small_system).exit_code == 0
     scene()
   })
 }
@@ -39,15 +40,6 @@ test "a change is printed and saved" with scenarios {
     expect run_command("show s").stdout.contains("retired a 111\nkey top cut 000 opens *\n")
   })
 }
-
-const example = """
-  door east/101 east/102 west/201
-  key top opens *
-  key east-master opens east
-  key ann opens east/101
-  key bob opens east/102 west/201
-  past old-master 351426
-  """
 
 // Starts with README.md's example in the file t, and passes on what planning it printed.
 fn with_example(options: Str, scene: fn(Text)) {

@@ -1,21 +1,15 @@
-import ./keyway { Bitting, Depth, Keyway, parse_depths }
+import ./helpers { empty, rekeyed }
+import ./keyway { Bitting, Depth, Keyway }
 import ./request_text { parse }
 
-// Each of its two positions has these depths.
-fn building(depths: Str, max_step: Size, request: Str) -> KeySystem {
-  list = parse_depths(depths) else panic("the test's depths are mistyped")
-  empty = KeySystem(Keyway { depths: [list, list], max_step })
-  apply(empty, parse(request), Search { seed: 1 })
-}
-
-fn rekeyed(system: KeySystem, request: Str, seed: Int) -> Rekeying {
-  rekey(system, parse(request), Search { seed })
+fn on_two_positions(depths: Str, max_step: Size, request: Str) -> KeySystem {
+  helpers.after(empty(2, depths, max_step), request)
 }
 
 fn Rekeying.cuts(self, name: Str) -> Bitting { @system.keys[name].bitting }
 
 fn three_keys() -> KeySystem {
-  building("1-4", 3, """
+  on_two_positions("1-4", 3, """
     door a b
     key ann cut 11 opens a
     key bob cut 12 opens a b
@@ -45,7 +39,7 @@ test "a key that the request adds isn't replaced, even if it takes an old key's 
 }
 
 test "doors count before keys" (seed: Int) {
-  before = building("1-6", 5, """
+  before = on_two_positions("1-6", 5, """
     door lobby f1 f2 f3 f4
     key top cut 12 opens *
     key ann cut 11 opens lobby
@@ -65,7 +59,7 @@ test "the doors that count are those after the request" (seed: Int) {
 }
 
 test "locking out an extra key may take another" (seed: Int) {
-  before = building("1-6", 5, """
+  before = on_two_positions("1-6", 5, """
     door a b
     key ann cut 11 opens a
     key bob cut 12 opens a
@@ -80,7 +74,7 @@ test "locking out an extra key may take another" (seed: Int) {
 }
 
 fn crowded() -> KeySystem {
-  building("1-3", 1, """
+  on_two_positions("1-3", 1, """
     door a b
     key ann cut 12 opens a
     key cy cut 32 opens a
@@ -96,7 +90,7 @@ test "a cheaper key is passed over if no bitting remains for it" (seed: Int) {
 }
 
 test "a key may be replaced just to free a bitting for another" (seed: Int) {
-  before = building("1-3", 2, """
+  before = on_two_positions("1-3", 2, """
     door a b c
     key ann cut 31 opens c
     key bob cut 12 opens b
@@ -117,7 +111,7 @@ test "a key may be replaced just to free a bitting for another" (seed: Int) {
 }
 
 test "a key that gets a grant may be the extra one" (seed: Int) {
-  before = building("1-4", 3, """
+  before = on_two_positions("1-4", 3, """
     door a b c d e
     key ann cut 11 opens a
     key bob cut 22 opens b
@@ -141,7 +135,7 @@ test "with no effort, it tries one choice, and doesn't claim to have ruled out t
 }
 
 test "with no effort, a replacement with no bitting still gets the likeliest extra key" {
-  before = building("1-3", 2, """
+  before = on_two_positions("1-3", 2, """
     door a b c
     key top cut 11 opens *
     key ann cut 13 opens a

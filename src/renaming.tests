@@ -1,18 +1,10 @@
 import json
 import random
-import ./allocator { Search }
-import ./keyway { Keyway }
+import ./helpers { after, empty }
 import ./report
-import ./request_text
-import ./requests
-
-fn after(system: KeySystem, request: Str) -> KeySystem {
-  requests.apply(system, request_text.parse(request), Search { seed: 1 })
-}
 
 fn office() -> KeySystem {
-  keyway = Keyway { depths: List.filled(4, [0, 1, 2, 3, 4, 5, 6, 7, 8, 9]), max_step: 7 }
-  after(KeySystem(keyway), """
+  after(empty(4, "0-9", 7), """
     door east/101 east/102 west/1 store
     key top cut 1111 opens *
     key em cut 2211 opens east

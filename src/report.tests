@@ -1,19 +1,9 @@
-import ./allocator { Search }
+import ./helpers { after, empty, printed, rekeyed }
 import ./keyway { Keyway }
-import ./request_text
-import ./requests
-
-fn after(system: KeySystem, request: Str) -> KeySystem {
-  requests.apply(system, request_text.parse(request), Search { seed: 1 })
-}
-
-fn printed(system: KeySystem, request: Str) -> Text {
-  applied(system, Rekeying { system: after(system, request) }, request_text.parse(request).replace)
-}
 
 test "a report has only what changed, and warns of a key that can't be retired alone" {
-  empty = KeySystem(Keyway { depths: [[0, 1], [0, 1, 2]], max_step: 2 })
-  first = after(empty, """
+  uneven = KeySystem(Keyway { depths: [[0, 1], [0, 1, 2]], max_step: 2 })
+  first = after(uneven, """
     door f/a hall
     key top cut 00 opens *
     key floor cut 10 opens f
@@ -45,9 +35,8 @@ test "a report has only what changed, and warns of a key that can't be retired a
 }
 
 test "a new key is warned of even if the one that had its name was" {
-  empty = KeySystem(Keyway { depths: List.filled(2, [0, 1, 2]), max_step: 2 })
   keys = "key floor cut 10 opens f\nkey a cut 11 opens f/a"
-  first = after(empty, "door f/a hall\nkey top cut 00 opens *\n" + keys)
+  first = after(empty(2, "0-2", 2), "door f/a hall\nkey top cut 00 opens *\n" + keys)
   second = after(first, "retire floor a\n" + keys.replace("1", "2"))
   expect whole(first).contains("note: floor can't be retired alone")
   expect applied(first, Rekeying { system: second }, replaced: [])
@@ -82,8 +71,7 @@ test "the figure is exact for keys of 255 positions" {
 
 test "filing is warned of last, first into replacements and then to open doors" {
   // The depths that are left are all deeper than these keys' cuts.
-  empty = KeySystem(Keyway { depths: [[0, 1, 2, 3, 4]], max_step: 4 })
-  first = after(empty, "door a\nkey x cut 0 opens a\nkey y cut 1 opens a")
+  first = after(empty(1, "0-4", 4), "door a\nkey x cut 0 opens a\nkey y cut 1 opens a")
   expect printed(first, "replace y x").ends_with("""
     warning: a accepts 40% of the keys that can be cut
     warning: retired y could be filed into its replacement
@@ -97,16 +85,10 @@ test "filing is warned of last, first into replacements and then to open doors" 
   expect not whole(after(first, "replace y x")).contains("filed")
 }
 
-fn rekeyed(system: KeySystem, text: Str) -> Text {
-  request = request_text.parse(text)
-  applied(system, rekeying.rekey(system, request, Search { seed: 1 }), request.replace)
-}
-
 test "an extra key that could be filed into its replacement is warned of" {
-  empty = KeySystem(Keyway { depths: List.filled(2, [1, 2, 3]), max_step: 1 })
   keys = "key ann cut 12 opens a\nkey cy cut 32 opens a\nkey bob cut 11 opens a b"
-  first = after(empty, "door a b\n{keys}\npast p 21\npast q 33")
-  expect rekeyed(first, "retire ann") == """
+  first = after(empty(2, "1-3", 1), "door a b\n{keys}\npast p 21\npast q 33")
+  expect applied(first, rekeyed(first, "retire ann"), replaced: []) == """
     retired ann 12
     retired bob 11
     key bob cut 22 opens a b
