@@ -1,6 +1,9 @@
-// Tries what's printed, and which bittings are chosen, when a key could be filed.
-import ./helpers { after, empty, example, printed }
+// Tries what's printed, and which bittings are chosen, when a key could be filed or guessed.
+import ./allocator { Search }
+import ./helpers { after, empty, example, hierarchy, plan, plan_tightly, printed, rekeyed }
+import ./keyway { Keyway }
 import ./report
+import ./requests { NewKey, Request }
 
 fn planned(positions: Size, request: Str, seed: Int = 1) -> KeySystem {
   after(empty(positions, "0-9", 7), request, seed)
@@ -18,6 +21,70 @@ fn deep_top() -> KeySystem {
     key ann cut 421206 opens east/101
     """)
 }
+
+// Filing a lost key into its replacement.
+
+test "a replacement gets a shallower cut, whatever the seed" (seed: Int) {
+  system = after(empty(2, "1-3", 2), "door a\nkey ann cut 12 opens a")
+  expect after(system, "replace ann", seed).keys["ann"].bitting[1] == 1
+}
+
+test "a shallower cut comes before tightness" (seed: Int) {
+  // 23 and 32 would add no depth to the cylinder, but 11 could be filed into either.
+  keys = "key x cut 22 opens a\nkey y cut 33 opens a\nkey ann cut 11 opens a"
+  system = after(empty(2, "0-3", 3), "door a\n{keys}")
+  replaced = requests.apply(system, Request { replace: ["ann"] }, Search { seed, is_tight: true })
+  expect replaced.keys["ann"].bitting.has(0)
+}
+
+test "a shallower cut comes before retiring alone" (seed: Int) {
+  // The only shallower cut is a 0 in front, and each key that has it is a mixture of those that
+  // stay.
+  uneven = KeySystem(Keyway { depths: [[0, 1, 2, 3], [0, 1, 2]], max_step: 3 })
+  keys = "key x cut 01 opens a\nkey y cut 22 opens a\nkey ann cut 10 opens a"
+  replaced = after(after(uneven, "door a\n{keys}"), "replace ann\npast past 00", seed)
+  expect replaced.keys["ann"].bitting == [0, 2] and replaced.entangled_keys().has("ann")
+}
+
+test "another new key leaves a replacement the last shallower cut" (seed: Int) {
+  system = after(empty(1, "0-3", 3), "door a b\nkey ann cut 1 opens a")
+  expect after(system, "replace ann\nkey top opens *", seed).keys["ann"].bitting == [0]
+}
+
+test "when only one of two replacements can have a shallower cut, one does" (seed: Int) {
+  system = after(empty(1, "0-5", 5), "door a b\nkey ann cut 1 opens a\nkey bob cut 2 opens b")
+  expect after(system, "replace ann bob", seed).keys.any((_, key) => key.bitting == [0])
+}
+
+test "when a whole building is rekeyed, no lost key can be filed into its replacement" {
+  seed = each(0..5)
+  before = plan(empty(6, "0-9", 7), hierarchy([2, 3, 6]), seed)
+  next = plan(before, Request { replace: before.keys.keys() }, seed)
+  for name, key in next.keys {
+    expect not can_be_filed(before.keys[name].bitting, into: key.bitting)
+  }
+}
+
+test "an extra key that could be filed into its replacement is warned of" {
+  keys = "key ann cut 12 opens a\nkey cy cut 32 opens a\nkey bob cut 11 opens a b"
+  first = after(empty(2, "1-3", 1), "door a b\n{keys}\npast p 21\npast q 33")
+  expect report.applied(first, rekeyed(first, "retire ann"), replaced: []) == """
+    retired ann 12
+    retired bob 11
+    key bob cut 22 opens a b
+    door a accepts 2,3 2
+    door b accepts 2 2
+    note: bob is replaced too
+    warning: a accepts 28% of the keys that can be cut
+    warning: b accepts 14% of the keys that can be cut
+    warning: retired bob could be filed into its replacement
+    warning: retired ann could be filed to open a
+    warning: retired bob could be filed to open a and 1 more
+
+    """
+}
+
+// Filing a lost key to open its old doors.
 
 test "a lost key that could be filed to open its old doors is warned of" {
   expect warnings(printed(deep_top(), "retire em"))
@@ -77,6 +144,8 @@ test "a replacement shuts out its own lost key before one that's only retired" (
   expect warnings(printed(system, "retire bob\nreplace ann\npast both 00", seed))
     == ["retired bob could be filed to open a"]
 }
+
+// Filing a key into one of its masters.
 
 test "show warns of each key that could be filed into a master, and names the first" {
   expect report.whole(deep_top()).ends_with("""
@@ -143,12 +212,71 @@ test "a replacement shuts out its lost key, even if it can then be filed into a 
     == ["ann could be filed into top"]
 }
 
+test "with room to spare, no key can be filed into a master, and each can be retired alone" {
+  for seed in 1..=20 {
+    shown = report.whole(plan(empty(6, "0-9", 7), hierarchy([2, 3, 20]), seed))
+    expect not shown.contains("filed") and not shown.contains("alone")
+  }
+}
+
+test "under a deep top master, a wing's floors still share its block" {
+  var request = hierarchy([2, 3, 6])
+  request.keys[0].bitting = [9, 9, 7, 8, 9, 8]
+  system = plan(empty(6, "0-9", 7), request, seed: each(1..=10))
+  expect not report.whole(system).contains("filed")
+  for floor in 0..3 {
+    expect system.keys["0/{floor}"].bitting[0] == system.keys["0"].bitting[0]
+  }
+}
+
+test "a tight plan has no key that can be filed into a master" {
+  system = plan_tightly(empty(6, "0-9", 7), hierarchy([2, 3, 20]), seed: each(1..=10))
+  expect not report.whole(system).contains("filed")
+}
+
+// Guessing the new keys, when every key is replaced.
+
+fn differing_cuts(first: Bitting, second: Bitting) -> Size {
+  var count = 0
+  for at, cut in first {
+    if cut != second[at] { count += 1 }
+  }
+
+  count
+}
+
+type Few = Int where 1 <= it <= 4
+type Positions = Int where 5 <= it <= 9
+
+test "each time that every key is replaced, each differs from its lost key in half of its cuts" (
+  positions: Positions,
+  shape: [Few; 2],
+  has_twins: Bool,
+  is_tight: Bool,
+  seed: Int,
+) {
+  var request = hierarchy([shape[0], shape[1]])
+  if has_twins {
+    request.keys += request.keys.map(key => NewKey { ..key, name: "{key.name}-twin" })
+  }
+
+  search = Search { seed, is_tight }
+  var system = requests.apply(empty(positions, "0-9", 7), request, search)
+  for _ in 0..2 {
+    next = requests.apply(system, Request { replace: system.keys.keys() }, search)
+    for name, key in next.keys {
+      expect 2 * differing_cuts(system.keys[name].bitting, key.bitting) >= positions
+    }
+
+    system = next
+  }
+}
+
 test "when all of the example's keys are replaced, each changes by three cuts or more" {
   for seed in 1..=200 {
     before = planned(6, example, seed)
     for name, key in after(before, "replace top east-master ann bob", seed).keys {
-      lost = before.keys[name].bitting
-      expect [0, 1, 2, 3, 4, 5].count(at => key.bitting[at] != lost[at]) >= 3
+      expect differing_cuts(before.keys[name].bitting, key.bitting) >= 3
     }
   }
 }
@@ -160,7 +288,7 @@ test "a second fresh start doesn't lead back to the first top master" {
     first = planned(6, example, seed)
     lost = first.keys["top"].bitting
     top = after(after(first, request, seed), request, seed).keys["top"].bitting
-    if [0, 1, 2, 3, 4, 5].count(at => top[at] != lost[at]) <= 1 { near += 1 }
+    if differing_cuts(lost, top) <= 1 { near += 1 }
   }
 
   // It may by chance.

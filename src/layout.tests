@@ -2,7 +2,6 @@
 import ./allocator { Search }
 import ./helpers { empty, hierarchy, key_for, plan, plan_tightly }
 import ./key_system { KeySystem, RetiredKey }
-import ./keyway { Bitting, can_be_filed }
 import ./places { Name, Place }
 import ./report
 import ./requests { NewKey, Request }
@@ -29,73 +28,6 @@ test "with room to spare, any one key can be replaced, again and again" {
   var system = plan(empty(6, "0-9", 7), hierarchy([2, 3, 6]), seed)
   for _ in 0..3 { system = plan(system, Request { replace: [name] }, seed) }
   expect system.retired.size == 3
-}
-
-test "with room to spare, no key can be filed into a master, and each can be retired alone" {
-  for seed in 1..=20 {
-    shown = report.whole(plan(empty(6, "0-9", 7), hierarchy([2, 3, 20]), seed))
-    expect not shown.contains("filed") and not shown.contains("alone")
-  }
-}
-
-test "under a deep top master, a wing's floors still share its block" {
-  var request = hierarchy([2, 3, 6])
-  request.keys[0].bitting = [9, 9, 7, 8, 9, 8]
-  system = plan(empty(6, "0-9", 7), request, seed: each(1..=10))
-  expect not report.whole(system).contains("filed")
-  for floor in 0..3 {
-    expect system.keys["0/{floor}"].bitting[0] == system.keys["0"].bitting[0]
-  }
-}
-
-test "a tight plan has no key that can be filed into a master" {
-  system = plan_tightly(empty(6, "0-9", 7), hierarchy([2, 3, 20]), seed: each(1..=10))
-  expect not report.whole(system).contains("filed")
-}
-
-test "when a whole building is rekeyed, no lost key can be filed into its replacement" {
-  seed = each(0..5)
-  before = plan(empty(6, "0-9", 7), hierarchy([2, 3, 6]), seed)
-  after = plan(before, Request { replace: before.keys.keys() }, seed)
-  for name, key in after.keys {
-    expect not can_be_filed(before.keys[name].bitting, into: key.bitting)
-  }
-}
-
-fn differs_by_half(first: Bitting, second: Bitting) -> Bool {
-  var same = 0
-  for at, cut in first {
-    if cut == second[at] { same += 1 }
-  }
-
-  2 * same <= first.size
-}
-
-type Few = Int where 1 <= it <= 4
-type Positions = Int where 5 <= it <= 9
-
-test "each time that every key is replaced, each differs from its lost key in half of its cuts" (
-  positions: Positions,
-  shape: [Few; 2],
-  has_twins: Bool,
-  is_tight: Bool,
-  seed: Int,
-) {
-  var request = hierarchy([shape[0], shape[1]])
-  if has_twins {
-    request.keys += request.keys.map(key => NewKey { ..key, name: "{key.name}-twin" })
-  }
-
-  search = Search { seed, is_tight }
-  var system = requests.apply(empty(positions, "0-9", 7), request, search)
-  for _ in 0..2 {
-    next = requests.apply(system, Request { replace: system.keys.keys() }, search)
-    for name, key in next.keys {
-      expect differs_by_half(system.keys[name].bitting, key.bitting)
-    }
-
-    system = next
-  }
 }
 
 test "a building grows to many times its first size, a door at a time" {

@@ -1,4 +1,4 @@
-import ./helpers { after, empty, printed, rekeyed }
+import ./helpers { after, empty, printed }
 import ./keyway { Keyway }
 
 test "a report has only what changed, and warns of a key that can't be retired alone" {
@@ -83,23 +83,4 @@ test "filing is warned of last, first into replacements and then to open doors" 
 
   expect not printed(first, "retire x\nkey x opens a").contains("filed into")
   expect not whole(after(first, "replace y x")).contains("filed")
-}
-
-test "an extra key that could be filed into its replacement is warned of" {
-  keys = "key ann cut 12 opens a\nkey cy cut 32 opens a\nkey bob cut 11 opens a b"
-  first = after(empty(2, "1-3", 1), "door a b\n{keys}\npast p 21\npast q 33")
-  expect applied(first, rekeyed(first, "retire ann"), replaced: []) == """
-    retired ann 12
-    retired bob 11
-    key bob cut 22 opens a b
-    door a accepts 2,3 2
-    door b accepts 2 2
-    note: bob is replaced too
-    warning: a accepts 28% of the keys that can be cut
-    warning: b accepts 14% of the keys that can be cut
-    warning: retired bob could be filed into its replacement
-    warning: retired ann could be filed to open a
-    warning: retired bob could be filed to open a and 1 more
-
-    """
 }

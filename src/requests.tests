@@ -116,45 +116,3 @@ test "only a key that was in use, and stays in use, can be kept" {
 
   expect changed(Request { ..withdrawing, keep: ["a"] }) fails :mistake(:kept_and_withdrawn("a"))
 }
-
-test "a replacement gets a shallower cut, whatever the seed" (seed: Int) {
-  empty = KeySystem(Keyway { depths: List.filled(2, [1, 2, 3]), max_step: 2 })
-  system = apply(empty, Request { doors: ["a"], keys: [new_key("ann", "a", [1, 2])] }, search)
-  replaced = apply(system, Request { replace: ["ann"] }, Search { seed })
-  expect replaced.keys["ann"].bitting[1] == 1
-}
-
-test "a shallower cut comes before tightness" (seed: Int) {
-  // 23 and 32 would add no depth to the cylinder, but 11 could be filed into either.
-  empty = KeySystem(Keyway { depths: List.filled(2, [0, 1, 2, 3]), max_step: 3 })
-  keys = [new_key("x", "a", [2, 2]), new_key("y", "a", [3, 3]), new_key("ann", "a", [1, 1])]
-  system = apply(empty, Request { doors: ["a"], keys }, search)
-  replaced = apply(system, Request { replace: ["ann"] }, Search { seed, is_tight: true })
-  expect replaced.keys["ann"].bitting.has(0)
-}
-
-test "a shallower cut comes before retiring alone" (seed: Int) {
-  // The only shallower cut is a 0 in front, and each key that has it is a mixture of those that
-  // stay.
-  empty = KeySystem(Keyway { depths: [[0, 1, 2, 3], [0, 1, 2]], max_step: 3 })
-  keys = [new_key("x", "a", [0, 1]), new_key("y", "a", [2, 2]), new_key("ann", "a", [1, 0])]
-  past_keys = [RetiredKey { name: "past", bitting: [0, 0] }]
-  system = apply(empty, Request { doors: ["a"], keys }, search)
-  replaced = apply(system, Request { replace: ["ann"], past_keys }, Search { seed })
-  expect replaced.keys["ann"].bitting == [0, 2] and replaced.entangled_keys().has("ann")
-}
-
-test "another new key leaves a replacement the last shallower cut" (seed: Int) {
-  empty = KeySystem(Keyway { depths: [[0, 1, 2, 3]], max_step: 3 })
-  system = apply(empty, Request { doors: ["a", "b"], keys: [new_key("ann", "a", [1])] }, search)
-  both = apply(system, Request { replace: ["ann"], keys: [new_key("top", "*")] }, Search { seed })
-  expect both.keys["ann"].bitting == [0]
-}
-
-test "when only one of two replacements can have a shallower cut, one does" (seed: Int) {
-  empty = KeySystem(Keyway { depths: [[0, 1, 2, 3, 4, 5]], max_step: 5 })
-  keys = [new_key("ann", "a", [1]), new_key("bob", "b", [2])]
-  system = apply(empty, Request { doors: ["a", "b"], keys }, search)
-  both = apply(system, Request { replace: ["ann", "bob"] }, Search { seed })
-  expect both.keys.any((_, key) => key.bitting == [0])
-}
