@@ -244,21 +244,22 @@ type Workshop {
   retired: List<Text> = [],
   warned: Set<Text> = Set(),
   shares: Map<Text, Text> = Map(),  // The figure that came with each door's latest pinning.
-  fileable: List<Text> = [],  // The keys that the latest report said could be filed.
-  extra: List<Text> = [],  // Those that it said were replaced too.
-  reopeners: List<Text> = [],  // What it said of retired keys that could be filed to open doors.
+  latest: Report = Report {},
+}
+
+// The rest of what one report said.
+data Report {
   listed: List<Text> = [],  // The keys in use that it listed.
-  climbers: List<Text> = [],  // What it said of keys that could be filed into their masters.
+  extra: List<Text> = [],   // Those that it said were replaced too.
   is_cheapest: Bool = true,
+  // Its three kinds of warning that a key could be filed.
+  filed_into_replacements: List<Text> = [],
+  filed_to_open_doors: List<Text> = [],
+  filed_into_masters: List<Text> = [],
 }
 
 fn Workshop.follow(edit self, printed: Str) {
-  @fileable.clear()
-  @extra.clear()
-  @reopeners.clear()
-  @listed.clear()
-  @climbers.clear()
-  @is_cheapest = true
+  @latest = Report {}
   for line in printed.lines() {
     words = line.words().list()
     match words {
@@ -269,25 +270,27 @@ fn Workshop.follow(edit self, printed: Str) {
       }
       ["key", name, "cut", cuts, "opens", ..] => {
         @keys[name] = cuts
-        @listed.push(name)
+        @latest.listed.push(name)
       }
       ["door", door, "accepts", ..] => {
         @doors[door] = words[3..].join(" ")
         _ = @shares.swap_remove(door)
       }
-      ["note:", name, "is", "replaced", "too"] => @extra.push(name)
-      ["note:", "a", "cheaper", "rekeying", "may", "exist"] => @is_cheapest = false
+      ["note:", name, "is", "replaced", "too"] => @latest.extra.push(name)
+      ["note:", "a", "cheaper", "rekeying", "may", "exist"] => @latest.is_cheapest = false
       ["note:", name, ..] => @warned.add(name)
       ["warning:", door, "accepts", figure, ..] => {
         expect not @shares.has(door)
         @shares[door] = figure
       }
-      ["warning:", "retired", name, "could", "be", "filed", "into", ..] => @fileable.push(name)
+      ["warning:", "retired", name, "could", "be", "filed", "into", ..] => {
+        @latest.filed_into_replacements.push(name)
+      }
       ["warning:", "retired", name, "could", "be", "filed", "to", "open", ..] => {
-        @reopeners.push("{name}: {words[8..].join(" ")}")
+        @latest.filed_to_open_doors.push("{name}: {words[8..].join(" ")}")
       }
       ["warning:", name, "could", "be", "filed", "into", master] => {
-        @climbers.push("{name}: {master}")
+        @latest.filed_into_masters.push("{name}: {master}")
       }
       ["depths" | "max-step", ..] => {}
       else => panic("a line of no known kind was printed")
@@ -337,17 +340,6 @@ fn has_shallower_cut(cuts: Bitting, than: Bitting) -> Bool {
   cuts[0] < than[0] or cuts[1] < than[1] or cuts[2] < than[2]
 }
 
-// Returns the keys that were replaced, in order, if they could be filed into their replacements.
-fn Model.fileable(self, before: Model, steps: [Step]) -> List<Text> {
-  replaced = steps.filter_map(step => if step is :replace(who) { who.name + "" } else { none })
-  replaced.filter(name => not has_shallower_cut(@keys[name].bitting, before.keys[name].bitting))
-}
-
-// Says whether another bitting for this key alone would be safe, and would have a shallower cut.
-fn Model.could_be_shallower(self, name: Str, lost: Bitting) -> Bool {
-  every_bitting().any(cuts => has_shallower_cut(cuts, lost) and @with_bitting(name, cuts).is_safe())
-}
-
 // Returns the doors that a key opened before, and that some filing of it opens now.
 fn Model.reopened(self, before: Model, name: Str) -> List<Place> {
   lost = before.keys[name].bitting
@@ -357,32 +349,13 @@ fn Model.reopened(self, before: Model, name: Str) -> List<Place> {
   })
 }
 
-// The keys that the steps retire or replace, in the order in which they're listed.
-fn withdrawn(steps: [Step]) -> List<Text> {
-  (copy steps)
-    .sorted_by(step => step.turn())
-    .filter_map(step => if step is :retire(who) | :replace(who) { who.name + "" } else { none })
-}
-
-fn Model.reopeners(self, before: Model, steps: [Step]) -> List<Text> {
-  withdrawn(steps).filter_map(name => match @reopened(before, name) {
-    [] => none
-    [door] => "{name}: {door}"
-    [door, ..] => "{name}: {door} and {@reopened(before, name).size - 1} more"
-  })
-}
-
-// Says whether some safe bitting for this key alone would leave none of the lost keys a filing that
-// opens one of its old doors.
-fn Model.could_shut_out(self, name: Str, before: Model, lost: [Text]) -> Bool {
-  every_bitting().any(cuts => {
-    other = @with_bitting(name, cuts)
-    other.is_safe() and lost.all(each => other.reopened(before, each).is_empty())
-  })
+// Says whether none of the lost keys has a filing that opens one of its old doors.
+fn Model.shuts_out(self, before: Model, lost: [Text]) -> Bool {
+  lost.all(name => @reopened(before, name).is_empty())
 }
 
 // Says whether the key could be filed into another that opens all its doors and at least one more.
-fn Model.climbs(self, name: Str, master: Str) -> Bool {
+fn Model.can_file_into_master(self, name: Str, master: Str) -> Bool {
   key = @keys.get(name) else return false
   other = @keys.get(master) else return false
   not has_shallower_cut(other.bitting, key.bitting)
@@ -391,17 +364,126 @@ fn Model.climbs(self, name: Str, master: Str) -> Bool {
 }
 
 // Names each key's first such master, if the key and one of them are to be reported.
-fn Model.climbers(self, names: [Name], is_reported: fn(Str, Str) -> Bool) -> List<Text> {
+fn Model.filed_into_masters(self, names: [Name], is_reported: fn(Str, Str) -> Bool) -> List<Text> {
   names.filter_map(name => {
-    masters = names.filter(master => @climbs(name, master))
+    masters = names.filter(master => @can_file_into_master(name, master))
     if masters.any(master => is_reported(name, master)) { "{name}: {masters[0]}" } else { none }
   })
 }
 
-// Says whether the key has no part in any warning of filing.
-fn Model.is_clear(self, name: Str, before: Model, lost: [Text]) -> Bool {
-  lost.all(each => @reopened(before, each).is_empty())
-    and not @keys.any((other, _) => @climbs(name, other) or @climbs(other, name))
+// Says whether some safe bitting for this key, with the others as they are, would pass the test.
+fn Model.has_safe_bitting(self, name: Str, is_wanted: fn(Model) -> Bool) -> Bool {
+  every_bitting().any(cuts => {
+    other = @with_bitting(name, cuts)
+    other.is_safe() and is_wanted(other)
+  })
+}
+
+// A request that was carried out, as the model sees it. Each `expect_` method checks one rule.
+data Change {
+  before: Model,
+  after: Model,
+  steps: List<Step>,   // These replace any extra keys too.
+  chosen: List<Text>,  // The keys whose bittings the library chose.
+}
+
+// Carries out the steps in the model, with the library's extra keys and bittings.
+fn Change.new(before: Model, asked: [Step], outcome: Rekeying) -> Change {
+  extra = outcome.extra.map(name => Holder.from_name(name) else panic("an extra key is unknown"))
+  steps = replacing(asked, extra)
+  var after = before.after(steps) else panic("a request that makes no sense was accepted")
+  chosen = after.waiting()
+  for name in chosen { after.keys[name].bitting = outcome.system.keys[name].bitting }
+  Change { before, after, steps, chosen }
+}
+
+fn Change.replaced(self) -> List<Text> {
+  @steps.filter_map(step => if step is :replace(who) { who.name + "" } else { none })
+}
+
+// The keys that it retires or replaces, in the order in which they're listed.
+fn Change.withdrawn(self) -> List<Text> {
+  (copy @steps)
+    .sorted_by(step => step.turn())
+    .filter_map(step => if step is :retire(who) | :replace(who) { who.name + "" } else { none })
+}
+
+// The replacements that have no shallower cut than their lost keys, in order.
+fn Change.filed_into_replacements(self) -> List<Text> {
+  @replaced().filter(name => {
+    not has_shallower_cut(@after.keys[name].bitting, @before.keys[name].bitting)
+  })
+}
+
+fn Change.expect_warnings_of_filing_into_replacements(self, printed: Report) {
+  expect printed.filed_into_replacements == @filed_into_replacements()
+}
+
+fn Change.expect_warnings_of_filing_to_open_doors(self, printed: Report) {
+  expected = @withdrawn().filter_map(name => match @after.reopened(@before, name) {
+    [] => none
+    [door] => "{name}: {door}"
+    [door, ..] => "{name}: {door} and {@after.reopened(@before, name).size - 1} more"
+  })
+
+  expect printed.filed_to_open_doors == expected
+}
+
+// `names` has the keys in the library's order.
+fn Change.expect_warnings_of_filing_into_masters(self, printed: Report, names: [Name]) {
+  expect printed.filed_into_masters == @after.filed_into_masters(names, (name, master) => {
+    printed.listed.has(name)
+      or printed.listed.has(master)
+      or not @before.can_file_into_master(name, master)
+  })
+}
+
+fn Change.expect_shallower_cuts_where_possible(self) {
+  for name in @filed_into_replacements() {
+    lost = @before.keys[name].bitting
+    expect not @after.has_safe_bitting(
+      name,
+      other => has_shallower_cut(other.keys[name].bitting, lost),
+    )
+  }
+}
+
+// A lone replacement shuts out its own lost key if it can, and likewise all of the request's.
+fn Change.expect_lost_keys_shut_out_where_possible(self) {
+  [name] = @chosen else return
+  if not @replaced().has(name) { return }
+  for lost in [[name + ""], @withdrawn()] {
+    expect @after.shuts_out(@before, lost)
+      or not @after.has_safe_bitting(name, other => other.shuts_out(@before, lost))
+  }
+}
+
+// A lone new bitting has no part in any warning of filing, if some safe one has none.
+fn Change.expect_no_filing_where_possible(self) {
+  [name] = @chosen else return
+  expect @is_clear(@after, name)
+    or not @after.has_safe_bitting(name, other => @is_clear(other, name))
+}
+
+fn Change.is_clear(self, model: Model, name: Str) -> Bool {
+  model.shuts_out(@before, @withdrawn()) and not model.keys.any((other, _) => {
+    model.can_file_into_master(name, other) or model.can_file_into_master(other, name)
+  })
+}
+
+fn expect_notes_of_rekeying(printed: Report, outcome: Rekeying) {
+  expect printed.is_cheapest == outcome.is_cheapest
+  expect printed.extra == outcome.system.keys.keys().filter(name => outcome.extra.has(name))
+}
+
+// By itself, `show` gives a locksmith all of the system, and all of its notes and warnings.
+fn expect_shown_in_full(system: KeySystem, model: Model) {
+  var afresh = Workshop {}
+  afresh.follow(report.whole(system))
+  afresh.expect_matches(model)
+  expect afresh.warned == model.entangled()
+  expect afresh.latest.filed_into_masters
+    == model.filed_into_masters(system.keys.keys(), (_, _) => true)
 }
 
 type Outcome = done | mistake | conflicts | none_for_key | none_for_request
@@ -444,51 +526,26 @@ fn Run.apply(edit self, drawn: [Step], is_tight: Bool = false) -> Outcome {
   :done
 }
 
-// Carries out the steps in the model too, with the library's bittings, and compares the two.
-fn Run.accept(edit self, asked: [Step], after: Rekeying) {
-  before = @system
-  earlier = @model
-  extra = after.extra.map(name => Holder.from_name(name) else panic("an extra key is unknown"))
-  steps = replacing(asked, extra)
-  @system = after.system
-  @model = @model.after(steps) else panic("a request that makes no sense was accepted")
-  chosen = @model.waiting()
-  for name in chosen { @model.keys[name].bitting = @system.keys[name].bitting }
+// Follows a request that the library carried out, and checks each rule about it.
+fn Run.accept(edit self, asked: [Step], outcome: Rekeying) {
+  change = Change(@model, asked, outcome)
+  @workshop.follow(report.applied(@system, outcome, request_for(asked).replace))
+  @system = outcome.system
+  @model = change.after
+
   expect_same(@system, @model)
-  @workshop.follow(report.applied(before, after, request_for(asked).replace))
-  expect @workshop.is_cheapest == after.is_cheapest
-  expect @workshop.extra == @system.keys.keys().filter(name => after.extra.has(name))
   @workshop.expect_matches(@model)
-  expect @workshop.fileable == @model.fileable(earlier, steps)
-  for name in @workshop.fileable {
-    expect not @model.could_be_shallower(name, earlier.keys[name].bitting)
-  }
+  expect_shown_in_full(@system, @model)
 
-  expect @workshop.reopeners == @model.reopeners(earlier, steps)
-  if chosen is [name] and request_for(steps).replace.has(name) {
-    for lost in [[name + ""], withdrawn(steps)] {
-      expect lost.all(each => @model.reopened(earlier, each).is_empty())
-        or not @model.could_shut_out(name, earlier, lost)
-    }
-  }
+  printed = @workshop.latest
+  expect_notes_of_rekeying(printed, outcome)
+  change.expect_warnings_of_filing_into_replacements(printed)
+  change.expect_warnings_of_filing_to_open_doors(printed)
+  change.expect_warnings_of_filing_into_masters(printed, @system.keys.keys())
 
-  names = @system.keys.keys()
-  expect @workshop.climbers == @model.climbers(names, (name, master) => {
-    @workshop.listed.has(name) or @workshop.listed.has(master) or not earlier.climbs(name, master)
-  })
-
-  if chosen is [name] and not @model.is_clear(name, earlier, withdrawn(steps)) {
-    others = every_bitting().map(cuts => @model.with_bitting(name, cuts))
-    expect not others.any(
-      other => other.is_safe() and other.is_clear(name, earlier, withdrawn(steps))
-    )
-  }
-
-  var afresh = Workshop {}
-  afresh.follow(report.whole(@system))
-  afresh.expect_matches(@model)
-  expect afresh.warned == @model.entangled()
-  expect afresh.climbers == @model.climbers(names, (_, _) => true)
+  change.expect_shallower_cuts_where_possible()
+  change.expect_lost_keys_shut_out_where_possible()
+  change.expect_no_filing_where_possible()
 }
 
 test "a step is refused just when no bitting is safe, and the cylinders match the model's" (
@@ -565,10 +622,10 @@ fn Model.choices_that_work(self, steps: [Step]) -> List<List<Holder>> {
   choices.filter(extra => @after(replacing(steps, extra)) is some(next) and next.can_be_completed())
 }
 
-type Rekeyed = not_needed | cheapest | maybe_dearer | impossible | gave_up
+type RekeyingOutcome = not_needed | cheapest | maybe_dearer | impossible | gave_up
 
 // Asks for a rekeying. The steps' own bittings have to fit, and to differ from those in use.
-fn Run.rekey(edit self, steps: [Step], search: Search) -> Rekeyed {
+fn Run.rekey(edit self, steps: [Step], search: Search) -> RekeyingOutcome {
   request = request_for(steps)
   asked = @model.after(steps) else {
     expect rekey(@system, request, search) fails :mistake(_)
@@ -650,7 +707,7 @@ fn any_change(edit rng: random.Rng) -> Step {
 
 test "a rekeying is the cheapest, or is impossible, just as the model finds" {
   set_time_limit(120s)
-  var rng = random.new(1), outcomes = Set<Rekeyed>()
+  var rng = random.new(1), outcomes = Set<RekeyingOutcome>()
   for _ in 0..100 {
     start = crowded_run(edit rng)
     for _ in 0..20 {
@@ -665,5 +722,5 @@ test "a rekeying is the cheapest, or is impossible, just as the model finds" {
     }
   }
 
-  expect outcomes == Set.of(Rekeyed.all)
+  expect outcomes == Set.of(RekeyingOutcome.all)
 }
