@@ -30,7 +30,7 @@
 ### Systems and their files
 - Depths are numbered from 0 to 63. The command allows up to 255 positions.
 - A past or retired key needn't obey the depths or the limit.
-- Doors are never removed.
+- Doors are never removed, and the depths and the limit are fixed when a system is created.
 - A door with no keys accepts nothing, which is shown as `-`.
 - `new` never overwrites a file, and makes one that only its owner can read.
 - A saved file that fails README.md's checks of a system is refused by every command, and never
@@ -42,7 +42,7 @@
 - A name is one word, and upper and lower case differ.
 - `retire`, `replace` and `keep` mean keys from before the request.
 - A retired key's name can be used again, but the new key isn't a replacement, so it gets no warning
-  about filing into a replacement.
+  about filing into a replacement. Its bitting may be near the retired key's.
 - Keeping a key that wasn't in use, or that the request retires or replaces, is a mistake, with or
   without `--rekey`. Keeping one twice is harmless.
 - A dry run gives the same bittings as the real one.

@@ -55,14 +55,20 @@ fn keys_in(stdout: Str) -> Text {
   lines.filter(words => words[0] == "key").map(words => "{words[1]} {words[3]}").join(", ")
 }
 
-fn notes_and_warnings_in(stdout: Str) -> Text {
-  stdout.lines().filter(line => line.starts_with("note") or line.starts_with("warning")).join("\n")
-}
-
 test "the example gets the bittings that README.md shows" with scenarios {
   with_example("", planned => {
-    expect keys_in(planned) == "top 997400, east-master 421600, ann 421898, bob 422896"
-    expect notes_and_warnings_in(planned) == ""
+    expect planned == """
+      retired old-master 351426
+      key top cut 997400 opens *
+      key east-master cut 421600 opens east
+      key ann cut 421898 opens east/101
+      key bob cut 422896 opens east/102 west/201
+      door east/101 accepts 4,9 2,9 1,7 4,6,8 0,9 0,8
+      door east/102 accepts 4,9 2,9 1,2,7 4,6,8 0,9 0,6
+      door west/201 accepts 4,9 2,9 2,7 4,8 0,9 0,6
+
+      """
+
     expect run_command("apply t -", input: "replace ann").stdout == """
       retired ann 421898
       key ann cut 421897 opens east/101
@@ -75,8 +81,10 @@ test "the example gets the bittings that README.md shows" with scenarios {
 test "a tight plan of the example has one key that can't be retired alone" with scenarios {
   with_example(" --tight", planned => {
     expect keys_in(planned) == "top 992400, east-master 427400, ann 427898, bob 421896"
-    expect notes_and_warnings_in(planned)
-      == "note: east-master can't be retired alone, since it's a mixture of other keys to east/101"
+    expect planned.lines().filter(line => line.starts_with("note") or line.starts_with("warning"))
+      == [
+        "note: east-master can't be retired alone, since it's a mixture of other keys to east/101",
+      ]
   })
 }
 
