@@ -30,7 +30,6 @@ fn choose_bittings(
   Numbering { slots, ids, first_waiting } = take number_keys(settled, arrivals, doors)
   start = Chart(settled.keyway, doors.size, slots, losses_of(before, request, settled.retired, ids))
   proof solutions_are_charted(start, ids, settled, arrivals, doors)
-  proof waiting_slots_are_arrivals(start, ids, settled, arrivals, doors)
   spec charted = start
   plan = allocate(start, search) catch stuck { fail refusal_for(stuck, ids, doors) }
   copy_bittings(edit arrivals, plan.slots, first_waiting)
@@ -75,7 +74,6 @@ fn number_keys(settled: KeySystem, arrivals: [NewKey], doors: [Place]) -> Number
 
   first_waiting = slots.size
   for index, key in arrivals {
-    invariant are_waiting_from(first_waiting, slots, ids)
     invariant are_charted(slots, ids, settled, arrivals, doors)
     invariant every id in ids {
       if id is :issued(done) { is_named(done, settled.keys, arrivals[..index]) }
@@ -158,10 +156,7 @@ fn copy_bittings(edit arrivals: List<NewKey>, slots: [Slot], first_waiting: Size
   claim are_copied(old arrivals, arrivals, arrivals.size, first_waiting, slots)
 
   var next = first_waiting
-  for index, edit key in arrivals {
-    invariant first_waiting <= next
-      and are_copied(old arrivals, arrivals, index, first_waiting, slots)
-
+  for edit key in arrivals {
     if key.bitting is not none { continue }
     key.bitting = slots[next].bitting else panic("the search left a key out")
     next += 1

@@ -134,6 +134,7 @@ pub fn Survey.remedies(self, choice: [Bool]) -> List<Remedy>? {
     )
   }
 
+  // A larger choice that's safe mends this breach too, so it takes out one of those cuts.
   prove every larger: Choice {
     if is_part_of(choice, larger) and @is_safe(larger) { @keeps_out(lock, larger, breach.bitting) }
   }

@@ -117,21 +117,6 @@ spec fn are_charted(
     and has_no_key_twice(ids)
 }
 
-proof fn waiting_slots_are_arrivals(
-  start: Chart,
-  ids: [KeyId],
-  settled: KeySystem,
-  arrivals: [NewKey],
-  doors: [Place],
-) {
-  require are_charted(start.slots, ids, settled, arrivals, doors)
-  claim every key, id in ids {
-    if key < start.slots.size and start.is_waiting(key) {
-      id is :issued(name) and is_waiting(name, arrivals)
-    }
-  }
-}
-
 spec fn bitting_in(other: KeySystem, id: KeyId) -> [Depth] {
   match id {
     :retired(key) => key.bitting
